@@ -1,0 +1,42 @@
+// A fault limit: which values are out of range, and for how long they have to stay there.
+pub module
+
+import decoding/value { Value }
+
+// A value that equals a bound is in range.
+pub type Condition = above(Value) | below(Value) | outside(low: Value, high: Value)
+
+pub data Limit {
+  condition: Condition,
+  duration: Duration,  // A fault lasts longer than this.
+  max_gap: Duration,   // A longer time between two samples ends a fault.
+}
+
+// Returns how far out of range the value is, in a Value's units. It's 0 or less if it's in range.
+pub fn Condition.excess(self, value: Value) -> i128 {
+  match self {
+    :above(high) => value.units - high.units
+    :below(low) => low.units - value.units
+    :outside(low, high) => max(value.units - high.units, low.units - value.units)
+  }
+}
+
+pub fn Condition.is_met_by(self, value: Value) -> Bool {
+  claim result == match self {
+    :above(high) => value.units > high.units
+    :below(low) => value.units < low.units
+    :outside(low, high) => not (low.units <= value.units <= high.units)
+  }
+
+  @excess(value) > 0
+}
+
+pub Condition is Shown {
+  fn text(self) -> Text {
+    match self {
+      :above(high) => "above {high}"
+      :below(low) => "below {low}"
+      :outside(low, high) => "outside {low} to {high}"
+    }
+  }
+}

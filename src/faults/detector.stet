@@ -10,44 +10,121 @@ pub data Sample { at: Moment, value: Value }
 // was furthest out of range, or the earlier of two that were equally far.
 pub data Fault { first: Moment, last: Moment, peak: Value }
 
+// The samples from index `from` up to, but not including, `to`.
+spec data Span { from: Int, to: Int }
+
+// Every sample of the span is out of range, and there's no gap in it.
+spec fn is_unbroken(limit: Limit, samples: [Sample], span: Span) -> Bool {
+  0 <= span.from < span.to <= samples.size
+    and (every i in span.from..span.to { limit.condition.is_met_by(samples[i].value) })
+    and (every i in span.from + 1..span.to { samples[i].at - samples[i - 1].at <= limit.max_gap })
+}
+
+// A stretch that has the sample before this index would go on to this one.
+spec fn is_joined(limit: Limit, samples: [Sample], index: Int) -> Bool {
+  0 < index < samples.size
+    and limit.condition.is_met_by(samples[index - 1].value)
+    and limit.condition.is_met_by(samples[index].value)
+    and samples[index].at - samples[index - 1].at <= limit.max_gap
+}
+
+// A fault is an unbroken span that can't be extended either way, and outlasts the duration.
+spec fn is_fault(limit: Limit, samples: [Sample], span: Span) -> Bool {
+  is_unbroken(limit, samples, span)
+    and not is_joined(limit, samples, span.from)
+    and not is_joined(limit, samples, span.to)
+    and samples[span.to - 1].at - samples[span.from].at > limit.duration
+}
+
+spec fn describes(fault: Fault, limit: Limit, samples: [Sample], span: Span) -> Bool {
+  0 <= span.from < span.to <= samples.size
+    and fault.first == samples[span.from].at
+    and fault.last == samples[span.to - 1].at
+    and (any i in span.from..span.to { samples[i].value == fault.peak })
+    and every i in span.from..span.to {
+      limit.condition.excess(samples[i].value) <= limit.condition.excess(fault.peak)
+    }
+}
+
+// `faults` describes `spans`, which are all the faults that end before index `end`, once each.
+spec fn lists_faults(
+  faults: [Fault],
+  spans: [Span],
+  limit: Limit,
+  samples: [Sample],
+  end: Int,
+) -> Bool {
+  faults.size == spans.size
+    and (every k in 0..spans.size { is_fault(limit, samples, spans[k]) and spans[k].to < end })
+    and (every k in 0..spans.size { describes(faults[k], limit, samples, spans[k]) })
+    and (every k in 1..spans.size { spans[k - 1].to < spans[k].to })
+    and every span: Span {
+      if is_fault(limit, samples, span) and span.to < end { spans.has(span) }
+    }
+}
+
 pub type Detector {
   pub readonly limit: Limit,
   open: Fault? = none,  // The stretch that the latest sample is in, however short it is so far.
   faults: List<Fault> = [],
-}
 
-pub fn Detector.new(limit: Limit) -> Detector { Detector { limit } }
+  // Every sample that was added, and where `open` and `faults` are among them.
+  samples: ProofOnly<List<Sample>> = proof_only([]),
+  open_span: ProofOnly<Span> = proof_only(Span { from: 0, to: 0 }),
+  spans: ProofOnly<List<Span>> = proof_only([]),
+}
+  claim lists_faults(@faults, @spans, @limit, @samples, @samples.size)
+  claim match @open {
+    some(stretch) => @open_span.to == @samples.size
+      and is_unbroken(@limit, @samples, @open_span)
+      and not is_joined(@limit, @samples, @open_span.from)
+      and describes(stretch, @limit, @samples, @open_span)
+    none => @samples.size == 0 or not @limit.condition.is_met_by(@samples[@samples.size - 1].value)
+  }
+
+pub fn Detector.new(limit: Limit) -> Detector {
+  claim result.limit == limit and result.samples.size == 0
+
+  Detector { limit }
+}
 
 // The samples have to be added in order of time.
 pub fn Detector.add(edit self, sample: Sample) {
+  claim @samples == old @samples + [sample] and @limit == old @limit
+
   Sample { at, value } = sample
   condition = @limit.condition
   is_out_of_range = condition.is_met_by(value)
+  @samples = proof_only(@samples + [sample])
   if @open is some(stretch) {
     if is_out_of_range and at - stretch.last <= @limit.max_gap {
       is_peak = condition.excess(value) > condition.excess(stretch.peak)
-      @open = Fault {
-        first: stretch.first,
-        last: at,
-        peak: if is_peak { value } else { stretch.peak },
-      }
-
+      @open = Fault { ..stretch, last: at, peak: if is_peak { value } else { stretch.peak } }
+      @open_span = proof_only(Span { from: @open_span.from, to: @samples.size })
       return
     }
 
-    if is_sustained(stretch, @limit) { @faults.push(stretch) }
+    if is_sustained(stretch, @limit) {
+      @faults.push(stretch)
+      @spans = proof_only(@spans + [@open_span])
+    }
   }
 
   @open = if is_out_of_range { Fault { first: at, last: at, peak: value } } else { none }
+  @open_span = proof_only(Span { from: @samples.size - 1, to: @samples.size })
 }
 
 // Returns the faults in order of time. One that is still going on ends at the latest sample.
 pub fn Detector.faults_so_far(self) -> List<Fault> {
-  if @open is some(stretch) and is_sustained(stretch, @limit) {
-    @faults + [stretch]
-  } else {
-    @faults
-  }
+  claim lists_faults(result, @spans_so_far(), @limit, @samples, @samples.size + 1)
+
+  if @open is some(stretch) and is_sustained(stretch, @limit) { return @faults + [stretch] }
+  @faults
+}
+
+spec fn Detector.spans_so_far(self) -> [Span] {
+  is_ongoing = @open is not none and is_fault(@limit, @samples, @open_span)
+  if is_ongoing { @spans + [@open_span] } else { @spans }
 }
 
 fn is_sustained(stretch: Fault, limit: Limit) -> Bool {

@@ -6,3 +6,4 @@ limits src/main.stet
 
 folder src/decoding restricted
 folder src/faults restricted
+folder src/formats restricted

@@ -1,0 +1,85 @@
+// Reads a trip log a line at a time, so that a log needn't fit in memory.
+//
+//     vehicle TRUCK-12
+//     2027-01-05T08:00:00.250Z 18FEEE00 8CFF0000
+pub module
+
+import time
+import decoding/layout { Payload, max_payload_bytes }
+import ./lines { Problem, is_ignored }
+
+pub type FrameId = u32
+
+pub data Record { line_number: Int, at: Moment, frame: FrameId, payload: Payload }
+
+pub type Parser {
+  line_number: Int = 0,
+  vehicle: Text? = none,
+
+  // Only each frame's own records have to be in order, since a logger that listens to several buses
+  // may interleave them loosely.
+  latest: Map<FrameId, Moment> = Map(),
+}
+
+pub fn Parser.new() -> Parser { Parser {} }
+
+// Returns the line's record, or none for a line that has no record.
+pub fn Parser.read_line(edit self, line: [u8]) -> Record? fails Problem {
+  @line_number += 1
+  if is_ignored(line) { return none }
+  if @vehicle is none {
+    @vehicle = parse_vehicle(line) else fail @problem("a log has to begin with `vehicle NAME`")
+    return none
+  }
+
+  record = @parse_record(line)
+  edit latest = @latest.get_or_insert(record.frame, record.at)
+  if record.at < latest {
+    fail @problem("this record is older than the last one of its frame")
+  }
+
+  latest = record.at
+  record
+}
+
+// Returns the name of the log's vehicle. Call it after the last line.
+pub fn Parser.finish(self) -> Text fails Problem {
+  @vehicle else fail Problem { line_number: none, message: "the log is empty" }
+}
+
+fn Parser.problem(self, message: Str) -> Problem { Problem { line_number: @line_number, message } }
+
+fn Parser.parse_record(self, line: [u8]) -> Record fails Problem {
+  var words = line.words()
+  (some(timestamp), some(id), bytes, none) = (
+    words.next(),
+    words.next(),
+    words.next(),
+    words.next(),
+  ) else fail @problem("expected a timestamp, a frame id and a payload")
+  at = time.parse(timestamp) else fail @problem("expected a timestamp such as 2027-01-05T08:00:00Z")
+  frame = parse_frame_id(id.strip_prefix("0x") else id)
+    else fail @problem("a frame id is a hex number of up to 32 bits")
+  payload = parse_payload(bytes else [])
+    else fail @problem("a payload is up to 8 bytes, with two hex digits for each")
+  Record { line_number: @line_number, at, frame, payload }
+}
+
+fn parse_vehicle(line: [u8]) -> Text? {
+  ["vehicle", name] = (try line.utf8()).words().list() else return none
+  name
+}
+
+internal fn parse_frame_id(digits: [u8]) -> FrameId? { u32.of(try digits.parse_digits(16)) }
+
+fn parse_payload(digits: [u8]) -> Payload? {
+  if digits.size % 2 == 1 or digits.size > 2 * max_payload_bytes { return none }
+  var payload = Payload { bytes: [0; 8], size: digits.size / 2 }
+  for at in 0..payload.size {
+    high = try digits[2 * at].to_digit(16)
+    low = try digits[2 * at + 1].to_digit(16)
+    payload.bytes[at] = u8(high * 16 + low)
+  }
+
+  payload
+}

@@ -1,0 +1,171 @@
+// Reads a definition file. README.md describes the format.
+pub module
+
+import time
+import decoding/decoder { Decoder }
+import decoding/layout { ByteOrder, Layout, Length, Numbering, StartBit }
+import decoding/value { Value }
+import faults/limit { Condition, Limit }
+import ./lines { Line, Problem }
+import ./trip_log { FrameId }
+
+pub data Signal { name: Text, frame: FrameId, decoder: Decoder, unit: Text?, limits: List<Limit> }
+
+// A `signal` line and the lines below it.
+data Block {
+  name: Text,
+  heading: Line,
+  properties: Map<Property, Line> = Map(),
+  faults: List<Line> = [],
+}
+
+table Property | expected: Str {
+  frame        | "a hex id that begins with 0x"
+  start        | "a bit number from 0 to 63"
+  length       | "a number of bits from 1 to 64"
+  order        | "`little` or `big`"
+  signed       | "`yes` or `no`"
+  factor       | number_rule
+  offset       | number_rule
+  unit         | "one word"
+  gap          | duration_rule
+}
+
+const number_rule = "a number from -5e19 to 5e19, with up to 18 decimal places"
+const duration_rule = "a duration such as 500ms, 30s or 2m"
+
+pub fn parse(text: Str) -> List<Signal> fails Problem {
+  all_lines = lines.split(text)
+  first = all_lines.first() else fail no_signals()
+  numbering = parse_numbering(first)
+    else fail first.problem("the file has to begin with `numbering lsb0` or `numbering msb0`")
+  blocks = gather_blocks(all_lines[1..])
+  if blocks.is_empty() { fail no_signals() }
+  blocks.map(block => block.signal(numbering))
+}
+
+fn no_signals() -> Problem {
+  Problem { line_number: none, message: "no signal is defined" }
+}
+
+fn parse_numbering(line: Line) -> Numbering? {
+  ["numbering", name] = line.words else return none
+  Numbering.from_name(name)
+}
+
+fn gather_blocks(body: [Line]) -> List<Block> fails Problem {
+  var blocks = List<Block>(), names = Set<Text>()
+  for line in body {
+    keyword = line.words[0]
+    if keyword == "signal" or blocks.is_empty() {
+      ["signal", name] = line.words else fail line.problem("expected `signal NAME`")
+      if not names.add(name) { fail line.problem("signal {name} is already defined") }
+      blocks.push(Block { name, heading: line })
+      continue
+    }
+
+    edit block = blocks[blocks.size - 1]
+    if keyword == "fault" {
+      block.faults.push(line)
+      continue
+    }
+
+    property = Property.from_name(keyword) else fail line.problem("unknown word `{keyword}`")
+    if block.properties.has(property) { fail line.problem("`{keyword}` is already set") }
+    block.properties[property] = line
+  }
+
+  blocks
+}
+
+fn Block.signal(self, numbering: Numbering) -> Signal fails Problem {
+  frame = @required(:frame, word => trip_log.parse_frame_id(try word.strip_prefix("0x")))
+  layout = Layout {
+    numbering,
+    start: @required(:start, word => StartBit.of(try word.to_int())),
+    length: @required(:length, word => Length.of(try word.to_int())),
+    order: @required(:order, word => ByteOrder.from_name(word)),
+    is_signed: @required(:signed, parse_yes_or_no),
+  }
+
+  factor = @required(:factor, word => Value.parse(word))
+  offset = @required(:offset, word => Value.parse(word))
+  decoder = Decoder(layout, factor, offset) catch reason {
+    needed = layout.bytes_needed()
+    fail @problem(match reason {
+      :past_payload => "runs past the payload: it needs {needed} bytes, and a record has at most 8"
+      :too_large => "can have values outside -5e19 to 5e19"
+    })
+  }
+
+  Signal {
+    name: @name,
+    frame,
+    decoder,
+    unit: @optional(:unit, word => Text(word)),
+    limits: @limits(),
+  }
+}
+
+fn Block.limits(self) -> List<Limit> fails Problem {
+  gap = @optional(:gap, parse_duration)
+  var limits = List<Limit>()
+  for line in @faults {
+    max_gap = gap else fail @problem("has a fault limit, so it needs a `gap` line")
+    (condition, duration) = parse_fault(line)
+    limit = Limit { condition, duration, max_gap }
+    if limits.has(limit) { fail line.problem("this fault limit is already set") }
+    limits.push(limit)
+  }
+
+  limits
+}
+
+fn parse_fault(line: Line) -> (Condition, Duration) fails Problem {
+  condition: Condition = match line.words {
+    [_, "above", high, "for", _] => :above(parse_bound(line, high))
+    [_, "below", low, "for", _] => :below(parse_bound(line, low))
+    [_, "outside", low, "to", high, "for", _] =>
+      :outside(parse_bound(line, low), parse_bound(line, high))
+    else => fail line.problem(
+      "expected `above HIGH`, `below LOW` or `outside LOW to HIGH`, and then `for DURATION`"
+    )
+  }
+
+  if condition is :outside(low, high) and low.units > high.units {
+    fail line.problem("the low bound is above the high one")
+  }
+
+  duration = parse_duration(line.words[line.words.size - 1])
+    else fail line.problem("`for` needs {duration_rule}")
+  (condition, duration)
+}
+
+fn parse_bound(line: Line, word: Str) -> Value fails Problem {
+  Value.parse(word) else fail line.problem("a bound has to be {number_rule}")
+}
+
+fn parse_duration(word: Str) -> Duration? {
+  duration = try time.parse_duration(word)
+  if duration >= 0s { duration } else { none }
+}
+
+table parse_yes_or_no(word: Str) -> Bool? {
+  "yes" => true
+  "no"  => false
+  else  => none
+}
+
+fn Block.optional<T: Owned>(self, property: Property, parse_word: fn(Str) -> T?) -> T?
+    fails Problem {
+  line = try @properties.get(property)
+  if line.words is [_, word] and parse_word(word) is some(parsed) { return parsed }
+  fail line.problem("`{property.name}` needs {property.expected}")
+}
+
+fn Block.required<T: Owned>(self, property: Property, parse_word: fn(Str) -> T?) -> T
+    fails Problem {
+  @optional(property, parse_word) else fail @problem("has no `{property.name}` line")
+}
+
+fn Block.problem(self, complaint: Str) -> Problem { @heading.problem("signal {@name} {complaint}") }

@@ -1,0 +1,97 @@
+const sample = """
+  numbering lsb0
+  signal oil
+    frame 0x1A
+    start 7
+    length 12
+    order big
+    signed yes
+    factor 0.5
+    offset -40
+    unit kPa
+    gap 500ms
+    fault below 150 for 5s
+    fault outside -1.5 to 700 for 1m30s
+  """
+
+fn number(text: Str) -> Value { Value.parse(text) else panic("that's a number") }
+
+fn complaint(text: Str) -> Text {
+  _ = parse(text) catch problem { return "{problem.line_number else 0}: {problem.message}" }
+  "accepted"
+}
+
+// Returns what is said about the sample once `from` has been replaced in it.
+fn edited(from: Str, to: Str) -> Text { complaint(sample.replace(from, to)) }
+
+test "every property reaches the signal" {
+  layout = Layout { numbering: :lsb0, start: 7, length: 12, order: :big, is_signed: true }
+  expect parse(sample) == [
+    Signal {
+      name: "oil",
+      frame: 0x1A,
+      decoder: Decoder(layout, number("0.5"), number("-40")),
+      unit: "kPa",
+      limits: [
+        Limit { condition: :below(number("150")), duration: 5s, max_gap: 500ms },
+        Limit { condition: :outside(number("-1.5"), number("700")), duration: 90s, max_gap: 500ms },
+      ],
+    },
+  ]
+}
+
+test "the file has to name its numbering" {
+  expect parse(sample.replace("lsb0", "msb0"))[0].decoder.layout.numbering == :msb0
+  expect edited("numbering lsb0", "")
+    == "2: the file has to begin with `numbering lsb0` or `numbering msb0`"
+}
+
+test "a signal that runs past eight bytes is rejected" {
+  expect edited("start 7", "start 51") == "accepted"
+  expect edited("start 7", "start 50")
+    == "2: signal oil runs past the payload: it needs 9 bytes, and a record has at most 8"
+}
+
+test "nothing that affects a value has a default" {
+  name = each("frame", "start", "length", "order", "signed", "factor", "offset")
+  expect edited(name, "#") == "2: signal oil has no `{name}` line"
+}
+
+test "only a signal with fault limits needs a gap" {
+  expect edited("gap", "#") == "2: signal oil has a fault limit, so it needs a `gap` line"
+  expect complaint(sample.replace("gap", "#").replace("fault", "#")) == "accepted"
+}
+
+test "a wrong property is reported with its line" {
+  expect edited("0x1A", "26") == "3: `frame` needs a hex id that begins with 0x"
+  expect edited("start 7", "start 64") == "4: `start` needs a bit number from 0 to 63"
+  expect edited("length 12", "length 0") == "5: `length` needs a number of bits from 1 to 64"
+  expect edited("big", "big endian") == "6: `order` needs `little` or `big`"
+  expect edited("yes", "true") == "7: `signed` needs `yes` or `no`"
+  expect edited("0.5", "0,5") == "8: `factor` needs {number_rule}"
+  expect edited("0.5", "1e19") == "2: signal oil can have values outside -5e19 to 5e19"
+  expect edited("500ms", "500") == "11: `gap` needs {duration_rule}"
+  expect edited("unit", "units") == "10: unknown word `units`"
+  expect edited("unit kPa", "start 0") == "10: `start` is already set"
+}
+
+test "a wrong fault limit is reported with its line" {
+  expect edited("below", "under").starts_with("12: expected `above HIGH`")
+  expect edited("150", "low") == "12: a bound has to be {number_rule}"
+  expect edited("5s", "-5s") == "12: `for` needs {duration_rule}"
+  expect edited("700", "-2") == "13: the low bound is above the high one"
+  expect complaint(sample + "\nfault below 150.0 for 5s") == "14: this fault limit is already set"
+}
+
+test "a file needs signals, each with its own name" {
+  expect complaint(each("", "numbering lsb0")) == "0: no signal is defined"
+  expect edited("signal oil", "") == "3: expected `signal NAME`"
+  expect complaint(sample + "\nsignal oil") == "14: signal oil is already defined"
+}
+
+test "a damaged file is read or refused, and never panics" (position: u16, new_byte: u8?) {
+  var bytes = copy sample.bytes
+  index = Int(position) % bytes.size
+  if new_byte is some(byte) { bytes[index] = byte } else { bytes.truncate(index) }
+  _ = complaint(bytes.utf8_lossy())
+}

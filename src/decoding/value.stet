@@ -31,6 +31,10 @@ pub Value is Shown {
   fn text(self) -> Text { decimal.text(@units, places).without_trailing_zeros() }
 }
 
+pub fn Value.with_unit(self, unit: Text?) -> Text {
+  if unit is some(name) { "{self} {name}" } else { "{self}" }
+}
+
 fn reprinted(text: Str) -> Text? { Value.parse(text).map(value => "{value}") }
 
 test "a number is kept exactly" {

@@ -7,9 +7,23 @@ import decoding/layout { ByteOrder, Layout, Length, Numbering, StartBit }
 import decoding/value { Value }
 import faults/limit { Condition, Limit }
 import ./lines { Line, Problem }
-import ./trip_log { FrameId }
+import ./trip_log { FrameId, Record }
 
 pub data Signal { name: Text, frame: FrameId, decoder: Decoder, unit: Text?, limits: List<Limit> }
+
+// Decodes the signal from a record of its frame, and fails if the record is too short for it.
+pub fn Signal.value_in(self, record: Record) -> Value fails Problem {
+  claim fails == (@decoder.layout.bytes_needed() > record.payload.size)
+  claim if succeeds { @decoder.decode(record.payload) == result }
+
+  if @decoder.decode(record.payload) is some(value) { return value }
+  needed = @decoder.layout.bytes_needed().with_noun("byte", "bytes")
+  sizes = "it needs {needed}, and this record has {record.payload.size}"
+  fail Problem {
+    line_number: record.line_number,
+    message: "signal {@name} runs past the payload: {sizes}",
+  }
+}
 
 // A `signal` line and the lines below it.
 data Block {

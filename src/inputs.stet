@@ -1,0 +1,39 @@
+// Reads the input files, and words what is wrong with one for the user.
+import cli
+import io
+import formats/definitions { Signal }
+import formats/lines { Problem }
+import formats/trip_log { Record }
+
+pub data Refused { message: Text }
+
+pub fn read_signals(file: cli.File) -> List<Signal> {
+  text = read_text(file)
+  definitions.parse(text) catch problem { fail refusal(file, problem) }
+}
+
+// Passes each record to `handle`, and then returns the name of the log's vehicle.
+pub fn read_log(file: cli.File, handle: fn(Record) fails Problem) -> Text {
+  var parser = trip_log.Parser.new()
+  {
+    io.reader(file.path()).each_line(line => {
+      if parser.read_line(line) is some(record) { handle(record) }
+    })
+
+    parser.finish()
+  } catch e {
+    fail match e {
+      Problem(problem) => refusal(file, problem)
+      io.Error(error) => Refused { message: "{error.unquoted()}" }
+    }
+  }
+}
+
+fn read_text(file: cli.File) -> Text {
+  io.read_text(file.path()) catch error { fail Refused { message: "{error.unquoted()}" } }
+}
+
+fn refusal(file: cli.File, problem: Problem) -> Refused {
+  line = if problem.line_number is some(number) { ":{number}" } else { "" }
+  Refused { message: "{file.text()}{line}: {problem.message}" }
+}

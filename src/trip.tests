@@ -1,0 +1,40 @@
+import decoding/layout { Payload }
+import formats/lines { Problem }
+
+// Returns the definition of a signal that is one whole byte of a frame.
+fn byte_signal(name: Str, frame: Int, byte: Int, faults: Str) -> Text {
+  place = "frame 0x{frame}\nstart {byte * 8}\nlength 8\norder little"
+  "signal {name}\n{place}\nsigned no\nfactor 1\noffset 0\ngap 2s\n{faults}\n"
+}
+
+// Each record is a second, a frame and a payload.
+fn scan(signals: Str, records: [(Int, FrameId, List<u8>)]) -> List<Text> {
+  var trip = Trip(definitions.parse("numbering lsb0\n{signals}"))
+  for index, (second, frame, bytes) in records {
+    var payload = Payload { bytes: [0; 8], size: bytes.size }
+    for at, byte in bytes { payload.bytes[at] = byte }
+    trip.add(Record { line_number: index + 1, at: Moment.epoch() + second * 1s, frame, payload })
+  }
+
+  trip.findings("T1").map(found => "{found.signal} {found.limit.condition}: {found.fault.peak}")
+}
+
+test "each signal of a frame, and each of its limits, is judged by itself" {
+  signals = byte_signal("a", 1, 0, "fault above 10 for 3s\nfault above 20 for 1s")
+    + byte_signal("b", 1, 1, "fault below 5 for 1s")
+  expect scan(signals, [(0, 1, [11, 1]), (2, 1, [25, 2]), (4, 1, [30, 9])])
+    == ["a above 10: 30", "a above 20: 30", "b below 5: 1"]
+}
+
+test "records of other frames neither end a fault nor fill its gaps" {
+  signals = byte_signal("a", 1, 0, "fault above 10 for 1s") + byte_signal("b", 2, 0, "")
+  expect scan(signals, [(0, 1, [11]), (1, 2, [0]), (1, 3, []), (2, 1, [12])]) == ["a above 10: 12"]
+  expect scan(signals, [(0, 1, [11]), (2, 2, [99]), (4, 1, [12])]).is_empty()
+}
+
+test "a short record is rejected even for a signal with no limits" {
+  expect scan(byte_signal("a", 1, 1, ""), [(0, 1, [1, 2]), (1, 1, [1])]) fails Problem {
+    line_number: some(2),
+    ..,
+  }
+}

@@ -7,3 +7,4 @@ limits src/main.stet
 folder src/decoding restricted
 folder src/faults restricted
 folder src/formats restricted
+folder src/mailing trusted

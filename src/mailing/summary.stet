@@ -1,0 +1,62 @@
+// Decides which faults go to which mechanic, and words the mail.
+pub module
+
+import smtp { Address }
+import time
+import faults/finding { Finding }
+
+pub data Summary { mechanic: Address, findings: List<Finding> }
+
+// Returns a summary for each mechanic who has a fault to hear of.
+pub fn summarize(findings: [Finding], mechanics: Map<Text, Address>) -> List<Summary> {
+  require every finding in findings { mechanics.has(finding.vehicle) }
+
+  // A log that is given twice would otherwise list its faults twice.
+  distinct = Set.of(findings).keys()
+  ordered =
+    distinct.sorted_by(finding => (finding.vehicle[..], finding.fault.first, finding.signal[..]))
+
+  var summaries = List<Summary>()
+  for finding in ordered {
+    mechanic = mechanics.get(finding.vehicle) else panic("every vehicle has a mechanic")
+    match summaries.find_where(summary => summary.mechanic.as_str() == mechanic.as_str()) {
+      some(index) => summaries[index].findings.push(finding)
+      none => summaries.push(Summary { mechanic, findings: [finding] })
+    }
+  }
+
+  summaries
+}
+
+pub fn Summary.vehicles(self) -> List<Text> {
+  Set.of(@findings.map(finding => finding.vehicle)).keys()
+}
+
+pub fn Summary.subject(self) -> Text {
+  vehicles = @vehicles()
+  which = if vehicles is [only] { only } else { "{vehicles.size} vehicles" }
+  "{@findings.size.with_noun("sustained fault", "sustained faults")} on {which}"
+}
+
+pub fn Summary.body(self) -> Text {
+  var sections = List<Text>()
+  for vehicle, findings in @findings.group_by(finding => finding.vehicle) {
+    sections.push("{vehicle}\n{findings.map(describe).join("")}")
+  }
+
+  sections.join("\n")
+}
+
+fn describe(finding: Finding) -> Text {
+  Finding { signal, unit, limit, fault, .. } = finding
+  suffix = if unit is some(name) { " {name}" } else { "" }
+  allowed = time.format_duration(limit.duration)
+  lasted = time.format_duration(fault.last - fault.first)
+  """
+    - {signal} was {limit.condition}{suffix} for {lasted} ({allowed} allowed)
+        first: {fault.first}
+        last:  {fault.last}
+        peak:  {fault.peak.with_unit(unit)}
+
+    """
+}

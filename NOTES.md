@@ -21,5 +21,5 @@
 4. No fault is missed: each such stretch is reported once, with its real first and last timestamp
    and its peak.
 5. A mechanic gets one mail, with all the faults of their own vehicles and nobody else's.
-6. Nothing is mailed in a dry run, or if any input was refused.
+6. Nothing is mailed by a preview, or if any input was refused.
 7. A mail that the relay didn't accept is never reported as sent.

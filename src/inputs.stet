@@ -1,9 +1,11 @@
 // Reads the input files, and words what is wrong with one for the user.
 import cli
 import io
+import smtp { Address }
 import formats/definitions { Signal }
+import formats/fleet
 import formats/lines { Problem }
-import formats/trip_log { Record }
+import formats/trip_log { Overview, Record }
 
 pub data Refused { message: Text }
 
@@ -12,8 +14,13 @@ pub fn read_signals(file: cli.File) -> List<Signal> {
   definitions.parse(text) catch problem { fail refusal(file, problem) }
 }
 
-// Passes each record to `handle`, and then returns the name of the log's vehicle.
-pub fn read_log(file: cli.File, handle: fn(Record) fails Problem) -> Text {
+pub fn read_fleet(file: cli.File) -> Map<Text, Address> {
+  text = read_text(file)
+  fleet.parse(text) catch problem { fail refusal(file, problem) }
+}
+
+// Passes each record to `handle`, in the order of the file.
+pub fn read_log(file: cli.File, handle: fn(Record) fails Problem) -> Overview {
   var parser = trip_log.Parser.new()
   {
     io.reader(file.path()).each_line(line => {

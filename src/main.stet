@@ -1,18 +1,29 @@
 // The faultmail command: its options, and its exit codes.
 import cli
-import system
+import mailing/summary { Summary }
 import ./inputs
+import ./messages { complain }
+import ./survey
 
 // Decodes sensor signals from trip logs, and mails sustained faults to mechanics.
 type Command =
   | decode(log: cli.File, Decode)  // print every signal's values in one log
+  | preview(logs: Logs, Preview)   // print the mails that would be sent
+
+type Logs = List<cli.File> where it.size > 0, "name at least one log"
 
 data Decode {
   signals: cli.File,  // the definition file
 }
 
+data Preview {
+  signals: cli.File,  // the definition file
+  fleet: cli.File,    // each vehicle's mechanic
+}
+
 Command is cli.Cli
 Decode is cli.Cli { signals as "--signals FILE" }
+Preview is cli.Cli { signals as "--signals FILE", fleet as "--fleet FILE" }
 
 const input_refused: u8 = 2
 
@@ -28,13 +39,31 @@ fn decode(log: cli.File, options: Decode) -> u8 {
   0
 }
 
-fn complain(message: Str) { Log.line("faultmail: {system.unquoted_line(message)}") }
+fn preview(logs: Logs, options: Preview) -> u8 {
+  for summary in find_summaries(options.signals, options.fleet, logs) {
+    Console.print(
+      "To: {summary.mechanic.as_str()}\nSubject: {summary.subject()}\n\n{summary.body()}"
+    )
+  }
+
+  0
+}
+
+fn find_summaries(signals: cli.File, fleet: cli.File, logs: Logs) -> List<Summary> {
+  summaries = survey.run(inputs.read_signals(signals), inputs.read_fleet(fleet), logs)
+  if summaries.is_empty() {
+    Console.print("No sustained faults, so there is nothing to mail.")
+  }
+
+  summaries
+}
 
 fn main() -> u8 {
   command = cli.read<Command>("faultmail") catch e { return cli.report(e) }
   {
     match command {
       :decode(log, options) => decode(log, options)
+      :preview(logs, options) => preview(logs, options)
     }
   } catch refused {
     complain(refused.message)

@@ -33,8 +33,48 @@ fn log_of(vehicle: Str, payloads: [Str]) -> Text {
   log
 }
 
+// These are 106, 112 and 107 °C with no current, and then 90 °C.
+const overheating: [Str] = ["920000", "980000", "930000", "820000"]
+
+fn files() -> List<(Text, Text)> {
+  [
+    ("signals", signals),
+    ("fleet", "T1 ann@a.test\nT2 bo@a.test\nT3 ann@a.test\n"),
+    ("hot", log_of("T1", overheating)),
+    ("drained", log_of("T2", ["820C4A", "820BFF"])),
+    ("healthy", log_of("T3", ["820000", "980000", "980000", "820000"])),
+  ]
+}
+
+fn run_preview(logs: Str) -> CommandResult {
+  run_command("preview --signals signals --fleet fleet {logs}")
+}
+
+const hot_body = """
+  T1
+  - coolant was above 105 °C for 20s (15s allowed)
+      first: 2027-01-05T08:00:00.000Z
+      last:  2027-01-05T08:00:20.000Z
+      peak:  112 °C
+
+  """
+
+const drained_body = """
+  T2
+  - current was outside -50 to 50 for 10s (5s allowed)
+      first: 2027-01-05T08:00:00.000Z
+      last:  2027-01-05T08:00:10.000Z
+      peak:  -102.5
+
+  """
+
+const no_faults = "No sustained faults, so there is nothing to mail.\n"
+
 fn with_tool(scene: fn()) {
-  scenarios.run(main, autostart: false, files: [("signals", signals)], scene)
+  scenarios.run(main, autostart: false, () => {
+    for (name, text) in files() { write_file(name, text) }
+    scene()
+  })
 }
 
 fn refused(message: Str) -> CommandResult {
@@ -66,5 +106,53 @@ test "a refused file is named, with its line" with scenarios {
       == refused("short:1: the file has to begin with `numbering lsb0` or `numbering msb0`")
     expect run_command("decode --signals signals x") == refused("x: no such file or folder")
     expect run_command("decode --signals x short") == refused("x: no such file or folder")
+  })
+}
+
+test "preview prints a mail for each mechanic with faults" with scenarios {
+  with_tool(() => {
+    expect run_preview("drained healthy hot hot") == CommandResult {
+      stdout: "To: ann@a.test\nSubject: 1 sustained fault on T1\n\n{hot_body}\n"
+        + "To: bo@a.test\nSubject: 1 sustained fault on T2\n\n{drained_body}\n",
+    }
+
+    expect run_preview("healthy") == CommandResult { stdout: no_faults }
+    expect run_preview("").exit_code == 2
+  })
+}
+
+test "a fault doesn't carry over from one log to another" with scenarios {
+  with_tool(() => {
+    write_file("a", log_of("T1", overheating[..2]))
+    write_file("b", "vehicle {each("T1", "T2")}\n2027-01-05T08:00:20Z 100 930000")
+    expect run_preview("a b") == CommandResult { stdout: no_faults }
+  })
+}
+
+test "every refused log is named" with scenarios {
+  with_tool(() => {
+    write_file("stranger", log_of("T9", []))
+    write_file("cut", log_of("T1", ["920000", "92"]))
+    write_file("empty", "")
+    expect run_preview("stranger hot cut empty") == CommandResult {
+      exit_code: 2,
+      stderr: """
+        faultmail: stranger: vehicle T9 isn't in the fleet file
+        faultmail: cut:3: signal current runs past the payload: it needs 3 bytes, and this record has 1
+        faultmail: empty: the log is empty
+        faultmail: 3 logs were refused, so nothing is mailed
+
+        """,
+    }
+  })
+}
+
+test "a signal that no log has gets a warning" with scenarios {
+  with_tool(() => {
+    write_file("signals", signals.replace("0x100\n  start 0", "0x101\n  start 0"))
+    expect run_preview("hot") == CommandResult {
+      stdout: no_faults,
+      stderr: "faultmail: warning: signal coolant wasn't checked, since no log has its frame\n",
+    }
   })
 }

@@ -12,6 +12,9 @@ pub type FrameId = u32
 
 pub data Record { line_number: Int, at: Moment, frame: FrameId, payload: Payload }
 
+// What is known of a log once all of it has been read.
+pub data Overview { vehicle: Text, frames: List<FrameId> }
+
 pub type Parser {
   line_number: Int = 0,
   vehicle: Text? = none,
@@ -42,9 +45,9 @@ pub fn Parser.read_line(edit self, line: [u8]) -> Record? fails Problem {
   record
 }
 
-// Returns the name of the log's vehicle. Call it after the last line.
-pub fn Parser.finish(self) -> Text fails Problem {
-  @vehicle else fail Problem { line_number: none, message: "the log is empty" }
+pub fn Parser.finish(self) -> Overview fails Problem {
+  vehicle = @vehicle else fail Problem { line_number: none, message: "the log is empty" }
+  Overview { vehicle, frames: @latest.keys() }
 }
 
 fn Parser.problem(self, message: Str) -> Problem { Problem { line_number: @line_number, message } }

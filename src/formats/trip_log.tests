@@ -6,7 +6,7 @@ fn read_log(text: Str) -> (Text, List<Record>) fails Problem {
     if parser.read_line(line) is some(record) { records.push(record) }
   }
 
-  (parser.finish(), records)
+  (parser.finish().vehicle, records)
 }
 
 test "a log has a vehicle, and then records" {

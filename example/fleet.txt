@@ -1,0 +1,3 @@
+# vehicle  mechanic
+TRUCK-12   ann@example.com
+TRUCK-15   bo@example.com

@@ -1,7 +1,9 @@
 // The faultmail command: its options, and its exit codes.
 import cli
+import smtp { Address }
+import mailing/delivery
 import mailing/summary { Summary }
-import ./inputs
+import ./inputs { Refused }
 import ./messages { complain }
 import ./survey
 
@@ -9,6 +11,7 @@ import ./survey
 type Command =
   | decode(log: cli.File, Decode)  // print every signal's values in one log
   | preview(logs: Logs, Preview)   // print the mails that would be sent
+  | send(logs: Logs, Send)         // mail them, through the relay at $SMTP (HOST:PORT)
 
 type Logs = List<cli.File> where it.size > 0, "name at least one log"
 
@@ -21,10 +24,22 @@ data Preview {
   fleet: cli.File,    // each vehicle's mechanic
 }
 
+data Send {
+  signals: cli.File,  // the definition file
+  fleet: cli.File,    // each vehicle's mechanic
+  from: Text,         // the sender's address
+  no_tls: Bool,       // use a relay on this machine that has no TLS
+}
+
 Command is cli.Cli
 Decode is cli.Cli { signals as "--signals FILE" }
 Preview is cli.Cli { signals as "--signals FILE", fleet as "--fleet FILE" }
 
+Send is cli.Cli {
+  signals as "--signals FILE", fleet as "--fleet FILE", from as "--from ADDRESS"
+}
+
+const mail_failed: u8 = 1
 const input_refused: u8 = 2
 
 fn decode(log: cli.File, options: Decode) -> u8 {
@@ -49,6 +64,36 @@ fn preview(logs: Logs, options: Preview) -> u8 {
   0
 }
 
+fn send(logs: Logs, options: Send) -> u8 {
+  // These come first, so that a mistake in them doesn't wait for the logs to be read.
+  sender = Address.parse(options.from)
+    else fail Refused { message: "--from isn't an email address" }
+  relay = delivery.relay_from_settings(not options.no_tls) catch e {
+    fail Refused { message: "{e}" }
+  }
+
+  var exit_code: u8 = 0
+  delivery.deliver(
+    relay,
+    sender,
+    find_summaries(options.signals, options.fleet, logs),
+    (summary, outcome) => {
+      (mechanic, vehicles) = (summary.mechanic.as_str(), summary.vehicles().join(", "))
+      match outcome {
+        :accepted => Console.print("Mailed {mechanic}: {summary.subject()}")
+        :not_sent(reason) => complain("{mechanic} wasn't mailed about {vehicles}: {reason}")
+        :unknown => complain(
+          "{mechanic} may not have been mailed about {vehicles}: the relay didn't confirm it"
+        )
+      }
+
+      if outcome is not :accepted { exit_code = mail_failed }
+    },
+  )
+
+  exit_code
+}
+
 fn find_summaries(signals: cli.File, fleet: cli.File, logs: Logs) -> List<Summary> {
   summaries = survey.run(inputs.read_signals(signals), inputs.read_fleet(fleet), logs)
   if summaries.is_empty() {
@@ -64,6 +109,7 @@ fn main() -> u8 {
     match command {
       :decode(log, options) => decode(log, options)
       :preview(logs, options) => preview(logs, options)
+      :send(logs, options) => send(logs, options)
     }
   } catch refused {
     complain(refused.message)

@@ -1,5 +1,8 @@
 // These tests run the real main on a simulated machine.
-import server/scenarios { CommandResult, run_command, write_file }
+import server/scenarios {
+  Behavior, CommandResult, checkpoint, mail_relay_address, run_command, set_certificate_problem,
+  set_peer, set_peer_behavior, write_file,
+}
 
 const signals = """
   numbering lsb0
@@ -50,6 +53,10 @@ fn run_preview(logs: Str) -> CommandResult {
   run_command("preview --signals signals --fleet fleet {logs}")
 }
 
+fn run_send(logs: Str) -> CommandResult {
+  run_command("send --signals signals --fleet fleet --from depot@a.test {logs}")
+}
+
 const hot_body = """
   T1
   - coolant was above 105 °C for 20s (15s allowed)
@@ -71,7 +78,7 @@ const drained_body = """
 const no_faults = "No sustained faults, so there is nothing to mail.\n"
 
 fn with_tool(scene: fn()) {
-  scenarios.run(main, autostart: false, () => {
+  scenarios.run(main, autostart: false, settings: ["SMTP={mail_relay_address("relay")}"], () => {
     for (name, text) in files() { write_file(name, text) }
     scene()
   })
@@ -154,5 +161,91 @@ test "a signal that no log has gets a warning" with scenarios {
       stdout: no_faults,
       stderr: "faultmail: warning: signal coolant wasn't checked, since no log has its frame\n",
     }
+  })
+}
+
+test "send mails each mechanic their own faults, once" with scenarios {
+  with_tool(() => {
+    write_file("hot3", log_of("T3", overheating))
+    since = checkpoint()
+    expect run_send("hot3 drained hot") == CommandResult {
+      stdout: "Mailed ann@a.test: 2 sustained faults on 2 vehicles\nMailed bo@a.test: 1 sustained fault on T2\n",
+    }
+
+    expect since.outgoing_calls("MAIL").size == 2
+    to_ann = since.outgoing_calls("MAIL ann@a.test")[0]
+    expect to_ann.header("from") == "depot@a.test"
+    expect to_ann.header("subject") == "2 sustained faults on 2 vehicles"
+    expect to_ann.body.lines() == "{hot_body}\n{hot_body.replace("T1", "T3")}".lines()
+    expect since.outgoing_calls("MAIL bo@a.test")[0].body.lines() == drained_body.lines()
+  })
+}
+
+test "nothing is mailed by a preview, without faults, or if any input is refused" with scenarios {
+  with_tool(() => {
+    since = checkpoint()
+    expect run_preview("hot").exit_code == 0
+    expect run_send("healthy") == CommandResult { stdout: no_faults }
+    expect run_send("hot missing").exit_code == 2
+    expect run_command("send --signals signals --fleet fleet --from depot hot")
+      == refused("--from isn't an email address")
+    expect since.outgoing_calls("MAIL").is_empty()
+
+    expect run_send("hot").exit_code == 0
+    expect since.outgoing_calls("MAIL").size == 1
+  })
+}
+
+test "one refused address doesn't hold up the other mechanics" with scenarios {
+  with_tool(() => {
+    set_peer_behavior("relay", Behavior { response: :status(550), path: "ann@a.test" })
+    result = run_send("hot drained")
+    expect result.exit_code == 1 and result.stdout == "Mailed bo@a.test: 1 sustained fault on T2\n"
+    expect result.stderr.starts_with(
+      "faultmail: ann@a.test wasn't mailed about T1: the relay answered 550"
+    )
+  })
+}
+
+test "a relay that is down leaves every mechanic named as not mailed" with scenarios {
+  with_tool(() => {
+    set_peer("relay", :down)
+    expect run_send("hot drained") == CommandResult {
+      exit_code: 1,
+      stderr: "faultmail: ann@a.test wasn't mailed about T1: connection refused\n"
+        + "faultmail: bo@a.test wasn't mailed about T2: connection refused\n",
+    }
+  })
+}
+
+test "a relay with a bad certificate gets no mail" with scenarios {
+  with_tool(() => {
+    set_certificate_problem("relay", :wrong_host)
+    since = checkpoint()
+    expect run_send("hot") == CommandResult {
+      exit_code: 1,
+      stderr: "faultmail: ann@a.test wasn't mailed about T1: "
+        + "the peer's certificate doesn't have this host among its alternative names\n",
+    }
+
+    expect since.outgoing_calls("MAIL").is_empty()
+  })
+}
+
+test "a mail that the relay doesn't confirm isn't called sent" with scenarios {
+  with_tool(() => {
+    set_peer("relay", :drop)
+    expect run_send("hot") == CommandResult {
+      exit_code: 1,
+      stderr: "faultmail: ann@a.test may not have been mailed about T1: the relay didn't confirm it\n",
+    }
+  })
+}
+
+test "the relay has to be set" with scenarios {
+  settings: List<Str> = each([], ["SMTP=log"], ["SMTP=nowhere"])
+  scenarios.run(main, autostart: false, settings: settings, () => {
+    result = run_send("hot")
+    expect result.exit_code == 2 and result.stderr.contains("SMTP")
   })
 }

@@ -1,0 +1,72 @@
+// Hands summaries to an SMTP relay.
+pub module
+
+import settings
+import smtp { Address, Mail, Mailbox }
+import server/mail { Receipt, Relay, Session }
+import ./summary { Summary }
+
+// `unknown` means that the relay had the whole mail, but didn't say whether it took it.
+pub type Outcome = accepted | not_sent(reason: Text) | unknown
+
+// Returns the relay that the SMTP setting names. One without TLS has to be on this machine.
+pub fn relay_from_settings(uses_tls: Bool) -> Relay {
+  // The library would print each mail, and report it as accepted.
+  if settings.text("SMTP") is some(address) and address == "log" {
+    fail settings.invalid("SMTP", "expected HOST:PORT. To print the mails, use `faultmail preview`")
+  }
+
+  relay = if uses_tls { mail.relay("SMTP") } else { mail.relay_plain("SMTP") }
+  if settings.has("SMTP_LOGIN") { relay.with_login_from_env("SMTP_LOGIN") } else { relay }
+}
+
+// Makes one attempt at each summary, and passes on its outcome at once. There are no retries, since
+// the user is there to decide, and a second try could deliver a mail twice.
+pub fn deliver(relay: Relay, sender: Address, summaries: [Summary], report: fn(Summary, Outcome)) {
+  var session = mail.new_session(relay, mail.Options {})
+
+  // Once the relay itself is at fault, more attempts would only wait again or lock the login out.
+  var relay_problem: Text? = none
+  for summary in summaries {
+    if relay_problem is some(reason) {
+      report(summary, :not_sent(reason))
+      continue
+    }
+
+    outcome: Outcome = match session.send(compose(sender, summary)) {
+      :accepted(_) => :accepted
+      :outcome_unknown(_) => :unknown
+      :partly_accepted(_) => panic("a mail has one recipient")
+      :rejected(receipt) | :retry(receipt) => {
+        if receipt.is_server_fault { relay_problem = explain(receipt) }
+        :not_sent(explain(receipt))
+      }
+    }
+
+    report(summary, outcome)
+  }
+
+  session.close()
+}
+
+fn compose(sender: Address, summary: Summary) -> Mail {
+  Mail {
+    sender: Mailbox { name: "", address: sender },
+    to: [Mailbox { name: "", address: summary.mechanic }],
+    subject: summary.subject(),
+    text: summary.body(),
+  }
+}
+
+fn explain(receipt: Receipt) -> Text {
+  if receipt.connect_error is some(error) { return "{error}" }
+  if receipt.code != 0 {
+    return "the relay answered {receipt.code} {receipt.message}".trim_end()
+  }
+
+  match receipt.stage {
+    :invalid => receipt.message
+    :tls => "the relay doesn't offer TLS"
+    else => "the relay broke off at the {receipt.stage.name} step"
+  }
+}

@@ -60,13 +60,14 @@ fn compose(sender: Address, summary: Summary) -> Mail {
 
 fn explain(receipt: Receipt) -> Text {
   if receipt.connect_error is some(error) { return "{error}" }
-  if receipt.code != 0 {
-    return "the relay answered {receipt.code} {receipt.message}".trim_end()
+  if receipt.code >= 400 {
+    return "the relay answered {receipt.code} {receipt.message.words().list().join(" ")}".trim_end()
   }
 
   match receipt.stage {
     :invalid => receipt.message
-    :tls => "the relay doesn't offer TLS"
-    else => "the relay broke off at the {receipt.stage.name} step"
+    // The relay's hello was in order, so what failed is the check of what it offers.
+    :hello if receipt.code == 250 => "the relay doesn't offer TLS, or a way to sign in"
+    else => "the exchange with the relay failed at the {receipt.stage.name} step"
   }
 }

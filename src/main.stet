@@ -39,6 +39,10 @@ Send is cli.Cli {
   signals as "--signals FILE", fleet as "--fleet FILE", from as "--from ADDRESS"
 }
 
+// Nothing is mailed until all of the input has been read and accepted.
+claim before delivery.deliver(_, _, _, _) { survey.run returned _ }
+claim never uses network except [delivery.deliver]
+
 const mail_failed: u8 = 1
 const input_refused: u8 = 2
 
@@ -55,6 +59,8 @@ fn decode(log: cli.File, options: Decode) -> u8 {
 }
 
 fn preview(logs: Logs, options: Preview) -> u8 {
+  claim never uses network
+
   for summary in find_summaries(options.signals, options.fleet, logs) {
     Console.print(
       "To: {summary.mechanic.as_str()}\nSubject: {summary.subject()}\n\n{summary.body()}"

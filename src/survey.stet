@@ -14,6 +14,8 @@ data Scan { findings: List<Finding>, frames: List<FrameId> }
 // Fails if any log is refused, so that the run can be repeated without mailing anyone twice. The
 // other logs are still read, so that one run names all the bad ones.
 pub fn run(signals: [Signal], mechanics: Map<Text, Address>, logs: [cli.File]) -> List<Summary> {
+  claim if succeeds { scan_log never failed and scan_log.calls.size == logs.size }
+
   var findings = List<Finding>(), frames = Set<FrameId>(), refused_count = 0
   for log in logs {
     scan = scan_log(log, signals, mechanics) catch refused {

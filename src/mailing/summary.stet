@@ -7,9 +7,32 @@ import faults/finding { Finding }
 
 pub data Summary { mechanic: Address, findings: List<Finding> }
 
+// Every finding is in a summary for its vehicle's mechanic, and summaries have nothing else. No
+// summary is empty, and no mechanic has two.
+spec fn is_routed(
+  summaries: [Summary],
+  findings: [Finding],
+  mechanics: Map<Text, Address>,
+) -> Bool {
+  (every finding in findings {
+    any summary in summaries { summary.findings.has(finding) }
+  })
+    and (every summary in summaries {
+      summary.findings.size > 0 and every finding in summary.findings {
+        findings.has(finding) and is_mechanic_of(summary.mechanic, finding.vehicle, mechanics)
+      }
+    })
+    and summaries.all_distinct(summary => summary.mechanic.as_str())
+}
+
+spec fn is_mechanic_of(address: Address, vehicle: Text, mechanics: Map<Text, Address>) -> Bool {
+  mechanics.get(vehicle) is some(listed) and listed.as_str() == address.as_str()
+}
+
 // Returns a summary for each mechanic who has a fault to hear of.
 pub fn summarize(findings: [Finding], mechanics: Map<Text, Address>) -> List<Summary> {
   require every finding in findings { mechanics.has(finding.vehicle) }
+  claim is_routed(result, findings, mechanics)
 
   // A log that is given twice would otherwise list its faults twice.
   distinct = Set.of(findings).keys()
@@ -17,7 +40,9 @@ pub fn summarize(findings: [Finding], mechanics: Map<Text, Address>) -> List<Sum
     distinct.sorted_by(finding => (finding.vehicle[..], finding.fault.first, finding.signal[..]))
 
   var summaries = List<Summary>()
-  for finding in ordered {
+  for at, finding in ordered {
+    invariant is_routed(summaries, ordered[..at], mechanics)
+
     mechanic = mechanics.get(finding.vehicle) else panic("every vehicle has a mechanic")
     match summaries.find_where(summary => summary.mechanic.as_str() == mechanic.as_str()) {
       some(index) => summaries[index].findings.push(finding)

@@ -22,6 +22,10 @@ spec fn fits(raw: i128, factor: Value, offset: Value) -> Bool {
 
 pub fn Decoder.new(layout: Layout, factor: Value, offset: Value) -> Decoder fails Unusable {
   claim (fails :past_payload) == (layout.bytes_needed() > max_payload_bytes)
+  claim if fails :too_large {
+    not fits(layout.min_raw(), factor, offset) or not fits(layout.max_raw(), factor, offset)
+  }
+
   claim if succeeds {
     result.layout == layout and result.factor == factor and result.offset == offset
   }

@@ -100,6 +100,11 @@ pub fn Layout.read(self, payload: Payload) -> i128? {
     }
   }
 
+  claim if result is some(raw) {
+    half = i128(1) << (@length - 1)
+    if @is_signed { -half <= raw < half } else { 0 <= raw < 2 * half }
+  }
+
   claim if result is some(raw) { @min_raw() <= raw <= @max_raw() }
 
   if @bytes_needed() > payload.size { return none }

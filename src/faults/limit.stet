@@ -21,6 +21,18 @@ pub fn Condition.excess(self, value: Value) -> i128 {
   }
 }
 
+// Peaks are chosen by `excess`, so a fault's peak is never milder than another of its values.
+pub proof fn further_out_has_more_excess(condition: Condition, mild: Value, severe: Value) {
+  claim if match condition {
+    :above(_) => mild.units < severe.units
+    :below(_) => severe.units < mild.units
+    :outside(low, high) => low.units <= high.units
+      and (high.units < mild.units < severe.units or severe.units < mild.units < low.units)
+  } {
+    condition.excess(mild) < condition.excess(severe)
+  }
+}
+
 pub fn Condition.is_met_by(self, value: Value) -> Bool {
   claim result == match self {
     :above(high) => value.units > high.units

@@ -23,3 +23,23 @@
 5. A mechanic gets one mail, with all the faults of their own vehicles and nobody else's.
 6. Nothing is mailed by a preview, or if any input was refused.
 7. A mail that the relay didn't accept is never reported as sent.
+
+## Other rules that a user would notice
+- A mechanic whose vehicles had no faults gets no mail.
+- Nothing is remembered between runs, so sending the same logs again mails the same faults again.
+- Within a run, a fault that two logs both have is listed once, if its times and peak are the same.
+- A mail lists its vehicles by name, and each one's faults by their first timestamp.
+- A fault that is still going on when its log ends is reported up to its last sample.
+- Of two values that are equally far out of range, the earlier is the peak.
+- Each `fault` line is judged by itself, so one stretch can be reported under two limits. A value
+  that jumps from too high to too low stays in one fault only under `outside`.
+- A log is refused if it's empty, has a damaged line, names a vehicle that isn't in the fleet file,
+  or has a record that is older than the last one of the same frame. Equal timestamps are allowed.
+  The first problem of each refused log is reported.
+- Timestamps and durations are kept to the microsecond, and anything finer is dropped.
+- Records of frames that no signal uses are passed over. A signal with fault limits whose frame is in
+  none of the logs gets a warning, which doesn't change the exit code.
+- `decode` prints as it reads, so it has printed the earlier values when it refuses a line.
+- Addresses that differ only in the case of their domain are one mechanic. Addresses are ASCII.
+- Each mail is tried once. A refused mail doesn't hold up the rest, but once the relay itself fails,
+  as when it's down or refuses the login, the rest are reported as not mailed without being tried.

@@ -242,10 +242,17 @@ test "a mail that the relay doesn't confirm isn't called sent" with scenarios {
   })
 }
 
-test "the relay has to be set" with scenarios {
+test "the relay has to be a host and a port" with scenarios {
   settings: List<Str> = each([], ["SMTP=log"], ["SMTP=nowhere"])
   scenarios.run(main, autostart: false, settings: settings, () => {
     result = run_send("hot")
-    expect result.exit_code == 2 and result.stderr.contains("SMTP")
+    expect result.exit_code == 2 and result.stderr.starts_with("faultmail: SMTP")
+  })
+}
+
+test "a relay without TLS has to be on this machine" with scenarios {
+  scenarios.run(main, autostart: false, settings: ["SMTP=mail.a.test:25"], () => {
+    expect run_send("--no-tls hot")
+      == refused("SMTP: a relay without TLS has to be on this machine")
   })
 }

@@ -1,6 +1,7 @@
 // Hands summaries to an SMTP relay.
 pub module
 
+import net
 import settings
 import smtp { Address, Mail, Mailbox }
 import server/mail { Receipt, Relay, Session }
@@ -11,9 +12,11 @@ pub type Outcome = accepted | not_sent(reason: Text) | unknown
 
 // Returns the relay that the SMTP setting names. One without TLS has to be on this machine.
 pub fn relay_from_settings(uses_tls: Bool) -> Relay {
-  // The library would print each mail, and report it as accepted.
-  if settings.text("SMTP") is some(address) and address == "log" {
-    fail settings.invalid("SMTP", "expected HOST:PORT. To print the mails, use `faultmail preview`")
+  // The library's own messages are for programmers. It also takes SMTP=log, which would report
+  // mails as accepted that were only printed.
+  peer = settings.peer("SMTP") else fail settings.invalid("SMTP", "set it to the relay's HOST:PORT")
+  if not uses_tls and not net.is_loopback(peer.host) {
+    fail settings.invalid("SMTP", "a relay without TLS has to be on this machine")
   }
 
   relay = if uses_tls { mail.relay("SMTP") } else { mail.relay_plain("SMTP") }

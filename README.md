@@ -33,6 +33,7 @@ For a relay elsewhere, leave out `--no-tls`, and TLS is required. If it needs a 
 | 0 | It's done, whether or not there were faults. |
 | 1 | A mail wasn't sent, or may not have been. Its vehicles are named, so run `send` again with just their logs. |
 | 2 | An option, a setting or a file was refused. Nothing was mailed. |
+| 101 | Standard output couldn't be written. Some mails may have been sent. |
 
 ## The files
 

@@ -39,6 +39,11 @@ pub fn run(signals: [Signal], mechanics: Map<Text, Address>, logs: [cli.File]) -
 }
 
 fn scan_log(log: cli.File, signals: [Signal], mechanics: Map<Text, Address>) -> Scan {
+  claim if succeeds { inputs.read_log returned _ }
+  claim if succeeds {
+    every finding in result.findings { mechanics.has(finding.vehicle) }
+  }
+
   var trip = Trip(signals)
   overview = inputs.read_log(log, record => trip.add(record))
   if not mechanics.has(overview.vehicle) {

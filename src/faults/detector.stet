@@ -40,10 +40,18 @@ spec fn describes(fault: Fault, limit: Limit, samples: [Sample], span: Span) -> 
   0 <= span.from < span.to <= samples.size
     and fault.first == samples[span.from].at
     and fault.last == samples[span.to - 1].at
-    and (any i in span.from..span.to { samples[i].value == fault.peak })
-    and every i in span.from..span.to {
-      limit.condition.excess(samples[i].value) <= limit.condition.excess(fault.peak)
+    and any i in span.from..span.to {
+      is_peak_at(limit, samples, span, i) and samples[i].value == fault.peak
     }
+}
+
+// No sample of the span is further out of range than this one, and no earlier one is as far.
+spec fn is_peak_at(limit: Limit, samples: [Sample], span: Span, index: Int) -> Bool {
+  require 0 <= span.from <= index < span.to <= samples.size
+
+  excess = limit.condition.excess(samples[index].value)
+  (every i in span.from..index { limit.condition.excess(samples[i].value) < excess })
+    and (every i in index..span.to { limit.condition.excess(samples[i].value) <= excess })
 }
 
 // `faults` describes `spans`, which are all the faults that end before index `end`, once each.

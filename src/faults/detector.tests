@@ -48,7 +48,12 @@ test "the peak of a low fault is its lowest value" {
 test "a value that swings from one side of a range to the other stays out of range" {
   band = Condition.outside(units(10), units(20))
   expect faults_of(band, [(0, 25), (2, 1), (4, 28)]) == [fault(0, 4, 1)]
+}
+
+test "of two values that are equally far out of range, the earlier is the peak" {
+  band = Condition.outside(units(10), units(20))
   expect faults_of(band, [(0, 25), (2, 5), (4, 21)]) == [fault(0, 4, 25)]
+  expect faults_of(band, [(0, 21), (2, 5), (4, 25)]) == [fault(0, 4, 5)]
 }
 
 // Tries every slice of the samples against the spec's words, with 2 to 4 as the range.

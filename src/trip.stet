@@ -1,45 +1,151 @@
 // Runs the records of one trip through every signal's decoder and fault limits.
-import faults/detector { Detector, Sample }
+import decoding/layout { max_payload_bytes }
+import faults/detector { Detector, Sample, is_fault_of }
 import faults/finding { Finding }
 import formats/definitions { Signal }
 import formats/trip_log { FrameId, Record }
 
+// A signal has one sample for each record of its frame, in the order of the log.
+spec fn samples_of(signal: Signal, records: [Record]) -> [Sample] {
+  record = records.last() else return []
+  earlier = samples_of(signal, records[..records.size - 1])
+  if record.frame == signal.frame and signal.decoder.decode(record.payload) is some(value) {
+    earlier + [Sample { at: record.at, value }]
+  } else {
+    earlier
+  }
+}
+
+// The finding names this signal and one of its limits, and the records have that very fault.
+spec fn is_about(finding: Finding, signal: Signal, records: [Record]) -> Bool {
+  opaque
+  finding.signal == signal.name
+    and finding.unit == signal.unit
+    and signal.limits.has(finding.limit)
+    and is_fault_of(finding.fault, finding.limit, samples_of(signal, records))
+}
+
+// The finding is a real fault of one of these signals.
+pub spec fn is_finding_of(finding: Finding, signals: [Signal], records: [Record]) -> Bool {
+  any signal in signals { is_about(finding, signal, records) }
+}
+
 data Watch { signal: Signal, detectors: List<Detector> }
 
-pub type Trip { by_frame: Map<FrameId, List<Watch>> }
+// There's a detector for each limit, and each has had all of the signal's samples.
+spec fn Watch.has_seen(self, records: [Record]) -> Bool {
+  @detectors.size == @signal.limits.size and every at, detector in @detectors {
+    detector.limit == @signal.limits[at] and detector.samples == samples_of(@signal, records)
+  }
+}
+
+pub type Trip {
+  by_frame: Map<FrameId, List<Watch>>,
+  pub readonly signals: ProofOnly<List<Signal>>,
+  pub readonly records: ProofOnly<List<Record>> = proof_only([]),
+}
+  // Every signal is watched under its own frame, and nothing else is.
+  claim every signal in @signals {
+    @by_frame.get(signal.frame) is some(watches) and any watch in watches { watch.signal == signal }
+  }
+  claim every frame, watches in @by_frame {
+    every watch in watches {
+      watch.signal.frame == frame and @signals.has(watch.signal) and watch.has_seen(@records)
+    }
+  }
 
 pub fn Trip.new(signals: [Signal]) -> Trip {
+  claim result.signals == signals and result.records.size == 0
+
   watches =
     signals.map(signal => Watch { signal, detectors: signal.limits.map(limit => Detector(limit)) })
-  Trip { by_frame: watches.group_by(watch => watch.signal.frame) }
+  Trip { by_frame: watches.group_by(watch => watch.signal.frame), signals: proof_only(signals) }
 }
 
 // Fails if the record is too short for any signal of its frame, even one with no fault limits.
 pub fn Trip.add(edit self, record: Record) {
-  edit watches = @by_frame.get(record.frame) else return
-  for edit watch in watches {
-    sample = Sample { at: record.at, value: watch.signal.value_in(record) }
-    for edit detector in watch.detectors { detector.add(sample) }
+  claim fails == any signal in @signals {
+    signal.frame == record.frame and signal.decoder.layout.bytes_needed() > record.payload.size
   }
+
+  claim @records == if succeeds { old @records + [record] } else { old @records }
+  claim @signals == old @signals
+
+  if edit @by_frame.get(record.frame) is some(watches) {
+    // Sizes are checked first, so that a refused record reaches no detector. Most payloads are
+    // full, and then every signal fits.
+    if record.payload.size < max_payload_bytes {
+      for watch in watches { watch.signal.check_size(record) }
+    }
+
+    for edit watch in watches { watch.add(record, @records) }
+  }
+
+  @records = proof_only(@records + [record])
+}
+
+fn Watch.add(edit self, record: Record, earlier: ProofOnly<List<Record>>) {
+  proved require @has_seen(earlier) and record.frame == @signal.frame
+  proved require @signal.decoder.layout.bytes_needed() <= record.payload.size
+  claim @signal == old @signal and @has_seen(earlier + [record])
+
+  value = @signal.decoder.decode(record.payload) else panic("its size was checked")
+  for edit detector in @detectors { detector.add(Sample { at: record.at, value }) }
 }
 
 pub fn Trip.findings(self, vehicle: Str) -> List<Finding> {
+  // No false alarms, and no fault is missed.
+  claim every finding: Finding {
+    result.has(finding)
+      == (finding.vehicle == vehicle and is_finding_of(finding, @signals, @records))
+  }
+
   var findings = List<Finding>()
   for _, watches in @by_frame {
-    for Watch { signal, detectors } in watches {
-      for detector in detectors {
-        for fault in detector.faults_so_far() {
-          findings.push(Finding {
-            vehicle,
-            signal: signal.name,
-            unit: signal.unit,
-            limit: detector.limit,
-            fault,
-          })
+    invariant every finding in findings {
+      finding.vehicle == vehicle and is_finding_of(finding, @signals, @records)
+    }
+
+    invariant every finding: Finding {
+      every signal in @signals {
+        if finding.vehicle == vehicle and is_about(finding, signal, @records) {
+          _rest.has(signal.frame) or findings.has(finding)
         }
       }
     }
+
+    findings.append(findings_of_frame(watches, vehicle, @records))
   }
 
   findings
+}
+
+fn findings_of_frame(
+  watches: [Watch],
+  vehicle: Str,
+  records: ProofOnly<List<Record>>,
+) -> List<Finding> {
+  proved require every watch in watches { watch.has_seen(records) }
+  claim every finding: Finding {
+    result.has(finding)
+      == (finding.vehicle == vehicle
+        and any watch in watches { is_about(finding, watch.signal, records) })
+  }
+
+  watches.flat_map(watch => watch.findings(vehicle, records))
+}
+
+fn Watch.findings(self, vehicle: Str, records: ProofOnly<List<Record>>) -> List<Finding> {
+  proved require @has_seen(records)
+  claim every finding: Finding {
+    result.has(finding) == (finding.vehicle == vehicle and is_about(finding, @signal, records))
+  }
+
+  @detectors.flat_map(detector => detector.faults_so_far().map(fault => Finding {
+    vehicle,
+    signal: @signal.name,
+    unit: @signal.unit,
+    limit: detector.limit,
+    fault,
+  }))
 }

@@ -7,13 +7,17 @@ fn byte_signal(name: Str, frame: Int, byte: Int, faults: Str) -> Text {
   "signal {name}\n{place}\nsigned no\nfactor 1\noffset 0\ngap 2s\n{faults}\n"
 }
 
+fn record_of(second: Int, frame: FrameId, bytes: [u8], line_number: Int = 1) -> Record {
+  var payload = Payload { bytes: [0; 8], size: bytes.size }
+  for at, byte in bytes { payload.bytes[at] = byte }
+  Record { line_number, at: Moment.epoch() + second * 1s, frame, payload }
+}
+
 // Each record is a second, a frame and a payload.
 fn scan(signals: Str, records: [(Int, FrameId, List<u8>)]) -> List<Text> {
   var trip = Trip(definitions.parse("numbering lsb0\n{signals}"))
   for index, (second, frame, bytes) in records {
-    var payload = Payload { bytes: [0; 8], size: bytes.size }
-    for at, byte in bytes { payload.bytes[at] = byte }
-    trip.add(Record { line_number: index + 1, at: Moment.epoch() + second * 1s, frame, payload })
+    trip.add(record_of(second, frame, bytes, index + 1))
   }
 
   trip.findings("T1").map(found => "{found.signal} {found.limit.condition}: {found.fault.peak}")
@@ -37,4 +41,12 @@ test "a short record is rejected even for a signal with no limits" {
     line_number: some(2),
     ..,
   }
+}
+
+test "a refused record isn't a sample, even of a signal that it's long enough for" {
+  signals = byte_signal("a", 1, 0, "fault above 10 for 1s") + byte_signal("b", 1, 1, "")
+  var trip = Trip(definitions.parse("numbering lsb0\n{signals}"))
+  trip.add(record_of(0, 1, [11, 0]))
+  expect trip.add(record_of(2, 1, [12])) fails Problem { .. }
+  expect trip.findings("T1").is_empty()
 }

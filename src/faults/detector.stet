@@ -54,6 +54,13 @@ spec fn is_peak_at(limit: Limit, samples: [Sample], span: Span, index: Int) -> B
     and (every i in index..span.to { limit.condition.excess(samples[i].value) <= excess })
 }
 
+// The fault is one that the samples really have, with its real times and peak.
+pub spec fn is_fault_of(fault: Fault, limit: Limit, samples: [Sample]) -> Bool {
+  any span: Span {
+    is_fault(limit, samples, span) and describes(fault, limit, samples, span)
+  }
+}
+
 // `faults` describes `spans`, which are all the faults that end before index `end`, once each.
 spec fn lists_faults(
   faults: [Fault],
@@ -77,7 +84,7 @@ pub type Detector {
   faults: List<Fault> = [],
 
   // Every sample that was added, and where `open` and `faults` are among them.
-  samples: ProofOnly<List<Sample>> = proof_only([]),
+  pub readonly samples: ProofOnly<List<Sample>> = proof_only([]),
   open_span: ProofOnly<Span> = proof_only(Span { from: 0, to: 0 }),
   spans: ProofOnly<List<Span>> = proof_only([]),
 }
@@ -125,6 +132,7 @@ pub fn Detector.add(edit self, sample: Sample) {
 // Returns the faults in order of time. One that is still going on ends at the latest sample.
 pub fn Detector.faults_so_far(self) -> List<Fault> {
   claim lists_faults(result, @spans_so_far(), @limit, @samples, @samples.size + 1)
+  claim every fault: Fault { result.has(fault) == is_fault_of(fault, @limit, @samples) }
 
   if @open is some(stretch) and is_sustained(stretch, @limit) { return @faults + [stretch] }
   @faults

@@ -16,7 +16,15 @@ pub fn Signal.value_in(self, record: Record) -> Value fails Problem {
   claim fails == (@decoder.layout.bytes_needed() > record.payload.size)
   claim if succeeds { @decoder.decode(record.payload) == result }
 
-  if @decoder.decode(record.payload) is some(value) { return value }
+  @check_size(record)
+  @decoder.decode(record.payload) else panic("its size was checked")
+}
+
+// Fails if the signal's bits run past the record's payload.
+pub fn Signal.check_size(self, record: Record) fails Problem {
+  claim fails == (@decoder.layout.bytes_needed() > record.payload.size)
+
+  if @decoder.layout.bytes_needed() <= record.payload.size { return }
   needed = @decoder.layout.bytes_needed().with_noun("byte", "bytes")
   sizes = "it needs {needed}, and this record has {record.payload.size}"
   fail Problem {

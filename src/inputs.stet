@@ -5,7 +5,7 @@ import smtp { Address }
 import formats/definitions { Signal }
 import formats/fleet
 import formats/lines { Problem }
-import formats/trip_log { Overview, Record }
+import formats/trip_log { Overview, Parser }
 
 pub data Refused { message: Text }
 
@@ -19,21 +19,18 @@ pub fn read_fleet(file: cli.File) -> Map<Text, Address> {
   fleet.parse(text) catch problem { fail refusal(file, problem) }
 }
 
-// Passes each record to `handle`, in the order of the file.
-pub fn read_log(file: cli.File, handle: fn(Record) fails Problem) -> Overview {
-  var parser = trip_log.Parser.new()
-  {
-    io.reader(file.path()).each_line(line => {
-      if parser.read_line(line) is some(record) { handle(record) }
-    })
-
-    parser.finish()
-  } catch e {
+// Passes each line to `handle`, in the order of the file.
+pub fn read_lines(file: cli.File, handle: fn([u8]) fails Problem) {
+  io.reader(file.path()).each_line(line => handle(line)) catch e {
     fail match e {
       Problem(problem) => refusal(file, problem)
       io.Error(error) => Refused { message: "{error.unquoted()}" }
     }
   }
+}
+
+pub fn finish_log(file: cli.File, parser: Parser) -> Overview {
+  parser.finish() catch problem { fail refusal(file, problem) }
 }
 
 fn read_text(file: cli.File) -> Text {

@@ -1,6 +1,7 @@
 // The faultmail command: its options, and its exit codes.
 import cli
 import smtp { Address }
+import formats/trip_log { Parser }
 import mailing/delivery
 import mailing/summary { Summary }
 import ./inputs { Refused }
@@ -48,13 +49,16 @@ const input_refused: u8 = 2
 
 fn decode(log: cli.File, options: Decode) -> u8 {
   by_frame = inputs.read_signals(options.signals).group_by(signal => signal.frame)
-  _ = inputs.read_log(log, record => {
+  var parser = Parser()
+  inputs.read_lines(log, line => {
+    record = parser.read_line(line) else return
     signals = by_frame.get(record.frame) else return
     for signal in signals {
       Console.print("{record.at} {signal.name} {signal.value_in(record).with_unit(signal.unit)}")
     }
   })
 
+  _ = inputs.finish_log(log, parser)
   0
 }
 

@@ -3,7 +3,7 @@ import cli
 import smtp { Address }
 import faults/finding { Finding }
 import formats/definitions { Signal }
-import formats/trip_log { FrameId }
+import formats/trip_log { FrameId, Parser }
 import mailing/summary { Summary, summarize }
 import ./inputs { Refused }
 import ./messages { complain }
@@ -39,13 +39,19 @@ pub fn run(signals: [Signal], mechanics: Map<Text, Address>, logs: [cli.File]) -
 }
 
 fn scan_log(log: cli.File, signals: [Signal], mechanics: Map<Text, Address>) -> Scan {
-  claim if succeeds { inputs.read_log returned _ }
+  claim if succeeds { inputs.read_lines returned _ }
   claim if succeeds {
     every finding in result.findings { mechanics.has(finding.vehicle) }
   }
 
-  var trip = Trip(signals)
-  overview = inputs.read_log(log, record => trip.add(record))
+  var parser = Parser(), trip = Trip(signals)
+  inputs.read_lines(log, line => {
+    invariant trip.records == parser.records and trip.signals == signals
+
+    if parser.read_line(line) is some(record) { trip.add(record) }
+  })
+
+  overview = inputs.finish_log(log, parser)
   if not mechanics.has(overview.vehicle) {
     fail Refused { message: "{log.text()}: vehicle {overview.vehicle} isn't in the fleet file" }
   }

@@ -7,6 +7,10 @@ import formats/trip_log { FrameId, Record }
 
 // A signal has one sample for each record of its frame, in the order of the log.
 spec fn samples_of(signal: Signal, records: [Record]) -> [Sample] {
+  claim every sample in result {
+    any record in records { record.frame == signal.frame and record.at == sample.at }
+  }
+
   record = records.last() else return []
   earlier = samples_of(signal, records[..records.size - 1])
   if record.frame == signal.frame and signal.decoder.decode(record.payload) is some(value) {
@@ -64,6 +68,7 @@ pub fn Trip.new(signals: [Signal]) -> Trip {
 
 // Fails if the record is too short for any signal of its frame, even one with no fault limits.
 pub fn Trip.add(edit self, record: Record) {
+  proved require record.may_follow(@records)
   claim fails == any signal in @signals {
     signal.frame == record.frame and signal.decoder.layout.bytes_needed() > record.payload.size
   }
@@ -85,7 +90,7 @@ pub fn Trip.add(edit self, record: Record) {
 }
 
 fn Watch.add(edit self, record: Record, earlier: ProofOnly<List<Record>>) {
-  proved require @has_seen(earlier) and record.frame == @signal.frame
+  proved require @has_seen(earlier) and record.frame == @signal.frame and record.may_follow(earlier)
   proved require @signal.decoder.layout.bytes_needed() <= record.payload.size
   claim @signal == old @signal and @has_seen(earlier + [record])
 

@@ -10,6 +10,13 @@ pub data Sample { at: Moment, value: Value }
 // was furthest out of range, or the earlier of two that were equally far.
 pub data Fault { first: Moment, last: Moment, peak: Value }
 
+// Time may stand still, but never goes back.
+pub spec fn are_in_order(samples: [Sample]) -> Bool {
+  every later in 0..samples.size {
+    every earlier in 0..later { samples[earlier].at <= samples[later].at }
+  }
+}
+
 // The samples from index `from` up to, but not including, `to`.
 spec data Span { from: Int, to: Int }
 
@@ -78,6 +85,26 @@ spec fn lists_faults(
     }
 }
 
+// Nobody is told that a value was out of range at a time when a sample shows that it wasn't.
+pub proof fn fault_hides_no_good_sample(fault: Fault, limit: Limit, samples: [Sample]) {
+  require are_in_order(samples) and is_fault_of(fault, limit, samples)
+  claim fault.last - fault.first > limit.duration
+  claim limit.condition.is_met_by(fault.peak)
+  claim every sample in samples {
+    if fault.first < sample.at < fault.last { limit.condition.is_met_by(sample.value) }
+  }
+}
+
+// One limit's faults don't overlap, and each begins at its own time. So listing equal faults once
+// never merges two from the same log.
+pub proof fn faults_do_not_overlap(limit: Limit, samples: [Sample], early: Span, late: Span) {
+  require are_in_order(samples)
+  require is_fault(limit, samples, early) and is_fault(limit, samples, late)
+  require early.from <= late.from and early != late
+  claim samples[early.to - 1].at <= samples[late.from].at
+  claim if limit.duration >= 0s { samples[early.from].at < samples[late.from].at }
+}
+
 pub type Detector {
   pub readonly limit: Limit,
   open: Fault? = none,  // The stretch that the latest sample is in, however short it is so far.
@@ -88,6 +115,7 @@ pub type Detector {
   open_span: ProofOnly<Span> = proof_only(Span { from: 0, to: 0 }),
   spans: ProofOnly<List<Span>> = proof_only([]),
 }
+  claim are_in_order(@samples)
   claim lists_faults(@faults, @spans, @limit, @samples, @samples.size)
   claim match @open {
     some(stretch) => @open_span.to == @samples.size
@@ -103,8 +131,8 @@ pub fn Detector.new(limit: Limit) -> Detector {
   Detector { limit }
 }
 
-// The samples have to be added in order of time.
 pub fn Detector.add(edit self, sample: Sample) {
+  proved require every earlier in @samples { earlier.at <= sample.at }
   claim @samples == old @samples + [sample] and @limit == old @limit
 
   Sample { at, value } = sample

@@ -13,21 +13,53 @@ pub type FrameId = u32
 pub data Record { line_number: Int, at: Moment, frame: FrameId, payload: Payload }
 
 // What is known of a log once all of it has been read.
-pub data Overview { vehicle: Text, frames: List<FrameId> }
+pub data Overview { vehicle: Text, frames: List<FrameId>, records: ProofOnly<List<Record>> }
+
+// The record is no older than any of these that has its frame.
+pub spec fn Record.may_follow(self, earlier: [Record]) -> Bool {
+  every record in earlier {
+    if record.frame == @frame { record.at <= @at }
+  }
+}
 
 pub type Parser {
   line_number: Int = 0,
-  vehicle: Text? = none,
+  pub readonly vehicle: Text? = none,
 
   // Only each frame's own records have to be in order, since a logger that listens to several buses
   // may interleave them loosely.
   latest: Map<FrameId, Moment> = Map(),
-}
 
-pub fn Parser.new() -> Parser { Parser {} }
+  pub readonly records: ProofOnly<List<Record>> = proof_only([]),  // All that were returned.
+}
+  claim every record in @records { @latest.get(record.frame) is some(at) and record.at <= at }
+  claim every frame, at in @latest {
+    any record in @records { record.frame == frame and record.at == at }
+  }
+
+pub fn Parser.new() -> Parser {
+  claim result.records.size == 0 and result.vehicle is none
+
+  Parser {}
+}
 
 // Returns the line's record, or none for a line that has no record.
 pub fn Parser.read_line(edit self, line: [u8]) -> Record? fails Problem {
+  claim @records
+    == if succeeds and result is some(record) { old @records + [record] } else { old @records }
+  claim if succeeds and result is some(record) { record.may_follow(old @records) }
+
+  // Once the vehicle is named it never changes, and every line that says something is a record.
+  claim if old @vehicle is not none { @vehicle == old @vehicle }
+  claim if succeeds {
+    (result is none) == (is_ignored(line) or old @vehicle is none)
+  }
+
+  // A record that is in order is never refused.
+  claim if fails and old @vehicle is not none {
+    every Parser.parse_record returned record { not record.may_follow(old @records) }
+  }
+
   @line_number += 1
   if is_ignored(line) { return none }
   if @vehicle is none {
@@ -42,12 +74,16 @@ pub fn Parser.read_line(edit self, line: [u8]) -> Record? fails Problem {
   }
 
   latest = record.at
+  @records = proof_only(@records + [record])
   record
 }
 
 pub fn Parser.finish(self) -> Overview fails Problem {
+  claim fails == (@vehicle is none)
+  claim if succeeds { @vehicle == result.vehicle and result.records == @records }
+
   vehicle = @vehicle else fail Problem { line_number: none, message: "the log is empty" }
-  Overview { vehicle, frames: @latest.keys() }
+  Overview { vehicle, frames: @latest.keys(), records: @records }
 }
 
 fn Parser.problem(self, message: Str) -> Problem { Problem { line_number: @line_number, message } }

@@ -29,7 +29,12 @@ pub fn read_lines(file: cli.File, handle: fn([u8]) fails Problem) {
   }
 }
 
+// Call this once the parser has had all of the file's lines.
 pub fn finish_log(file: cli.File, parser: Parser) -> Overview {
+  claim if succeeds {
+    parser.vehicle == result.vehicle and result.records == parser.records
+  }
+
   parser.finish() catch problem { fail refusal(file, problem) }
 }
 

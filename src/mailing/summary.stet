@@ -7,22 +7,27 @@ import faults/finding { Finding }
 
 pub data Summary { mechanic: Address, findings: List<Finding> }
 
-// Every finding is in a summary for its vehicle's mechanic, and summaries have nothing else. No
-// summary is empty, and no mechanic has two.
-spec fn is_routed(
-  summaries: [Summary],
-  findings: [Finding],
-  mechanics: Map<Text, Address>,
-) -> Bool {
-  (every finding in findings {
-    any summary in summaries { summary.findings.has(finding) }
-  })
-    and (every summary in summaries {
-      summary.findings.size > 0 and every finding in summary.findings {
-        findings.has(finding) and is_mechanic_of(summary.mechanic, finding.vehicle, mechanics)
+// Every finding is in a summary, and summaries have nothing else.
+spec fn has_just(summaries: [Summary], findings: [Finding]) -> Bool {
+  (every finding in findings { is_listed(finding, summaries) }) and every summary in summaries {
+    every finding in summary.findings { findings.has(finding) }
+  }
+}
+
+pub spec fn is_listed(finding: Finding, summaries: [Summary]) -> Bool {
+  any summary in summaries { summary.findings.has(finding) }
+}
+
+// A summary only has findings of its mechanic's own vehicles, and has each once. No summary is
+// empty, and no mechanic has two.
+pub spec fn is_routed(summaries: [Summary], mechanics: Map<Text, Address>) -> Bool {
+  (every summary in summaries {
+    summary.findings.size > 0
+      and summary.findings.all_distinct(finding => finding)
+      and every finding in summary.findings {
+        is_mechanic_of(summary.mechanic, finding.vehicle, mechanics)
       }
-    })
-    and summaries.all_distinct(summary => summary.mechanic.as_str())
+  }) and summaries.all_distinct(summary => summary.mechanic.as_str())
 }
 
 spec fn is_mechanic_of(address: Address, vehicle: Text, mechanics: Map<Text, Address>) -> Bool {
@@ -32,7 +37,7 @@ spec fn is_mechanic_of(address: Address, vehicle: Text, mechanics: Map<Text, Add
 // Returns a summary for each mechanic who has a fault to hear of.
 pub fn summarize(findings: [Finding], mechanics: Map<Text, Address>) -> List<Summary> {
   require every finding in findings { mechanics.has(finding.vehicle) }
-  claim is_routed(result, findings, mechanics)
+  claim has_just(result, findings) and is_routed(result, mechanics)
 
   // A log that is given twice would otherwise list its faults twice.
   distinct = Set.of(findings).keys()
@@ -41,7 +46,7 @@ pub fn summarize(findings: [Finding], mechanics: Map<Text, Address>) -> List<Sum
 
   var summaries = List<Summary>()
   for at, finding in ordered {
-    invariant is_routed(summaries, ordered[..at], mechanics)
+    invariant has_just(summaries, ordered[..at]) and is_routed(summaries, mechanics)
 
     mechanic = mechanics.get(finding.vehicle) else panic("every vehicle has a mechanic")
     match summaries.find_where(summary => summary.mechanic.as_str() == mechanic.as_str()) {

@@ -2,8 +2,9 @@
 import cli
 import smtp { Address }
 import formats/trip_log { Parser }
-import mailing/delivery
+import mailing/delivery { Outcome, is_mail_of }
 import mailing/summary { Summary }
+import server/mail { Relay, Session }
 import ./inputs { Refused }
 import ./messages { complain }
 import ./survey
@@ -42,6 +43,20 @@ Send is cli.Cli {
 
 // Nothing is mailed until all of the input has been read and accepted.
 claim before delivery.deliver(_, _, _, _) { survey.run returned _ }
+
+// The logs are judged by the definitions and the fleet that were read.
+claim before survey.run(signals, mechanics, _) {
+  last inputs.read_signals returned defined
+    and identical(defined, signals)
+    and last inputs.read_fleet returned fleet
+    and identical(fleet, mechanics)
+}
+
+// What is mailed is just what the survey found, and it's mailed once.
+claim before delivery.deliver(_, _, summaries, _) {
+  not delivery.deliver called and last survey.run returned found and found == summaries
+}
+
 claim never uses network except [delivery.deliver]
 
 const mail_failed: u8 = 1
@@ -75,6 +90,9 @@ fn preview(logs: Logs, options: Preview) -> u8 {
 }
 
 fn send(logs: Logs, options: Send) -> u8 {
+  claim before survey.run(_, _, surveyed) { surveyed == logs }
+  claim if succeeds { mail_all returned result }
+
   // These come first, so that a mistake in them doesn't wait for the logs to be read.
   sender = Address.parse(options.from)
     else fail Refused { message: "--from isn't an email address" }
@@ -82,26 +100,52 @@ fn send(logs: Logs, options: Send) -> u8 {
     fail Refused { message: "{e}" }
   }
 
-  var exit_code: u8 = 0
-  delivery.deliver(
-    relay,
-    sender,
-    find_summaries(options.signals, options.fleet, logs),
-    (summary, outcome) => {
-      (mechanic, vehicles) = (summary.mechanic.as_str(), summary.vehicles().join(", "))
-      match outcome {
-        :accepted => Console.print("Mailed {mechanic}: {summary.subject()}")
-        :not_sent(reason) => complain("{mechanic} wasn't mailed about {vehicles}: {reason}")
-        :unknown => complain(
-          "{mechanic} may not have been mailed about {vehicles}: the relay didn't confirm it"
-        )
-      }
+  mail_all(relay, sender, find_summaries(options.signals, options.fleet, logs))
+}
 
-      if outcome is not :accepted { exit_code = mail_failed }
-    },
-  )
+// The outcome is what became of the mail for the summary that is next to be reported. It's judged
+// by the relay's latest answer if that mail was tried, and is `not_sent` if it wasn't.
+spec fn is_true_outcome(outcome: Outcome, summary: Summary) -> Bool {
+  if Session.send.calls.size <= report.calls.size {
+    outcome is :not_sent(_)
+  } else {
+    last Session.send(_, message) returned sent and is_mail_of(message, summary) and match outcome {
+      :accepted => sent is :accepted(_)
+      :unknown => sent is :outcome_unknown(_)
+      :not_sent(_) => sent is :rejected(_) | :retry(_)
+    }
+  }
+}
+
+// Returns the exit code.
+fn mail_all(relay: Relay, sender: Address, summaries: [Summary]) -> u8 {
+  // Each summary is reported once, with its true outcome.
+  claim before report(summary, _) { summaries.get(report.calls.size) == summary }
+  claim before report(summary, outcome) { is_true_outcome(outcome, summary) }
+  claim report.calls.size == summaries.size
+  claim (result == 0) == every report(_, outcome) returned _ { outcome is :accepted }
+
+  var exit_code: u8 = 0
+  delivery.deliver(relay, sender, summaries, (summary, outcome) => {
+    report(summary, outcome)
+    if outcome is not :accepted { exit_code = mail_failed }
+  })
 
   exit_code
+}
+
+fn report(summary: Summary, outcome: Outcome) {
+  // Only an accepted mail is announced on standard output, and any other gets a complaint.
+  claim (Console.print called) == (outcome is :accepted)
+  claim (complain called) == (outcome is not :accepted)
+
+  (mechanic, vehicles) = (summary.mechanic.as_str(), summary.vehicles().join(", "))
+  match outcome {
+    :accepted => Console.print("Mailed {mechanic}: {summary.subject()}")
+    :not_sent(reason) => complain("{mechanic} wasn't mailed about {vehicles}: {reason}")
+    :unknown =>
+      complain("{mechanic} may not have been mailed about {vehicles}: the relay didn't confirm it")
+  }
 }
 
 fn find_summaries(signals: cli.File, fleet: cli.File, logs: Logs) -> List<Summary> {
@@ -114,6 +158,8 @@ fn find_summaries(signals: cli.File, fleet: cli.File, logs: Logs) -> List<Summar
 }
 
 fn main() -> u8 {
+  claim every mail_all(_, _, _) returned exit_code { result == exit_code }
+
   command = cli.read<Command>("faultmail") catch e { return cli.report(e) }
   {
     match command {

@@ -23,14 +23,42 @@ pub fn relay_from_settings(uses_tls: Bool) -> Relay {
   if settings.has("SMTP_LOGIN") { relay.with_login_from_env("SMTP_LOGIN") } else { relay }
 }
 
+// The mail has this summary's words, and goes to its mechanic and nobody else.
+pub spec fn is_mail_of(message: Mail, summary: Summary) -> Bool {
+  message.to.size == 1
+    and message.to[0].address == summary.mechanic
+    and message.cc.size == 0
+    and message.bcc.size == 0
+    and message.subject == summary.subject()
+    and message.text == summary.body()
+}
+
+spec fn has_relay_failed() -> Bool {
+  any Session.send(_, _) returned sent {
+    sent is :rejected(receipt) | :retry(receipt) and receipt.is_server_fault
+  }
+}
+
 // Makes one attempt at each summary, and passes on its outcome at once. There are no retries, since
 // the user is there to decide, and a second try could deliver a mail twice.
 pub fn deliver(relay: Relay, sender: Address, summaries: [Summary], report: fn(Summary, Outcome)) {
+  claim before Session.send(_, message) {
+    summaries.get(Session.send.calls.size) is some(summary) and is_mail_of(message, summary)
+  }
+
+  // Every mail is tried until the relay itself is at fault, and none after that.
+  claim Session.send.calls.size == summaries.size or has_relay_failed()
+  claim before Session.send(_, _) { not has_relay_failed() }
+  claim never uses network except [Session.send, Session.close]
+
   var session = mail.new_session(relay, mail.Options {})
 
   // Once the relay itself is at fault, more attempts would only wait again or lock the login out.
   var relay_problem: Text? = none
-  for summary in summaries {
+  for at, summary in summaries {
+    invariant (relay_problem is not none) == has_relay_failed()
+    invariant relay_problem is not none or Session.send.calls.size == at
+
     if relay_problem is some(reason) {
       report(summary, :not_sent(reason))
       continue

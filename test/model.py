@@ -1,11 +1,20 @@
 #!/usr/bin/env python3
-# Compares the built program with a plain model of the spec, on random definitions and logs, and
-# then runs a log of two million records through it.
-import datetime, decimal, os, pathlib, random, re, subprocess
+# Compares the built program with a plain model of the spec, on random fleets, definitions and logs,
+# and then runs a log of two million records through it.
+import collections, datetime, decimal, os, pathlib, random, re, subprocess
 from decimal import Decimal
 
 decimal.getcontext().prec = 80
 START = datetime.datetime(2027, 1, 5)
+INFINITY = Decimal("Infinity")
+
+Signal = collections.namedtuple("Signal", "name frame bits signed factor offset unit gap limits")
+Limit = collections.namedtuple("Limit", "low high duration")  # One bound may be infinite.
+Record = collections.namedtuple("Record", "at frame payload")
+Fault = collections.namedtuple("Fault", "first last signal unit limit peak")
+
+# Counts the rare cases, to show at the end that the random inputs reached each.
+reached = collections.Counter()
 
 
 def stamp(ms):
@@ -14,11 +23,14 @@ def stamp(ms):
 
 def run(command, *arguments):
     return subprocess.run([os.environ["PROGRAM"], command, "--signals", "signals", *arguments],
-                          check=True, stdout=subprocess.PIPE, text=True).stdout
+                          capture_output=True, text=True)
 
 
 def write(name, lines):
     pathlib.Path(name).write_text("\n".join(lines) + "\n")
+
+
+# The model
 
 
 def places(numbering, order, start, length):
@@ -29,65 +41,204 @@ def places(numbering, order, start, length):
     return path[at:at + length][::-1 if order == "little" else 1]
 
 
-def faults(samples, low, high, duration, gap):
+def value_of(signal, payload):
+    digits = "".join(str(payload[byte] >> bit & 1) for byte, bit in signal.bits)
+    raw = int(digits, 2) - (2 ** len(digits) if signal.signed and digits[0] == "1" else 0)
+    return raw * signal.factor + signal.offset
+
+
+def samples_of(signal, records):
+    return [(r.at, value_of(signal, r.payload)) for r in records if r.frame == signal.frame]
+
+
+def faults_of(signal, limit, records):
+    def excess(value):
+        return max(value - limit.high, limit.low - value)
+
     stretches, previous = [], None
-    for at, value in samples:
-        if low <= value <= high:
+    for at, value in samples_of(signal, records):
+        if limit.low <= value <= limit.high:
             previous = None
             continue
-        if previous is None or at - previous > gap:
+        if previous is None or at - previous > signal.gap:
             stretches.append([])
         stretches[-1].append((at, value))
         previous = at
-    return [(s[0][0], s[-1][0], max((v for _, v in s), key=lambda v: max(v - high, low - v)))
-            for s in stretches if s[-1][0] - s[0][0] > duration]
+
+    for stretch in stretches:
+        times, values = zip(*stretch)
+        reached["a stretch of exactly its duration"] += 0 < times[-1] - times[0] == limit.duration
+        if times[-1] - times[0] > limit.duration:
+            peak = max(values, key=excess)  # This is the first of any that tie.
+            reached["a tie for the peak"] += any(v != peak and excess(v) == excess(peak) for v in values)
+            reached[f"a fault that is {condition(limit).split()[0]}"] += 1
+            yield Fault(stamp(times[0]), stamp(times[-1]), signal.name, signal.unit, limit, peak)
 
 
-def reported():
-    pattern = r"- (\S+) was .*\n +first: (\S+)\n +last: +(\S+)\n +peak: +(\S+)"
-    found = re.findall(pattern, run("preview", "--fleet", "fleet", "log"))
-    return sorted((name, first, last, Decimal(peak)) for name, first, last, peak in found)
+def mails_for(signals, fleet, logs):
+    """Maps each mechanic to their vehicles, and each of those to its faults."""
+    mails = {}
+    for vehicle, records in logs:
+        mailbox, domain = fleet[vehicle].split("@")
+        for signal in signals:
+            for limit in signal.limits:
+                for fault in faults_of(signal, limit, records):
+                    faults = mails.setdefault(f"{mailbox}@{domain.lower()}", {}).setdefault(vehicle, set())
+                    reached["a fault in two logs"] += fault in faults
+                    faults.add(fault)
+    reached["several mails"] += len(mails) > 1
+    reached["a mail about several vehicles"] += any(len(mail) > 1 for mail in mails.values())
+    return mails
+
+
+# Reading the program's mails
+
+MAIL = re.compile(r"To: (\S+)\nSubject: (.+)\n\n((?:\S+\n(?:[- ] .+\n)+\n)+)")
+FAULT = re.compile(r"- (\S+) was (?:above (\S+)|below (\S+)|outside (\S+) to (\S+))( kPa|) "
+                   r"for (\S+) \((\S+) allowed\)\n +first: (\S+)\n +last: +(\S+)\n +peak: +(\S+)\6\n")
+
+
+def matches(pattern, text):
+    """Returns the groups of each match, and checks that the text has nothing else."""
+    assert pattern.sub("", text) == "", text
+    return pattern.findall(text)
+
+
+def milliseconds(duration):
+    parts = matches(re.compile(r"([\d.]+)(ms|s|m)"), duration)
+    return sum(Decimal(count) * {"ms": 1, "s": 1000, "m": 60_000}[unit] for count, unit in parts)
+
+
+def read_fault(name, above, below, low, high, unit, lasted, allowed, first, last, peak):
+    start, end = (datetime.datetime.fromisoformat(at[:-1]) for at in (first, last))
+    assert milliseconds(lasted) == (end - start) // datetime.timedelta(milliseconds=1), lasted
+    limit = Limit(Decimal(below or low or "-Inf"), Decimal(above or high or "Inf"), milliseconds(allowed))
+    return Fault(first, last, name, unit.strip(), limit, Decimal(peak))
+
+
+def previewed(*logs):
+    """Returns the mails as mails_for does, and checks their subjects and their order."""
+    result = run("preview", "--fleet", "fleet", *logs)
+    assert (result.returncode, result.stderr) == (0, ""), result
+    if result.stdout == "No sustained faults, so there is nothing to mail.\n":
+        return {}
+
+    mails = {}
+    for mechanic, subject, body in matches(MAIL, result.stdout):
+        assert mechanic not in mails, f"{mechanic} has two mails"
+        mail = mails[mechanic] = {}
+        for section in body.split("\n\n")[:-1]:
+            vehicle, text = section.split("\n", 1)
+            assert all(earlier < vehicle for earlier in mail), f"{vehicle} is out of order"
+            faults = [read_fault(*groups) for groups in matches(FAULT, text + "\n")]
+            assert faults == sorted(faults, key=lambda fault: fault.first), "faults are out of order"
+            assert len(set(faults)) == len(faults), "a fault is listed twice"
+            mail[vehicle] = set(faults)
+        count = sum(map(len, mail.values()))
+        which = vehicle if len(mail) == 1 else f"{len(mail)} vehicles"
+        assert subject == f"{count:,} sustained fault{'s' * (count > 1)} on {which}", subject
+    return mails
+
+
+# Random inputs
+
+
+def random_records(rng, sizes):
+    """Each frame keeps its own time, so the log as a whole isn't in order."""
+    clocks, records = [0] * len(sizes), []
+    for frame in [*range(len(sizes)), *rng.choices(range(len(sizes)), k=rng.choice([10, 300]))]:
+        clocks[frame] += rng.choice([0, 50, 100, 100, 300])
+        records.append(Record(clocks[frame], frame, rng.randbytes(rng.randint(sizes[frame], 8))))
+    return records
+
+
+def condition(limit):
+    if limit.low == -INFINITY:
+        return f"above {limit.high}"
+    return f"below {limit.low}" if limit.high == INFINITY else f"outside {limit.low} to {limit.high}"
+
+
+def random_signal(rng, name, frame, size, numbering):
+    """Returns a signal that fits in `size` bytes, and its lines in the definition file."""
+    order, start = rng.choice(["little", "big"]), rng.randrange(size * 8)
+    length = rng.randint(1, rng.choice([3, 64]))  # A short signal often hits a bound, or ties.
+    signal = Signal(
+        name, frame, [place for place in places(numbering, order, start, length) if place[0] < size],
+        signed=rng.choice([True, False]),
+        factor=Decimal(rng.choice(["1", "0.1", "-0.125", "1e-7", "0.000030517578125"])),
+        offset=Decimal(rng.choice(["0", "-273.15", "40"])),
+        unit=rng.choice(["", "kPa"]), gap=rng.choice([100, 300, 1000]), limits=[])
+    for _ in range(rng.randrange(4)):
+        low, high = sorted(value_of(signal, rng.randbytes(size)) for _ in range(2))
+        bounds = rng.choice([(low, high), (-INFINITY, high), (low, INFINITY)])
+        limit = Limit(*bounds, rng.choice([0, 200, 500]))
+        if limit not in signal.limits:
+            signal.limits.append(limit)
+
+    lines = [f"signal {name}", f"frame {frame:#x}", f"start {start}", f"length {len(signal.bits)}",
+             f"order {order}", f"signed {'yes' if signal.signed else 'no'}", f"factor {signal.factor}",
+             f"offset {signal.offset}", f"gap {signal.gap}ms"]
+    lines += [f"unit {signal.unit}"] if signal.unit else []
+    lines += [f"fault {condition(limit)} for {limit.duration}ms" for limit in signal.limits]
+    return signal, lines
+
+
+def write_log(name, vehicle, records):
+    write(name, [f"vehicle {vehicle}"] + [f"{stamp(r.at)} {r.frame} {r.payload.hex()}" for r in records])
+
+
+# The comparisons
+
+
+def check_values(signals, name, records):
+    decoded = [line.split() for line in run("decode", name).stdout.splitlines()]
+    assert [(at, signal, Decimal(value), "".join(unit)) for at, signal, value, *unit in decoded] == [
+        (stamp(record.at), signal.name, value_of(signal, record.payload), signal.unit)
+        for record in records for signal in signals if signal.frame == record.frame]
+
+
+def check_short_record(rng, signals, names, vehicle, records):
+    """One record that is a byte too short for a signal refuses the run, wherever its log comes."""
+    at = rng.choice([at for at, r in enumerate(records) if any(s.frame == r.frame for s in signals)])
+    record = records[at]
+    size = max(byte for s in signals if s.frame == record.frame for byte, _ in s.bits)
+    write_log("short", vehicle, [*records[:at], record._replace(payload=record.payload[:size]), *records[at + 1:]])
+    result = run("preview", "--fleet", "fleet", *rng.sample([*names, "short"], len(names) + 1))
+    assert (result.returncode, result.stdout) == (2, ""), result
+    assert re.match(rf"faultmail: short:{at + 2}: signal \S+ runs past the payload", result.stderr), result
 
 
 def compare(seed):
     rng = random.Random(seed)
     numbering = rng.choice(["lsb0", "msb0"])
-    records, now = [], 0
-    for _ in range(300):
-        now += rng.choice([0, 50, 100, 100, 300])
-        records.append((now, rng.randrange(3), rng.randbytes(8)))
-
-    lines, values, expected = [f"numbering {numbering}"], [], []
+    sizes = [8, rng.randint(1, 8), rng.randint(1, 8), 0]  # Each frame's least. No signal has the last.
+    signals, lines = [], [f"numbering {numbering}"]
     for index in range(12):
-        name, frame, order = f"s{index}", index % 2, rng.choice(["little", "big"])
-        start, length, signed = rng.randrange(64), rng.randint(1, 64), rng.choice(["yes", "no"])
-        bits = [(byte, bit) for byte, bit in places(numbering, order, start, length) if byte < 8]
-        factor = Decimal(rng.choice(["1", "0.1", "-0.125", "1e-7", "0.000030517578125"]))
-        offset = Decimal(rng.choice(["0", "-273.15", "40"]))
-        samples = []
-        for at, _, payload in (record for record in records if record[1] == frame):
-            digits = "".join(str(payload[byte] >> bit & 1) for byte, bit in bits)
-            raw = int(digits, 2) - (2 ** len(bits) if signed == "yes" and digits[0] == "1" else 0)
-            samples.append((at, raw * factor + offset))
-
-        low, high = sorted(value for _, value in rng.sample(samples, 2))
-        duration, gap = rng.choice([0, 200, 500]), rng.choice([100, 300, 1000])
-        lines += [f"signal {name}", f"frame {frame:#x}", f"start {start}", f"length {len(bits)}",
-                  f"order {order}", f"signed {signed}", f"factor {factor}", f"offset {offset}",
-                  f"gap {gap}ms", f"fault outside {low} to {high} for {duration}ms"]
-        values += [(stamp(at), name, value) for at, value in samples]
-        expected += [(name, stamp(first), stamp(last), peak)
-                     for first, last, peak in faults(samples, low, high, duration, gap)]
-
+        frame = rng.randrange(3)
+        signal, definition = random_signal(rng, f"s{index}", frame, sizes[frame], numbering)
+        signals.append(signal)
+        lines += definition
     write("signals", lines)
-    write("log", ["vehicle T1"] + [f"{stamp(at)} {frame} {data.hex()}" for at, frame, data in records])
-    decoded = [line.split() for line in run("decode", "log").splitlines()]
-    assert sorted((at, name, Decimal(value)) for at, name, value in decoded) == sorted(values), seed
-    assert expected and reported() == sorted(expected), seed
+
+    addresses = ["ann@a.test", "ann@A.Test", "Ann@a.test", "bo@a.test", "ann@b.test"]
+    fleet = {f"T{number}": rng.choice(addresses) for number in [3, 10, 1, 2]}
+    write("fleet", [f"{vehicle} {address}" for vehicle, address in fleet.items()])
+
+    # Two logs may have the same records, of one vehicle or of two.
+    trips = [random_records(rng, sizes) for _ in range(4)]
+    logs = [(rng.choice(list(fleet)), rng.choice(trips)) for _ in range(rng.randint(1, 6))]
+    names = [f"log{index}" for index in range(len(logs))]
+    for name, log in zip(names, logs):
+        write_log(name, *log)
+
+    check_values(signals, names[0], logs[0][1])
+    assert previewed(*names) == mails_for(signals, fleet, logs)
+    check_short_record(rng, signals, names, *logs[0])
 
 
 def long_trip(seconds):
     """A thousand records a second, which are out of range for the first 0.6 s of each."""
+    write("fleet", ["T1 ann@example.com"])
     write("signals", ["numbering lsb0", "signal s", "frame 0x1", "start 7", "length 8", "order big",
                       "signed no", "factor 1", "offset 0", "gap 1ms", "fault above 100 for 500ms"])
     tails = [f".{ms:03}Z 1 {'C8' if ms < 600 else '00'}00000000000000\n" for ms in range(1000)]
@@ -96,10 +247,15 @@ def long_trip(seconds):
         for second in range(seconds):
             head = stamp(second * 1000)[:19]
             log.write(head + head.join(tails))
-    assert reported() == [("s", stamp(s * 1000), stamp(s * 1000 + 599), 200) for s in range(seconds)]
+    limit = Limit(-INFINITY, 100, 500)
+    faults = {Fault(stamp(s * 1000), stamp(s * 1000 + 599), "s", "", limit, 200) for s in range(seconds)}
+    assert previewed("log") == {"ann@example.com": {"T1": faults}}
 
 
-write("fleet", ["T1 ann@example.com"])
-for seed in range(40):
-    compare(seed)
+for seed in range(100):
+    try:
+        compare(seed)
+    except AssertionError as error:
+        raise AssertionError(f"the program and the model differ for seed {seed}") from error
+assert len(+reached) == 8, reached
 long_trip(2000)

@@ -33,6 +33,18 @@ pub proof fn further_out_has_more_excess(condition: Condition, mild: Value, seve
   }
 }
 
+// Both sides of a range are measured alike, so a low and a high value compete fairly for the peak.
+pub proof fn excess_is_distance_from_range(low: Value, high: Value, value: Value) {
+  require low.units <= high.units
+  claim if value.units > high.units {
+    high.units + Condition.outside(low, high).excess(value) == value.units
+  }
+
+  claim if value.units < low.units {
+    low.units - Condition.outside(low, high).excess(value) == value.units
+  }
+}
+
 pub fn Condition.is_met_by(self, value: Value) -> Bool {
   claim result == match self {
     :above(high) => value.units > high.units

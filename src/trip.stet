@@ -146,11 +146,24 @@ fn Watch.findings(self, vehicle: Str, records: ProofOnly<List<Record>>) -> List<
     result.has(finding) == (finding.vehicle == vehicle and is_about(finding, @signal, records))
   }
 
-  @detectors.flat_map(detector => detector.faults_so_far().map(fault => Finding {
+  @detectors.flat_map(detector => findings_of_limit(detector, @signal, vehicle))
+}
+
+fn findings_of_limit(detector: Detector, signal: Signal, vehicle: Str) -> List<Finding> {
+  claim every finding: Finding {
+    result.has(finding)
+      == (finding.vehicle == vehicle
+        and finding.signal == signal.name
+        and finding.unit == signal.unit
+        and finding.limit == detector.limit
+        and is_fault_of(finding.fault, detector.limit, detector.samples))
+  }
+
+  detector.faults_so_far().map(fault => Finding {
     vehicle,
-    signal: @signal.name,
-    unit: @signal.unit,
+    signal: signal.name,
+    unit: signal.unit,
     limit: detector.limit,
     fault,
-  }))
+  })
 }

@@ -11,6 +11,8 @@
   logger splits a trip into several files, a fault across the split is judged as two stretches.
 - **Do some raw values mean "not available", as 0xFF does in J1939?** The spec has none, so they are
   decoded like any other, and may be reported as faults.
+- **Do loggers write leap seconds?** The spec doesn't say. 23:59:60 is read as the next day's
+  00:00:00, so a log that runs through one may be refused as out of order.
 
 ## Rules that must always hold
 1. A value comes from exactly the bits that its definition names, with the sign taken from its own

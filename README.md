@@ -34,6 +34,7 @@ For a relay elsewhere, leave out `--no-tls`, and TLS is required. If it needs a 
 | 1 | A mail wasn't sent, or may not have been. Its vehicles are named, so run `send` again with just their logs. |
 | 2 | An option, a setting or a file was refused. Nothing was mailed. |
 | 101 | Standard output couldn't be written. Some mails may have been sent. |
+| 141 | The same, because a pipe was closed, as by `head`. |
 
 ## The files
 
@@ -85,16 +86,30 @@ Proved, for every input:
 - A raw value is exactly the bits that its start bit, length, byte order and numbering name, with
   the sign taken from its own length. Scaling it neither rounds nor overflows.
 - Decoding a signal is refused exactly when its bits run past the payload.
-- Of the samples that a limit is given, every stretch that stays out of range for longer than the
-  duration, with no gap, is found once, with its first and last time and its peak. Nothing else is.
-- Every fault that was found goes in the summary for its vehicle's mechanic, and in nobody else's.
-  No address has two summaries.
-- `preview` never uses the network, and `send` only mails once every log has been accepted.
+- Each record that is read from a log reaches every limit of its frame's signals once, in order of
+  time. A record that is out of order, or too short for one of those signals, refuses the run.
+- In each log, every stretch that stays out of range for longer than a limit's duration, with no
+  gap, is found under its own signal and limit, with its first and last time and its peak. Nothing
+  else is. Of two values that are equally far out of range, the earlier is the peak.
+- Every fault of every log is in the summary for the mechanic of the vehicle that the log names,
+  once, and in nobody else's. A summary has nothing else, and no address has two.
+- `send` tries each summary's mail once, addressed to its mechanic alone, until the relay itself
+  fails. Each summary gets exactly one outcome, which is the mail library's answer for that mail, or
+  "not mailed" if it wasn't tried. So a mail that wasn't accepted is never reported as sent, and
+  the exit code is 0 only if every mail was accepted.
+- `preview` never uses the network, and `send` only mails once every input has been accepted.
 
-Only tested: reading the three file formats, passing each record to the signals and limits of its
-frame, the wording of a mail, and sending it and reporting what became of it. The tests compare the
-built program with a separate model on random definitions and logs, and have it mail a real SMTP
-listener, with and without TLS.
+The proofs start at what the parsers return, and stop at the calls to the mail library. So these
+are only tested:
+- Reading the files and turning their text into records, signals and addresses. That includes taking
+  domains that differ in case as one.
+- Turning a summary into text, and so that a mail's text has all of its summary's faults, in order.
+  The same goes for what `decode` and `preview` print, and the wording of messages and warnings.
+- The exchange with the relay, and that the library's answer matches the relay's.
+
+test/model.py compares the built program's values and whole mails with a separate model, on random
+fleets, definitions and logs. test/relay.py has it mail a real SMTP listener, with and without TLS,
+that accepts, defers, refuses or hangs up on each mail.
 
 Logs are read a line at a time. One of 36 million records (1.8 GB), with 400 signals, took 7 seconds
 and 14 MB of memory.

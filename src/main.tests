@@ -164,6 +164,18 @@ test "a signal that no log has gets a warning" with scenarios {
   })
 }
 
+test "an option that is given twice is refused, so that neither is passed over" with scenarios {
+  with_tool(() => {
+    write_file("lenient", signals.replace("above 105", "above 200"))
+    expect run_preview("--signals lenient hot") == refused("--signals was given twice (see --help)")
+
+    write_file("swapped", "T1 bo@a.test\n")
+    since = checkpoint()
+    expect run_send("--fleet swapped hot") == refused("--fleet was given twice (see --help)")
+    expect since.outgoing_calls("MAIL").is_empty()
+  })
+}
+
 test "send mails each mechanic their own faults, once" with scenarios {
   with_tool(() => {
     write_file("hot3", log_of("T3", overheating))

@@ -29,6 +29,7 @@
 ## Other rules that a user would notice
 - A mechanic whose vehicles had no faults gets no mail.
 - Nothing is remembered between runs, so sending the same logs again mails the same faults again.
+- An option that is given twice is refused, so a run has one definition file and one fleet file.
 - Within a run, a fault that two logs both have is listed once, if its times and peak are the same.
 - A mail lists its vehicles by name, and each one's faults by their first timestamp.
 - A fault that is still going on when its log ends is reported up to its last sample.

@@ -160,7 +160,7 @@ fn find_summaries(signals: cli.File, fleet: cli.File, logs: Logs) -> List<Summar
 fn main() -> u8 {
   claim every mail_all(_, _, _) returned exit_code { result == exit_code }
 
-  command = cli.read<Command>("faultmail") catch e { return cli.report(e) }
+  command = cli.read<Command>("faultmail", reject_repeats: true) catch e { return cli.report(e) }
   {
     match command {
       :decode(log, options) => decode(log, options)

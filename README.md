@@ -38,7 +38,8 @@ For a relay elsewhere, leave out `--no-tls`, and TLS is required. If it needs a 
 
 ## The files
 
-All three are lines of words. Blank lines, and lines that begin with `#`, are skipped.
+All three are lines of words, which end in LF or CR LF. Blank lines, and lines that begin with `#`,
+are skipped.
 
 **The fleet file** has a line for each vehicle, such as `TRUCK-12 ann@example.com`.
 

@@ -156,7 +156,7 @@ test "every refused log is named" with scenarios {
 
 test "a comment that ends in a lone CR doesn't hide the lines after it" with scenarios {
   with_tool(() => {
-    complaint = "a line has to end in LF or CR LF, and this comment ends in a lone CR"
+    complaint = "a line has to end in LF or CR LF, and not in a lone CR"
     write_file("serial", log_of("T1", overheating).replace("\n", "\r").replace("T1", "T1\n# v2.1"))
     expect run_preview("healthy serial")
       == refused("serial:2: {complaint}\nfaultmail: 1 log was refused, so nothing is mailed")

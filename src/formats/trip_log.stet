@@ -6,7 +6,7 @@ pub module
 
 import time
 import decoding/layout { Payload, max_payload_bytes }
-import ./lines { Problem, is_ignored }
+import ./lines { Problem, check_ending, is_ignored }
 
 pub type FrameId = u32
 
@@ -61,6 +61,7 @@ pub fn Parser.read_line(edit self, line: [u8]) -> Record? fails Problem {
   }
 
   @line_number += 1
+  check_ending(line, @line_number)
   if is_ignored(line) { return none }
   if @vehicle is none {
     @vehicle = parse_vehicle(line) else fail @problem("a log has to begin with `vehicle NAME`")

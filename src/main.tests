@@ -280,3 +280,11 @@ test "a relay without TLS has to be on this machine" with scenarios {
       == refused("SMTP: a relay without TLS has to be on this machine")
   })
 }
+
+test "a login is refused for a relay without TLS" with scenarios {
+  settings = ["SMTP=localhost:25", "SMTP_LOGIN=depot:hunter2@localhost"]
+  scenarios.run(main, autostart: false, settings: settings, () => {
+    expect run_send("--no-tls hot")
+      == refused("SMTP_LOGIN: a login needs TLS, so unset it or leave out --no-tls")
+  })
+}

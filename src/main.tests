@@ -288,3 +288,13 @@ test "a login is refused for a relay without TLS" with scenarios {
       == refused("SMTP_LOGIN: a login needs TLS, so unset it or leave out --no-tls")
   })
 }
+
+test "any login that can't be used is named, and its password isn't shown" with scenarios {
+  login = each("hunter2", "depot:hunter2", "depot:@localhost", "depot:hunter2@elsewhere.test")
+  settings: List<Text> = ["SMTP=localhost:25", "SMTP_LOGIN={login}"]
+  scenarios.run(main, autostart: false, settings: settings, () => {
+    result = run_send(each("hot", "--no-tls hot"))
+    expect result.exit_code == 2 and result.stderr.starts_with("faultmail: SMTP_LOGIN: ")
+    expect not result.stderr.contains("hunter2")
+  })
+}

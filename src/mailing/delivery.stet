@@ -20,7 +20,17 @@ pub fn relay_from_settings(uses_tls: Bool) -> Relay {
   }
 
   relay = if uses_tls { mail.relay("SMTP") } else { mail.relay_plain("SMTP") }
-  if settings.has("SMTP_LOGIN") { relay.with_login_from_env("SMTP_LOGIN") } else { relay }
+  if not settings.has("SMTP_LOGIN") { return relay }
+  if not uses_tls {
+    fail settings.invalid("SMTP_LOGIN", "a login needs TLS, so unset it or leave out --no-tls")
+  }
+
+  relay.with_login_from_env("SMTP_LOGIN") catch _ {
+    fail settings.invalid(
+      "SMTP_LOGIN",
+      "set it to user:password@HOST, with the host that's in SMTP",
+    )
+  }
 }
 
 // The mail has this summary's words, and goes to its mechanic and nobody else.

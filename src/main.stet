@@ -79,6 +79,8 @@ fn decode(log: cli.File, options: Decode) -> u8 {
 
 fn preview(logs: Logs, options: Preview) -> u8 {
   claim never uses network
+  claim before survey.run(_, _, surveyed) { surveyed == logs }
+  claim if succeeds { survey.run returned _ }
 
   for summary in find_summaries(options.signals, options.fleet, logs) {
     Console.print(
@@ -159,6 +161,10 @@ fn find_summaries(signals: cli.File, fleet: cli.File, logs: Logs) -> List<Summar
 
 fn main() -> u8 {
   claim every mail_all(_, _, _) returned exit_code { result == exit_code }
+
+  // A run that was refused is never taken for one that is done, or that mailed anyone.
+  claim if decode failed _ or preview failed _ or send failed _ { result == 2 }
+  claim if send failed _ { delivery.deliver never called }
 
   command = cli.read<Command>("faultmail", reject_repeats: true) catch e { return cli.report(e) }
   {

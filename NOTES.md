@@ -8,11 +8,24 @@
 - **What if a signal fits in eight bytes, but a record of its frame is too short for it?** That is
   taken as "bits run past the payload" too, so the run is refused and names the signal and the line.
 - **Can a fault carry on from one log into the next?** No. A log is taken to be one whole trip. If a
-  logger splits a trip into several files, a fault across the split is judged as two stretches.
+  logger splits a trip into several files, a fault across the split is judged as two stretches, and
+  is missed without a warning if both are too short. The alternative is to join each vehicle's logs.
+- **Can two logs overlap, as an early download and a later one of the same trip do?** Each is judged
+  alone, so a fault that was going on when the early one ended is listed twice, once with too early
+  an end and perhaps a milder peak. The alternative is to merge such faults, or to refuse the logs.
+- **Should a vehicle that couldn't be checked get a warning?** It looks healthy if its log has no
+  records, or lacks a signal's frame that another log has. So does a signal whose samples are all
+  further apart than its `gap`. A warning for each could be noisy in a fleet of mixed models.
+- **Should one bad record hold up the whole fleet's mail?** It does, even if it's a last line that
+  was cut short, so that the run can be repeated without mailing anyone twice. The alternative is to
+  mail the other vehicles' faults, and name the logs that were left out.
+- **Should `send` carry on once its output is closed, as by `| head`?** It stops, as most commands
+  do, so the remaining mechanics are neither mailed nor named. Only the exit code shows it.
 - **Do some raw values mean "not available", as 0xFF does in J1939?** The spec has none, so they are
   decoded like any other, and may be reported as faults.
 - **Do loggers write leap seconds?** The spec doesn't say. 23:59:60 is read as the next day's
-  00:00:00, so a log that runs through one may be refused as out of order.
+  00:00:00, so a log that runs through one is refused as out of order if a frame has several
+  records a second. The alternative is to hold time still for that second.
 
 ## Rules that must always hold
 1. A value comes from exactly the bits that its definition names, with the sign taken from its own
@@ -20,8 +33,8 @@
 2. A signal whose bits run past the payload is rejected, and never read in part.
 3. No false alarms: a fault is reported only if every sample was out of range for longer than the
    duration, with no gap longer than the allowed interval.
-4. No fault is missed: each such stretch is reported once, with its real first and last timestamp
-   and its peak.
+4. No fault is missed: each such stretch in a log is reported once, with its real first and last
+   timestamp and its peak.
 5. A mechanic gets one mail, with all the faults of their own vehicles and nobody else's.
 6. Nothing is mailed by a preview, or if any input was refused.
 7. A mail that the relay didn't accept is never reported as sent.
@@ -40,8 +53,10 @@
   or has a record that is older than the last one of the same frame. Equal timestamps are allowed.
   The first problem of each refused log is reported.
 - Timestamps and durations are kept to the microsecond, and anything finer is dropped.
-- Records of frames that no signal uses are passed over. A signal with fault limits whose frame is in
-  none of the logs gets a warning, which doesn't change the exit code.
+- Records of frames that no signal uses are passed over, but still have to be whole and in order.
+- A signal with fault limits whose frame is in none of the logs gets a warning, which doesn't change
+  the exit code.
+- A file with a lone CR inside a line is refused, even if the line is a comment.
 - `decode` prints as it reads, so it has printed the earlier values when it refuses a line.
 - Addresses that differ only in the case of their domain are one mechanic. Addresses are ASCII.
 - Each mail is tried once. A refused mail doesn't hold up the rest, but once the relay itself fails,

@@ -34,7 +34,7 @@ For a relay elsewhere, leave out `--no-tls`, and TLS is required. If it needs a 
 | 1 | A mail wasn't sent, or may not have been. Its vehicles are named, so run `send` again with just their logs. |
 | 2 | An option, a setting or a file was refused. Nothing was mailed. |
 | 101 | Standard output couldn't be written. Some mails may have been sent. |
-| 141 | The same, because a pipe was closed, as by `head`. |
+| 141 | A pipe was closed, as by `head`. `send` stops there, and doesn't name the mails that are left. |
 
 ## The files
 
@@ -97,13 +97,15 @@ Proved, for every input:
 - `send` tries each summary's mail once, addressed to its mechanic alone, until the relay itself
   fails. Each summary gets exactly one outcome, which is the mail library's answer for that mail, or
   "not mailed" if it wasn't tried. So a mail that wasn't accepted is never reported as sent, and
-  the exit code is 0 only if every mail was accepted.
-- `preview` never uses the network, and `send` only mails once every input has been accepted.
+  the exit code is 0 only if every mail was accepted. A run that is killed, or whose output pipe is
+  closed, stops without trying or reporting the rest.
+- `preview` never uses the network, and `send` only mails once every input has been accepted. A run
+  that refuses a file or a setting exits with 2, and has mailed nobody.
 
 The proofs start at what the parsers return, and stop at the calls to the mail library. So these
 are only tested:
-- Reading the files and turning their text into records, signals and addresses. That includes taking
-  domains that differ in case as one.
+- Reading the command line and the files, and turning their text into records, signals and
+  addresses. That includes skipping no line, and taking domains that differ in case as one.
 - Turning a summary into text, and so that a mail's text has all of its summary's faults, in order.
   The same goes for what `decode` and `preview` print, and the wording of messages and warnings.
 - The exchange with the relay, and that the library's answer matches the relay's.

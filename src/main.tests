@@ -128,11 +128,120 @@ test "preview prints a mail for each mechanic with faults" with scenarios {
   })
 }
 
-test "a fault doesn't carry over from one log to another" with scenarios {
+test "a fault doesn't carry over from one vehicle to another" with scenarios {
   with_tool(() => {
     write_file("a", log_of("T1", overheating[..2]))
-    write_file("b", "vehicle {each("T1", "T2")}\n2027-01-05T08:00:20Z 100 930000")
+    write_file("b", "vehicle T2\n2027-01-05T08:00:20Z 100 930000")
     expect run_preview("a b") == CommandResult { stdout: no_faults }
+  })
+}
+
+const coolant_only = """
+  numbering lsb0
+  signal coolant
+    frame 0x100
+    start 0
+    length 8
+    order little
+    signed no
+    factor 1
+    offset -40
+    unit C
+    gap 15s
+    fault above 105 for 25s
+
+  """
+
+fn with_coolant_only(scene: fn()) {
+  with_tool(() => {
+    write_file("signals", coolant_only)
+    scene()
+  })
+}
+
+fn time_at(second: Int) -> Text {
+  "2027-01-05T08:{(second / 60).zero_pad(2)}:{(second % 60).zero_pad(2)}.000Z"
+}
+
+// The readings are written as in "0:96 10:98", each with its second and its payload.
+fn write_log(name: Str, vehicle: Str, readings: Str) {
+  var log = "vehicle {vehicle}\n"
+  for reading in readings.words() {
+    (second, some(payload)) = reading.cut(':') else panic("a reading has a colon")
+    log.add("{time_at(second.to_int() else panic("that's a number"))} 100 {payload}\n")
+  }
+
+  write_file(name, log)
+}
+
+// What `preview` prints if T1's coolant has this fault, and there's no other.
+fn one_fault(first: Int, last: Int, peak: Int) -> CommandResult {
+  CommandResult {
+    stdout: """
+      To: ann@a.test
+      Subject: 1 sustained fault on T1
+
+      T1
+      - coolant was above 105 C for {last - first}s (25s allowed)
+          first: {time_at(first)}
+          last:  {time_at(last)}
+          peak:  {peak} C
+
+
+      """,
+  }
+}
+
+test "a fault carries on from one of a vehicle's logs into the next" with scenarios {
+  with_coolant_only(() => {
+    write_log("a", "T1", "0:96 10:98 20:97")
+    write_log("b", "T1", "30:9B 40:A0 50:96")
+    expect run_preview(each("a b", "b a")) == one_fault(0, 50, 120)
+  })
+}
+
+test "an early download beside the full one gives one fault" with scenarios {
+  with_coolant_only(() => {
+    write_log("early", "T1", "0:96 10:98 20:97 30:9B")
+    write_log("full", "T1", "0:96 10:98 20:97 30:9B 40:A0 50:96")
+    expect run_preview(each("full early", "early full")) == one_fault(0, 50, 120)
+  })
+}
+
+test "an in-range sample in another log ends a fault" with scenarios {
+  with_coolant_only(() => {
+    write_log("a", "T1", "0:96 10:98 20:97 30:9B 40:A0 50:96")
+    write_log("b", "T1", "15:80")
+    write_log("c", "T2", "60:B0 70:B0")
+    expect run_preview("a b c") == one_fault(20, 50, 120)
+  })
+}
+
+test "one log fills a hole in another, and a gap in both still ends a fault" with scenarios {
+  with_coolant_only(() => {
+    write_log("a", "T1", "0:96 10:97 40:98 50:96 66:A0 76:A0")
+    write_log("b", "T1", "20:9B 30:96")
+    expect run_preview("a b") == one_fault(0, 50, 115)
+  })
+}
+
+test "equal timestamps go in order of each log's latest one, and then its name" with scenarios {
+  with_coolant_only(() => {
+    // The fault begins at 10 if the in-range sample comes first, and otherwise at 20.
+    logs = each("a b", "b a")
+    write_log("a", "T1", "10:96 20:96 30:96 40:96 50:96")
+    write_log("b", "T1", "10:80")
+    expect run_preview(logs) == one_fault(10, 50, 110)
+
+    write_log("b", "T1", "10:80 50:96")
+    expect run_preview(logs) == one_fault(20, 50, 110)
+
+    // A record of any frame counts as the latest.
+    write_file("b", "vehicle T1\n{time_at(51)} 7FF\n{time_at(10)} 100 80")
+    expect run_preview(logs) == one_fault(20, 50, 110)
+
+    write_log("b", "T1", "10:96 10:80 10:96")
+    expect run_preview(logs) == one_fault(10, 50, 110)
   })
 }
 

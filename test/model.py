@@ -11,6 +11,7 @@ INFINITY = Decimal("Infinity")
 Signal = collections.namedtuple("Signal", "name frame bits signed factor offset unit gap limits")
 Limit = collections.namedtuple("Limit", "low high duration")  # One bound may be infinite.
 Record = collections.namedtuple("Record", "at frame payload")
+Log = collections.namedtuple("Log", "name vehicle records")
 Fault = collections.namedtuple("Fault", "first last signal unit limit peak")
 
 # Counts the rare cases, to show at the end that the random inputs reached each.
@@ -51,6 +52,16 @@ def samples_of(signal, records):
     return [(r.at, value_of(signal, r.payload)) for r in records if r.frame == signal.frame]
 
 
+def latest(log):
+    return max((record.at for record in log.records), default=-1)
+
+
+def together(logs, rank=lambda log: (latest(log), log.name)):
+    """Returns the records in order of time, then of their log's rank, and then of their line."""
+    keyed = [((r.at, rank(log), line), r) for log in logs for line, r in enumerate(log.records)]
+    return [record for _, record in sorted(keyed)]
+
+
 def faults_of(signal, limit, records):
     def excess(value):
         return max(value - limit.high, limit.low - value)
@@ -75,17 +86,29 @@ def faults_of(signal, limit, records):
             yield Fault(stamp(times[0]), stamp(times[-1]), signal.name, signal.unit, limit, peak)
 
 
+def all_faults(signals, records):
+    return {fault for s in signals for limit in s.limits for fault in faults_of(s, limit, records)}
+
+
 def mails_for(signals, fleet, logs):
     """Maps each mechanic to their vehicles, and each of those to its faults."""
     mails = {}
-    for vehicle, records in logs:
-        mailbox, domain = fleet[vehicle].split("@")
-        for signal in signals:
-            for limit in signal.limits:
-                for fault in faults_of(signal, limit, records):
-                    faults = mails.setdefault(f"{mailbox}@{domain.lower()}", {}).setdefault(vehicle, set())
-                    reached["a fault in two logs"] += fault in faults
-                    faults.add(fault)
+    for vehicle, address in fleet.items():
+        own = [log for log in logs if log.vehicle == vehicle]
+        faults = all_faults(signals, together(own))
+        if faults:
+            mailbox, domain = address.split("@")
+            mails.setdefault(f"{mailbox}@{domain.lower()}", {})[vehicle] = faults
+
+        apart = [all_faults(signals, log.records) for log in own]
+        reached["a fault in two logs"] += sum(map(len, apart)) > len(set().union(*apart))
+        spans = sorted((min(r.at for r in log.records), latest(log)) for log in own if log.records)
+        overlap = any(early[1] > late[0] for early, late in zip(spans, spans[1:]))
+        reached[f"a fault across logs that {'overlap' if overlap else 'follow'}"] += bool(faults.difference(*apart))
+        by_name = all_faults(signals, together(own, lambda log: log.name))
+        reached["a tie that the latest timestamps settle"] += faults != by_name
+        as_given = all_faults(signals, together(own, lambda log: (latest(log), own.index(log))))
+        reached["a tie that the names settle"] += faults != as_given
     reached["several mails"] += len(mails) > 1
     reached["a mail about several vehicles"] += any(len(mail) > 1 for mail in mails.values())
     return mails
@@ -150,6 +173,23 @@ def random_records(rng, sizes):
         clocks[frame] += rng.choice([0, 50, 100, 100, 300])
         records.append(Record(clocks[frame], frame, rng.randbytes(rng.randint(sizes[frame], 8))))
     return records
+
+
+def downloads(rng, records):
+    """Returns the records of each of the logs that a trip is downloaded as."""
+    end = max(record.at for record in records)
+    cuts = [-1, *sorted(rng.choices([record.at for record in records], k=3)), end + 1]
+    dealt = [rng.randrange(3) for _ in records]
+    return rng.choice([
+        [records],
+        [records, []],
+        [records, records],
+        [records, records[:rng.randrange(len(records))]],
+        [records, [r._replace(payload=rng.randbytes(len(r.payload))) for r in records]],
+        [[r for r, hand in zip(records, dealt) if hand == log] for log in range(3)],
+        [[r for r in records if low <= r.at < high] for low, high in zip(cuts, cuts[1:])],
+        [[r for r in records if low <= r.at <= high] for low, high in zip(cuts, cuts[1:])],
+    ])
 
 
 def condition(limit):
@@ -224,16 +264,22 @@ def compare(seed):
     fleet = {f"T{number}": rng.choice(addresses) for number in [3, 10, 1, 2]}
     write("fleet", [f"{vehicle} {address}" for vehicle, address in fleet.items()])
 
-    # Two logs may have the same records, of one vehicle or of two.
+    # Two vehicles may have the same trip, and one may have two trips at once.
     trips = [random_records(rng, sizes) for _ in range(4)]
-    logs = [(rng.choice(list(fleet)), rng.choice(trips)) for _ in range(rng.randint(1, 6))]
-    names = [f"log{index}" for index in range(len(logs))]
-    for name, log in zip(names, logs):
-        write_log(name, *log)
+    driven = [(rng.choice(list(fleet)), rng.choice(trips)) for _ in range(rng.randint(1, 4))]
+    parts = [(vehicle, part) for vehicle, trip in driven for part in downloads(rng, trip)]
+    logs = [Log(f"log{number}", *part) for number, part in zip(rng.sample(range(99), len(parts)), parts)]
+    rng.shuffle(logs)
+    for log in logs:
+        write_log(*log)
+    names = [log.name for log in logs]
 
-    check_values(signals, names[0], logs[0][1])
-    assert previewed(*names) == mails_for(signals, fleet, logs)
-    check_short_record(rng, signals, names, *logs[0])
+    write_log("trip", *driven[0])
+    check_values(signals, "trip", driven[0][1])
+    mails = mails_for(signals, fleet, logs)
+    assert previewed(*names) == mails
+    assert previewed(*reversed(names)) == mails
+    check_short_record(rng, signals, names, *driven[0])
 
 
 def long_trip(seconds):
@@ -257,5 +303,5 @@ for seed in range(100):
         compare(seed)
     except AssertionError as error:
         raise AssertionError(f"the program and the model differ for seed {seed}") from error
-assert len(+reached) == 8, reached
+assert len(+reached) == 12, reached
 long_trip(2000)

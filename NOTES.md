@@ -7,12 +7,8 @@
   wrong values. So each definition file has to name its own, and there's no default.
 - **What if a signal fits in eight bytes, but a record of its frame is too short for it?** That is
   taken as "bits run past the payload" too, so the run is refused and names the signal and the line.
-- **Can a fault carry on from one log into the next?** No. A log is taken to be one whole trip. If a
-  logger splits a trip into several files, a fault across the split is judged as two stretches, and
-  is missed without a warning if both are too short. The alternative is to join each vehicle's logs.
-- **Can two logs overlap, as an early download and a later one of the same trip do?** Each is judged
-  alone, so a fault that was going on when the early one ended is listed twice, once with too early
-  an end and perhaps a milder peak. The alternative is to merge such faults, or to refuse the logs.
+- **Does a log's "file name" include its folder, when it settles a tie?** It's taken to: names are
+  compared as they are written on the command line, byte by byte.
 - **Should a vehicle that couldn't be checked get a warning?** It looks healthy if its log has no
   records, or lacks a signal's frame that another log has. So does a signal whose samples are all
   further apart than its `gap`. A warning for each could be noisy in a fleet of mixed models.
@@ -33,8 +29,9 @@
 2. A signal whose bits run past the payload is rejected, and never read in part.
 3. No false alarms: a fault is reported only if every sample was out of range for longer than the
    duration, with no gap longer than the allowed interval.
-4. No fault is missed: each such stretch in a log is reported once, with its real first and last
-   timestamp and its peak.
+4. No fault is missed: a vehicle's faults are exactly those of all its logs' samples together, each
+   listed once with its real first and last timestamp and its peak, in whatever order the logs are
+   named.
 5. A mechanic gets one mail, with all the faults of their own vehicles and nobody else's.
 6. Nothing is mailed by a preview, or if any input was refused.
 7. A mail that the relay didn't accept is never reported as sent.
@@ -43,15 +40,17 @@
 - A mechanic whose vehicles had no faults gets no mail.
 - Nothing is remembered between runs, so sending the same logs again mails the same faults again.
 - An option that is given twice is refused, so a run has one definition file and one fleet file.
-- Within a run, a fault that two logs both have is listed once, if its times and peak are the same.
 - A mail lists its vehicles by name, and each one's faults by their first timestamp.
-- A fault that is still going on when its log ends is reported up to its last sample.
+- A fault that is still going on when its vehicle's logs end is reported up to its last sample.
 - Of two values that are equally far out of range, the earlier is the peak.
 - Each `fault` line is judged by itself, so one stretch can be reported under two limits. A value
   that jumps from too high to too low stays in one fault only under `outside`.
 - A log is refused if it's empty, has a damaged line, names a vehicle that isn't in the fleet file,
   or has a record that is older than the last one of the same frame. Equal timestamps are allowed.
-  The first problem of each refused log is reported.
+  Each log is accepted or refused by itself, and the first problem of each refused one is reported,
+  in the order of the command line.
+- A log that grows during a run is read as far as it went when it was first opened. One whose
+  vehicle or period of time changes in any other way is refused.
 - Timestamps and durations are kept to the microsecond, and anything finer is dropped.
 - Records of frames that no signal uses are passed over, but still have to be whole and in order.
 - A signal with fault limits whose frame is in none of the logs gets a warning, which doesn't change

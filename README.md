@@ -49,6 +49,11 @@ id in hex, and up to eight payload bytes in hex.
     vehicle TRUCK-12
     2027-01-05T08:00:05Z 2A0 00F123
 
+`preview` and `send` take the samples of all the logs that name one vehicle together, in order of
+time. So logs may follow, overlap or fill holes in each other, and an in-range sample from any of
+them ends a fault. Samples with equal timestamps keep their order within a log. Between logs, they
+go in order of each log's latest timestamp, and then of its file name.
+
 **The definition file** names its bit numbering, and then lists the signals.
 
     numbering lsb0

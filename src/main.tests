@@ -263,6 +263,23 @@ test "every refused log is named" with scenarios {
   })
 }
 
+test "each of a vehicle's logs is accepted or refused by itself" with scenarios {
+  with_coolant_only(() => {
+    write_log("late", "T1", "30:96 20:96")
+    write_log("good", "T1", each("0:96 10:96", "0:96 50:96"))
+    write_log("short", "T1", "11:96 12: 5:96")
+    expect run_preview("late good short") == CommandResult {
+      exit_code: 2,
+      stderr: """
+        faultmail: late:3: this record is older than the last one of its frame
+        faultmail: short:3: signal coolant runs past the payload: it needs 1 byte, and this record has 0
+        faultmail: 2 logs were refused, so nothing is mailed
+
+        """,
+    }
+  })
+}
+
 test "a comment that ends in a lone CR doesn't hide the lines after it" with scenarios {
   with_tool(() => {
     complaint = "a line has to end in LF or CR LF, and not in a lone CR"

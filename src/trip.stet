@@ -1,4 +1,4 @@
-// Runs the records of one trip through every signal's decoder and fault limits.
+// Runs the records of one vehicle through every signal's decoder and fault limits.
 import decoding/layout { max_payload_bytes }
 import faults/detector { Detector, Sample, is_fault_of }
 import faults/finding { Finding }
@@ -66,23 +66,27 @@ pub fn Trip.new(signals: [Signal]) -> Trip {
   Trip { by_frame: watches.group_by(watch => watch.signal.frame), signals: proof_only(signals) }
 }
 
-// Fails if the record is too short for any signal of its frame, even one with no fault limits.
-pub fn Trip.add(edit self, record: Record) {
-  proved require record.may_follow(@records)
-  claim fails == any signal in @signals {
+pub spec fn is_too_short(record: Record, signals: [Signal]) -> Bool {
+  any signal in signals {
     signal.frame == record.frame and signal.decoder.layout.bytes_needed() > record.payload.size
   }
+}
 
-  claim @records == if succeeds { old @records + [record] } else { old @records }
-  claim @signals == old @signals
+// Fails if the record is too short for any signal of its frame, even one with no fault limits.
+pub fn Trip.check_size(self, record: Record) {
+  claim fails == is_too_short(record, @signals)
+
+  // Most payloads are full, and then every signal fits.
+  if record.payload.size == max_payload_bytes { return }
+  watches = @by_frame.get(record.frame) else return
+  for watch in watches { watch.signal.check_size(record) }
+}
+
+pub fn Trip.add(edit self, record: Record) {
+  proved require record.may_follow(@records) and not is_too_short(record, @signals)
+  claim @records == old @records + [record] and @signals == old @signals
 
   if edit @by_frame.get(record.frame) is some(watches) {
-    // Sizes are checked first, so that a refused record reaches no detector. Most payloads are
-    // full, and then every signal fits.
-    if record.payload.size < max_payload_bytes {
-      for watch in watches { watch.signal.check_size(record) }
-    }
-
     for edit watch in watches { watch.add(record, @records) }
   }
 

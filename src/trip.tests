@@ -1,5 +1,6 @@
 import decoding/layout { Payload }
 import formats/lines { Problem }
+import ./merger { Merger }
 
 // Returns the definition of a signal that is one whole byte of a frame.
 fn byte_signal(name: Str, frame: Int, byte: Int, faults: Str) -> Text {
@@ -17,7 +18,9 @@ fn record_of(second: Int, frame: FrameId, bytes: [u8], line_number: Int = 1) -> 
 fn scan(signals: Str, records: [(Int, FrameId, List<u8>)]) -> List<Text> {
   var trip = Trip(definitions.parse("numbering lsb0\n{signals}"))
   for index, (second, frame, bytes) in records {
-    trip.add(record_of(second, frame, bytes, index + 1))
+    record = record_of(second, frame, bytes, index + 1)
+    trip.check_size(record)
+    trip.add(record)
   }
 
   trip.findings("T1").map(found => "{found.signal} {found.limit.condition}: {found.fault.peak}")
@@ -45,8 +48,8 @@ test "a short record is rejected even for a signal with no limits" {
 
 test "a refused record isn't a sample, even of a signal that it's long enough for" {
   signals = byte_signal("a", 1, 0, "fault above 10 for 1s") + byte_signal("b", 1, 1, "")
-  var trip = Trip(definitions.parse("numbering lsb0\n{signals}"))
-  trip.add(record_of(0, 1, [11, 0]))
-  expect trip.add(record_of(2, 1, [12])) fails Problem { .. }
-  expect trip.findings("T1").is_empty()
+  var merger = Merger(definitions.parse("numbering lsb0\n{signals}"), each(false, true))
+  merger.add(record_of(0, 1, [11, 0]))
+  expect merger.add(record_of(2, 1, [12])) fails Problem { .. }
+  expect merger.finish().findings("T1").is_empty()
 }

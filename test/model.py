@@ -1,6 +1,6 @@
 #!/usr/bin/env python3
 # Compares the built program with a plain model of the spec, on random fleets, definitions and logs,
-# and then runs a log of two million records through it.
+# and then runs a trip of two million records through it.
 import collections, datetime, decimal, os, pathlib, random, re, subprocess
 from decimal import Decimal
 
@@ -288,14 +288,21 @@ def long_trip(seconds):
     write("signals", ["numbering lsb0", "signal s", "frame 0x1", "start 7", "length 8", "order big",
                       "signed no", "factor 1", "offset 0", "gap 1ms", "fault above 100 for 500ms"])
     tails = [f".{ms:03}Z 1 {'C8' if ms < 600 else '00'}00000000000000\n" for ms in range(1000)]
-    with open("log", "w") as log:
-        log.write("vehicle T1\n")
-        for second in range(seconds):
-            head = stamp(second * 1000)[:19]
-            log.write(head + head.join(tails))
+    lines = [stamp(second * 1000)[:19] + tail for second in range(seconds) for tail in tails]
+    cut = seconds // 2 * 1000 + 300  # This is in the middle of a fault.
+    for name, part in {"log": lines, "early": lines[:cut], "late": lines[cut:]}.items():
+        pathlib.Path(name).write_text("vehicle T1\n" + "".join(part))
     limit = Limit(-INFINITY, 100, 500)
     faults = {Fault(stamp(s * 1000), stamp(s * 1000 + 599), "s", "", limit, 200) for s in range(seconds)}
-    assert previewed("log") == {"ann@example.com": {"T1": faults}}
+    mails = {"ann@example.com": {"T1": faults}}
+    for logs in [["log"], ["late", "early"], ["log", "early"]]:
+        assert previewed(*logs) == mails, logs
+
+    os.mkfifo("pipe")
+    for other in ["late", "log"]:
+        writer = subprocess.Popen(["timeout", "60", "cp", "early", "pipe"])
+        assert previewed(other, "pipe") == mails, other
+        assert writer.wait() == 0
 
 
 for seed in range(100):

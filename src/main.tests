@@ -245,6 +245,38 @@ test "equal timestamps go in order of each log's latest one, and then its name" 
   })
 }
 
+test "an unavailable reading doesn't start, extend or end a fault, nor is it a peak"
+    with scenarios {
+  with_tool(() => {
+    write_file("signals", coolant_only + "unavailable 0xFB to 0xFF")
+    write_log("a", "T1", "0:96 5:FF 15:98 20:FB 30:97 35:FF 45:FE 50:A0 60:FF 70:FF 80:FF")
+    expect run_preview("a") == one_fault(0, 30, 112)
+  })
+}
+
+test "decode says which readings aren't available, by their unsigned bits" with scenarios {
+  with_tool(() => {
+    current = "signal current\nframe 0x100\nstart 8\nlength 8\norder little\nsigned yes\n"
+      + "factor 0.5\noffset 0\nunit A\nunavailable 0x80"
+    write_file("signals", coolant_only + "unavailable 255\n" + current)
+    write_log("a", "T1", "0:FFFF 10:FE80")
+    expect run_command("decode --signals signals a") == CommandResult {
+      stdout: """
+        2027-01-05T08:00:00.000Z coolant not available
+        2027-01-05T08:00:00.000Z current -0.5 A
+        2027-01-05T08:00:10.000Z coolant 214 C
+        2027-01-05T08:00:10.000Z current not available
+
+        """,
+    }
+
+    write_file("signals", coolant_only + "unavailable 0x100")
+    expect run_command("decode --signals signals a") == refused(
+      "signals:13: `unavailable` needs whole numbers from 0 to 255, in decimal or in hex with 0x"
+    )
+  })
+}
+
 test "every refused log is named" with scenarios {
   with_tool(() => {
     write_file("stranger", log_of("T9", []))

@@ -8,7 +8,7 @@ decimal.getcontext().prec = 80
 START = datetime.datetime(2027, 1, 5)
 INFINITY = Decimal("Infinity")
 
-Signal = collections.namedtuple("Signal", "name frame bits signed factor offset unit gap limits")
+Signal = collections.namedtuple("Signal", "name frame bits signed factor offset unit gap limits unavailable")
 Limit = collections.namedtuple("Limit", "low high duration")  # One bound may be infinite.
 Record = collections.namedtuple("Record", "at frame payload")
 Log = collections.namedtuple("Log", "name vehicle records")
@@ -48,8 +48,18 @@ def value_of(signal, payload):
     return raw * signal.factor + signal.offset
 
 
+def reading_of(signal, payload):
+    """Returns the value, or None if it's not available."""
+    bits = int("".join(str(payload[byte] >> bit & 1) for byte, bit in signal.bits), 2)
+    if any(low <= bits <= high for low, high in signal.unavailable):
+        reached["an unavailable reading with its sign bit set"] += signal.signed and bits >> len(signal.bits) - 1
+        return None
+    return value_of(signal, payload)
+
+
 def samples_of(signal, records):
-    return [(r.at, value_of(signal, r.payload)) for r in records if r.frame == signal.frame]
+    readings = [(r.at, reading_of(signal, r.payload)) for r in records if r.frame == signal.frame]
+    return [(at, value) for at, value in readings if value is not None]
 
 
 def latest(log):
@@ -207,7 +217,7 @@ def random_signal(rng, name, frame, size, numbering):
         signed=rng.choice([True, False]),
         factor=Decimal(rng.choice(["1", "0.1", "-0.125", "1e-7", "0.000030517578125"])),
         offset=Decimal(rng.choice(["0", "-273.15", "40"])),
-        unit=rng.choice(["", "kPa"]), gap=rng.choice([100, 300, 1000]), limits=[])
+        unit=rng.choice(["", "kPa"]), gap=rng.choice([100, 300, 1000]), limits=[], unavailable=[])
     for _ in range(rng.randrange(4)):
         low, high = sorted(value_of(signal, rng.randbytes(size)) for _ in range(2))
         bounds = rng.choice([(low, high), (-INFINITY, high), (low, INFINITY)])
@@ -215,11 +225,18 @@ def random_signal(rng, name, frame, size, numbering):
         if limit not in signal.limits:
             signal.limits.append(limit)
 
+    for _ in range(rng.choice([0, 0, 1, 3])):
+        low, high = sorted(rng.getrandbits(len(signal.bits)) for _ in range(2))
+        signal.unavailable.append((low, rng.choice([low, high, 2 ** len(signal.bits) - 1])))
+
     lines = [f"signal {name}", f"frame {frame:#x}", f"start {start}", f"length {len(signal.bits)}",
              f"order {order}", f"signed {'yes' if signal.signed else 'no'}", f"factor {signal.factor}",
              f"offset {signal.offset}", f"gap {signal.gap}ms"]
     lines += [f"unit {signal.unit}"] if signal.unit else []
     lines += [f"fault {condition(limit)} for {limit.duration}ms" for limit in signal.limits]
+    for low, high in signal.unavailable:
+        numbers = [rng.choice([str, hex])(number) for number in sorted({low, high})]
+        lines.insert(rng.randint(1, len(lines)), f"unavailable {' to '.join(numbers)}")
     return signal, lines
 
 
@@ -231,9 +248,17 @@ def write_log(name, vehicle, records):
 
 
 def check_values(signals, name, records):
-    decoded = [line.split() for line in run("decode", name).stdout.splitlines()]
-    assert [(at, signal, Decimal(value), "".join(unit)) for at, signal, value, *unit in decoded] == [
-        (stamp(record.at), signal.name, value_of(signal, record.payload), signal.unit)
+    def expected(signal, payload):
+        value = reading_of(signal, payload)
+        return "not available" if value is None else (value, signal.unit)
+
+    def printed(text):
+        value, _, unit = text.partition(" ")
+        return text if text == "not available" else (Decimal(value), unit)
+
+    decoded = [line.split(" ", 2) for line in run("decode", name).stdout.splitlines()]
+    assert [(at, signal, printed(text)) for at, signal, text in decoded] == [
+        (stamp(record.at), signal.name, expected(signal, record.payload))
         for record in records for signal in signals if signal.frame == record.frame]
 
 
@@ -310,5 +335,5 @@ for seed in range(100):
         compare(seed)
     except AssertionError as error:
         raise AssertionError(f"the program and the model differ for seed {seed}") from error
-assert len(+reached) == 12, reached
+assert len(+reached) == 13, reached
 long_trip(2000)

@@ -17,8 +17,6 @@
   mail the other vehicles' faults, and name the logs that were left out.
 - **Should `send` carry on once its output is closed, as by `| head`?** It stops, as most commands
   do, so the remaining mechanics are neither mailed nor named. Only the exit code shows it.
-- **Do some raw values mean "not available", as 0xFF does in J1939?** The spec has none, so they are
-  decoded like any other, and may be reported as faults.
 - **Do loggers write leap seconds?** The spec doesn't say. 23:59:60 is read as the next day's
   00:00:00, so a log that runs through one is refused as out of order if a frame has several
   records a second. The alternative is to hold time still for that second.
@@ -35,6 +33,7 @@
 5. A mechanic gets one mail, with all the faults of their own vehicles and nobody else's.
 6. Nothing is mailed by a preview, or if any input was refused.
 7. A mail that the relay didn't accept is never reported as sent.
+8. An unavailable reading is never taken for a value.
 
 ## Other rules that a user would notice
 - A mechanic whose vehicles had no faults gets no mail.

@@ -77,6 +77,11 @@ go in order of each log's latest timestamp, and then of its file name.
   and its peak is the value that was furthest out of range.
 - `gap` is the longest time between two samples that doesn't end a fault. A signal needs one if it
   has a `fault` line.
+- A signal has any number of lines `unavailable N` or `unavailable LOW to HIGH`, for what a sensor
+  sends when it has no reading. The numbers are whole, in decimal or in hex with `0x`, and both ends
+  are included. They stand for the signal's bits read as unsigned, before sign, factor and offset,
+  and have to fit its length. Such a record gives the signal no sample, so the gap is measured
+  between the real samples on either side. `decode` prints `not available` for it.
 - `start` is the most significant bit of a `big` signal, which runs down each byte and on to the top
   of the next. It's the least significant bit of a `little` one, which runs up each byte. So the
   signal above is bits 11 to 8 and then 23 to 16, which are 0x123 in that record, or 29.1 A.

@@ -12,6 +12,7 @@ signal coolant_temp
   unit °C
   gap 15s
   fault above 105 for 25s
+  unavailable 0xFB to 0xFF
 
 # This is the low half of the second byte, and then all of the third.
 signal battery_current

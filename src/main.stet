@@ -69,7 +69,12 @@ fn decode(log: cli.File, options: Decode) -> u8 {
     record = parser.read_line(line) else return
     signals = by_frame.get(record.frame) else return
     for signal in signals {
-      Console.print("{record.at} {signal.name} {signal.value_in(record).with_unit(signal.unit)}")
+      reading: Text = match signal.reading_in(record) {
+        :value(value) => value.with_unit(signal.unit)
+        :unavailable => "not available"
+      }
+
+      Console.print("{record.at} {signal.name} {reading}")
     }
   })
 

@@ -5,7 +5,7 @@ import faults/finding { Finding }
 import formats/definitions { Signal }
 import formats/trip_log { FrameId, Record }
 
-// A signal has one sample for each record of its frame, in the order of the log.
+// A signal has one sample for each record of its frame, unless the reading isn't available.
 spec fn samples_of(signal: Signal, records: [Record]) -> [Sample] {
   claim every sample in result {
     any record in records { record.frame == signal.frame and record.at == sample.at }
@@ -13,7 +13,7 @@ spec fn samples_of(signal: Signal, records: [Record]) -> [Sample] {
 
   record = records.last() else return []
   earlier = samples_of(signal, records[..records.size - 1])
-  if record.frame == signal.frame and signal.decoder.decode(record.payload) is some(value) {
+  if record.frame == signal.frame and signal.decoder.decode(record.payload) is some(:value(value)) {
     earlier + [Sample { at: record.at, value }]
   } else {
     earlier
@@ -98,7 +98,8 @@ fn Watch.add(edit self, record: Record, earlier: ProofOnly<List<Record>>) {
   proved require @signal.decoder.layout.bytes_needed() <= record.payload.size
   claim @signal == old @signal and @has_seen(earlier + [record])
 
-  value = @signal.decoder.decode(record.payload) else panic("its size was checked")
+  reading = @signal.decoder.decode(record.payload) else panic("its size was checked")
+  :value(value) = reading else return
   for edit detector in @detectors { detector.add(Sample { at: record.at, value }) }
 }
 

@@ -107,13 +107,25 @@ pub fn Layout.read(self, payload: Payload) -> i128? {
 
   claim if result is some(raw) { @min_raw() <= raw <= @max_raw() }
 
+  bits = try @read_bits(payload)
+  if @is_signed { sign_extend(bits, @length) } else { i128(bits) }
+}
+
+// Returns the signal's bits as an unsigned number, or none if they run past the payload.
+pub fn Layout.read_bits(self, payload: Payload) -> u64? {
+  claim (result is none) == (@place_after(@length - 1).byte >= payload.size)
+  claim if result is some(bits) { @length == 64 or (bits >> @length) == 0 }
+  claim if result is some(bits) {
+    every power in 0..@length {
+      has_bit(bits, power) == is_set(payload.bytes, @place_of(power))
+    }
+  }
+
   if @bytes_needed() > payload.size { return none }
-  bits = match @order {
+  match @order {
     :little => field(little_endian_word(payload.bytes), @bits_before(), @length)
     :big => field(big_endian_word(payload.bytes), 64 - @bits_before() - @length, @length)
   }
-
-  if @is_signed { sign_extend(bits, @length) } else { i128(bits) }
 }
 
 fn little_endian_word(bytes: [u8; 8]) -> u64 {

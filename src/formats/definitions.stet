@@ -2,7 +2,7 @@
 pub module
 
 import time
-import decoding/decoder { Decoder }
+import decoding/decoder { BitRange, Decoder, Reading }
 import decoding/layout { ByteOrder, Layout, Length, Numbering, StartBit }
 import decoding/value { Value }
 import faults/limit { Condition, Limit }
@@ -12,7 +12,7 @@ import ./trip_log { FrameId, Record }
 pub data Signal { name: Text, frame: FrameId, decoder: Decoder, unit: Text?, limits: List<Limit> }
 
 // Decodes the signal from a record of its frame, and fails if the record is too short for it.
-pub fn Signal.value_in(self, record: Record) -> Value fails Problem {
+pub fn Signal.reading_in(self, record: Record) -> Reading fails Problem {
   claim fails == (@decoder.layout.bytes_needed() > record.payload.size)
   claim if succeeds { @decoder.decode(record.payload) == result }
 
@@ -39,6 +39,7 @@ data Block {
   heading: Line,
   properties: Map<Property, Line> = Map(),
   faults: List<Line> = [],
+  unavailable: List<Line> = [],
 }
 
 table Property | expected: Str {
@@ -92,6 +93,11 @@ fn gather_blocks(body: [Line]) -> List<Block> fails Problem {
       continue
     }
 
+    if keyword == "unavailable" {
+      block.unavailable.push(line)
+      continue
+    }
+
     property = Property.from_name(keyword) else fail line.problem("unknown word `{keyword}`")
     if block.properties.has(property) { fail line.problem("`{keyword}` is already set") }
     block.properties[property] = line
@@ -112,7 +118,8 @@ fn Block.signal(self, numbering: Numbering) -> Signal fails Problem {
 
   factor = @required(:factor, word => Value.parse(word))
   offset = @required(:offset, word => Value.parse(word))
-  decoder = Decoder(layout, factor, offset) catch reason {
+  unavailable = @unavailable.map(line => parse_unavailable(line, layout.length))
+  decoder = Decoder(layout, factor, offset, unavailable) catch reason {
     needed = layout.bytes_needed()
     fail @problem(match reason {
       :past_payload => "runs past the payload: it needs {needed} bytes, and a record has at most 8"
@@ -127,6 +134,32 @@ fn Block.signal(self, numbering: Numbering) -> Signal fails Problem {
     unit: @optional(:unit, word => Text(word)),
     limits: @limits(),
   }
+}
+
+fn parse_unavailable(line: Line, length: Length) -> BitRange fails Problem {
+  (low, high) = match line.words {
+    [_, only] => (only[..], only[..])
+    [_, from, "to", to] => (from[..], to[..])
+    else => fail line.problem("expected `unavailable N` or `unavailable LOW to HIGH`")
+  }
+
+  range = BitRange { low: parse_bits(line, low, length), high: parse_bits(line, high, length) }
+  if range.low > range.high { fail line.problem("the low bound is above the high one") }
+  range
+}
+
+fn parse_bits(line: Line, word: Str, length: Length) -> u64 fails Problem {
+  largest = u64.max_value() >> (64 - length)
+  number = if word.strip_prefix("0x") is some(hex) {
+    hex.bytes.parse_digits_u64(16)
+  } else {
+    word.to_u64()
+  }
+
+  if number is some(bits) and bits <= largest { return bits }
+  fail line.problem(
+    "`unavailable` needs whole numbers from 0 to {largest}, in decimal or in hex with 0x"
+  )
 }
 
 fn Block.limits(self) -> List<Limit> fails Problem {

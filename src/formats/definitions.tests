@@ -83,6 +83,26 @@ test "a wrong fault limit is reported with its line" {
   expect complaint(sample + "\nfault below 150.0 for 5s") == "14: this fault limit is already set"
 }
 
+test "a signal may have any number of unavailable numbers and ranges" {
+  text = sample + "\nunavailable 0\nunavailable 0xfFb to 4095\nunavailable 0 to 0x0"
+  expect parse(text)[0].decoder.unavailable.map(range => (range.low, range.high))
+    == [(0, 0), (4091, 4095), (0, 0)]
+
+  widest = sample.replace("length 12", "length 64")
+    + "\nunavailable 18446744073709551615 to 0xFFFFFFFFFFFFFFFF"
+  expect parse(widest)[0].decoder.unavailable[0].low == u64.max_value()
+  expect complaint(widest + "F").starts_with("14: `unavailable` needs")
+}
+
+test "a wrong unavailable line is reported with its line" {
+  numbers = each("-1", "4096", "0x1000", "0 to 4096", "-1 to 1", "1.5", "FF", "0x", "0x-1")
+  expect complaint(sample + "\nunavailable {numbers}")
+    == "14: `unavailable` needs whole numbers from 0 to 4095, in decimal or in hex with 0x"
+  expect complaint(sample + "\nunavailable 2 to 1") == "14: the low bound is above the high one"
+  expect complaint(sample + "\nunavailable {each("", "1 2", "1 to", "1 - 2")}")
+    == "14: expected `unavailable N` or `unavailable LOW to HIGH`"
+}
+
 test "a file needs signals, each with its own name" {
   expect complaint(each("", "numbering lsb0")) == "0: no signal is defined"
   expect edited("signal oil", "") == "3: expected `signal NAME`"

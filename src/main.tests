@@ -334,6 +334,47 @@ test "a signal that no log has gets a warning" with scenarios {
   })
 }
 
+fn unchecked(signal: Str, vehicles: Str) -> Text {
+  "faultmail: warning: signal {signal} wasn't checked on {vehicles}\n"
+}
+
+test "a vehicle with no records, or too few, gets a warning" with scenarios {
+  with_coolant_only(() => {
+    write_log("a", "T1", "0:80 10:80")
+    write_log("b", "T2", "0:A0 20:A0 40:A0")
+    write_log("c", "T3", "")
+    warned = CommandResult { stdout: no_faults, stderr: unchecked("coolant", "T2, T3") }
+    expect run_preview("c b a") == warned
+    expect run_send("c b a") == warned
+  })
+}
+
+test "checking takes two real samples within the gap, from any of the logs" with scenarios {
+  with_tool(() => {
+    write_file("signals", coolant_only + "unavailable 0xFF")
+    write_log("a", "T1", each("0:80 0:80", "0:80 16:80", "0:80 8:FF 16:80", "0:FF 10:FF"))
+    expect run_preview("a")
+      == CommandResult { stdout: no_faults, stderr: unchecked("coolant", "T1") }
+
+    write_log("a", "T1", "0:80")
+    write_log("b", "T1", "15:80")
+    expect run_preview("a b") == CommandResult { stdout: no_faults }
+  })
+}
+
+test "a warning changes neither the mails nor the exit code" with scenarios {
+  with_tool(() => {
+    write_log("idle", "T2", "")
+    since = checkpoint()
+    expect run_send("idle hot") == CommandResult {
+      stdout: "Mailed ann@a.test: 1 sustained fault on T1\n",
+      stderr: unchecked("coolant", "T2") + unchecked("current", "T2"),
+    }
+
+    expect since.outgoing_calls("MAIL").size == 1
+  })
+}
+
 test "an option that is given twice is refused, so that neither is passed over" with scenarios {
   with_tool(() => {
     write_file("lenient", signals.replace("above 105", "above 200"))

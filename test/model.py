@@ -1,6 +1,6 @@
 #!/usr/bin/env python3
 # Compares the built program with a plain model of the spec, on random fleets, definitions and logs,
-# and then runs a trip of two million records through it.
+# and then runs a trip of two million records through it, and a large fleet.
 import collections, datetime, decimal, os, pathlib, random, re, subprocess
 from decimal import Decimal
 
@@ -124,6 +124,26 @@ def mails_for(signals, fleet, logs):
     return mails
 
 
+def was_checked(signal, records):
+    times = [at for at, _ in samples_of(signal, records)]
+    return any(0 < late - early <= signal.gap for early, late in zip(times, times[1:]))
+
+
+def warnings_for(signals, logs):
+    trips = {log.vehicle: together([own for own in logs if own.vehicle == log.vehicle]) for log in logs}
+    warnings = ""
+    for signal in (signal for signal in signals if signal.limits):
+        start = f"faultmail: warning: signal {signal.name} wasn't checked"
+        vehicles = sorted(vehicle for vehicle in trips if not was_checked(signal, trips[vehicle]))
+        if not any(record.frame == signal.frame for log in logs for record in log.records):
+            reached["a frame that no log has"] += 1
+            warnings += f"{start}, since no log has its frame\n"
+        elif vehicles:
+            reached["a signal that was checked on some vehicles only"] += len(vehicles) < len(trips)
+            warnings += f"{start} on {', '.join(vehicles)}\n"
+    return warnings
+
+
 # Reading the program's mails
 
 MAIL = re.compile(r"To: (\S+)\nSubject: (.+)\n\n((?:\S+\n(?:[- ] .+\n)+\n)+)")
@@ -149,10 +169,10 @@ def read_fault(name, above, below, low, high, unit, lasted, allowed, first, last
     return Fault(first, last, name, unit.strip(), limit, Decimal(peak))
 
 
-def previewed(*logs):
-    """Returns the mails as mails_for does, and checks their subjects and their order."""
+def previewed(*logs, warnings=""):
+    """Returns the mails as mails_for does, and checks their subjects, their order and the warnings."""
     result = run("preview", "--fleet", "fleet", *logs)
-    assert (result.returncode, result.stderr) == (0, ""), result
+    assert (result.returncode, result.stderr) == (0, warnings), result
     if result.stdout == "No sustained faults, so there is nothing to mail.\n":
         return {}
 
@@ -192,6 +212,7 @@ def downloads(rng, records):
     dealt = [rng.randrange(3) for _ in records]
     return rng.choice([
         [records],
+        [records[:rng.randrange(6)]],
         [records, []],
         [records, records],
         [records, records[:rng.randrange(len(records))]],
@@ -302,8 +323,9 @@ def compare(seed):
     write_log("trip", *driven[0])
     check_values(signals, "trip", driven[0][1])
     mails = mails_for(signals, fleet, logs)
-    assert previewed(*names) == mails
-    assert previewed(*reversed(names)) == mails
+    warnings = warnings_for(signals, logs)
+    assert previewed(*names, warnings=warnings) == mails
+    assert previewed(*reversed(names), warnings=warnings) == mails
     check_short_record(rng, signals, names, *driven[0])
 
 
@@ -330,10 +352,23 @@ def long_trip(seconds):
         assert writer.wait() == 0
 
 
+def large_fleet(size):
+    """However many vehicles weren't checked, the warning names them all."""
+    write("signals", ["numbering lsb0", "signal s", "frame 0x1", "start 0", "length 8", "order little",
+                      "signed no", "factor 1", "offset 0", "gap 1s", "fault above 100 for 1s"])
+    vehicles = [f"TRUCK-{number}" for number in range(size)]
+    write("fleet", [f"{vehicle} ann@example.com" for vehicle in vehicles])
+    for vehicle in vehicles:
+        write_log(vehicle, vehicle, [Record(0, 1, b"\0")])
+    warning = f"faultmail: warning: signal s wasn't checked on {', '.join(sorted(vehicles))}\n"
+    assert previewed(*vehicles, warnings=warning) == {}
+
+
 for seed in range(100):
     try:
         compare(seed)
     except AssertionError as error:
         raise AssertionError(f"the program and the model differ for seed {seed}") from error
-assert len(+reached) == 13, reached
+assert len(+reached) == 15, reached
 long_trip(2000)
+large_fleet(5000)

@@ -9,9 +9,6 @@
   taken as "bits run past the payload" too, so the run is refused and names the signal and the line.
 - **Does a log's "file name" include its folder, when it settles a tie?** It's taken to: names are
   compared as they are written on the command line, byte by byte.
-- **Should a vehicle that couldn't be checked get a warning?** It looks healthy if its log has no
-  records, or lacks a signal's frame that another log has. So does a signal whose samples are all
-  further apart than its `gap`. A warning for each could be noisy in a fleet of mixed models.
 - **Should one bad record hold up the whole fleet's mail?** It does, even if it's a last line that
   was cut short, so that the run can be repeated without mailing anyone twice. The alternative is to
   mail the other vehicles' faults, and name the logs that were left out.
@@ -34,6 +31,7 @@
 6. Nothing is mailed by a preview, or if any input was refused.
 7. A mail that the relay didn't accept is never reported as sent.
 8. An unavailable reading is never taken for a value.
+9. Every vehicle with a log on which a signal's limits weren't checked is covered by a warning.
 
 ## Other rules that a user would notice
 - A mechanic whose vehicles had no faults gets no mail.
@@ -52,8 +50,8 @@
   vehicle or period of time changes in any other way is refused.
 - Timestamps and durations are kept to the microsecond, and anything finer is dropped.
 - Records of frames that no signal uses are passed over, but still have to be whole and in order.
-- A signal with fault limits whose frame is in none of the logs gets a warning, which doesn't change
-  the exit code.
+- Warnings come in the order of the definition file, and list their vehicles by name. A vehicle that
+  is in the fleet file but has no log gets none.
 - A file with a lone CR inside a line is refused, even if the line is a comment.
 - `decode` prints as it reads, so it has printed the earlier values when it refuses a line.
 - Addresses that differ only in the case of their domain are one mechanic. Addresses are ASCII.

@@ -28,6 +28,13 @@ Each fault in a mail looks like this, with times in UTC:
 For a relay elsewhere, leave out `--no-tls`, and TLS is required. If it needs a login, set
 `SMTP_LOGIN` to `user:password@HOST`, with the same host as in `SMTP`.
 
+A signal was checked on a vehicle if two successive samples have different timestamps, no more than
+its `gap` apart. `preview` and `send` print a line on standard error for each signal with a `fault`
+line that wasn't checked on some vehicles that have a log, or whose frame is in no log at all.
+Warnings change neither the mails nor the exit code.
+
+    faultmail: warning: signal coolant_temp wasn't checked on TRUCK-12, TRUCK-15
+
 | Exit code | Meaning |
 |-|-|
 | 0 | It's done, whether or not there were faults. |

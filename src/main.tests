@@ -132,7 +132,10 @@ test "a fault doesn't carry over from one vehicle to another" with scenarios {
   with_tool(() => {
     write_file("a", log_of("T1", overheating[..2]))
     write_file("b", "vehicle T2\n2027-01-05T08:00:20Z 100 930000")
-    expect run_preview("a b") == CommandResult { stdout: no_faults }
+    expect run_preview("a b") == CommandResult {
+      stdout: no_faults,
+      stderr: unchecked("coolant", "T2") + unchecked("current", "T2"),
+    }
   })
 }
 

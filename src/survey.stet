@@ -11,7 +11,8 @@ import ./inputs { LogFile, Refused }
 import ./merger { Merger }
 import ./messages { complain }
 
-data Scan { findings: List<Finding>, frames: List<FrameId> }
+// What one vehicle's logs show. `checked` has an item for each signal.
+data Scan { vehicle: Text, findings: List<Finding>, frames: List<FrameId>, checked: List<Bool> }
 
 // Why the log at this position on the command line was refused.
 data Refusal { position: Int, message: Text }
@@ -32,11 +33,9 @@ pub fn run(signals: [Signal], mechanics: Map<Text, Address>, files: [cli.File]) 
   // This is the order in which records with equal timestamps are taken.
   logs.sort_by(log => (log.outline.period?.latest else Moment.epoch(), log.file.text()))
 
-  var findings = List<Finding>(), frames = Set<FrameId>()
+  var scans = List<Scan>()
   for vehicle, own_logs in logs.group_by(log => log.outline.vehicle) {
-    scan = scan_vehicle(vehicle, own_logs, signals, mechanics, edit refusals)
-    findings.extend(scan.findings)
-    frames.extend(scan.frames)
+    scans.push(scan_vehicle(vehicle, own_logs, signals, mechanics, edit refusals))
   }
 
   if not refusals.is_empty() {
@@ -46,8 +45,8 @@ pub fn run(signals: [Signal], mechanics: Map<Text, Address>, files: [cli.File]) 
     }
   }
 
-  warn_of_unseen(signals, frames)
-  summarize(findings, mechanics)
+  warn_of_unchecked(signals, scans)
+  summarize(scans.flat_map(scan => scan.findings), mechanics)
 }
 
 fn scan_vehicle(
@@ -67,7 +66,9 @@ fn scan_vehicle(
     frames.extend(overview.frames)
   }
 
-  Scan { findings: merger.finish().findings(vehicle), frames }
+  trip = merger.finish()
+  checked = signals.map(signal => trip.has_checked(signal))
+  Scan { vehicle, findings: trip.findings(vehicle), frames, checked }
 }
 
 // A log may begin at the very time that the one before it ends.
@@ -106,11 +107,23 @@ fn read_log(log: LogFile, mechanics: Map<Text, Address>, edit merger: Merger) ->
   overview
 }
 
-// A mistyped frame id would otherwise look just like a healthy fleet.
-fn warn_of_unseen(signals: [Signal], frames: Set<FrameId>) {
-  for signal in signals {
-    if signal.limits.size > 0 and not frames.has(signal.frame) {
-      complain("warning: signal {signal.name} wasn't checked, since no log has its frame")
-    }
+// A mistyped frame id, or a vehicle that is sampled too seldom, would otherwise look healthy.
+fn warn_of_unchecked(signals: [Signal], scans: [Scan]) {
+  var frames = Set<FrameId>()
+  for scan in scans { frames.extend(scan.frames) }
+
+  for at, signal in signals {
+    vehicles = scans.filter_map(scan => if scan.checked[at] { none } else { scan.vehicle })
+    if not vehicles.is_empty() { warn(signal, vehicles, frames.has(signal.frame)) }
   }
+}
+
+fn warn(signal: Signal, vehicles: [Str], is_frame_logged: Bool) {
+  ending: Text = if is_frame_logged {
+    " on {vehicles.sorted().join(", ")}"
+  } else {
+    ", since no log has its frame"
+  }
+
+  complain("warning: signal {signal.name} wasn't checked{ending}")
 }

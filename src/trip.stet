@@ -1,6 +1,6 @@
 // Runs the records of one vehicle through every signal's decoder and fault limits.
 import decoding/layout { max_payload_bytes }
-import faults/detector { Detector, Sample, is_fault_of }
+import faults/detector { Detector, Sample, can_check, is_fault_of }
 import faults/finding { Finding }
 import formats/definitions { Signal }
 import formats/trip_log { FrameId, Record }
@@ -101,6 +101,19 @@ fn Watch.add(edit self, record: Record, earlier: ProofOnly<List<Record>>) {
   reading = @signal.decoder.decode(record.payload) else panic("its size was checked")
   :value(value) = reading else return
   for edit detector in @detectors { detector.add(Sample { at: record.at, value }) }
+}
+
+// A signal with no limits has nothing to check.
+pub spec fn is_checked(signal: Signal, records: [Record]) -> Bool {
+  every limit in signal.limits { can_check(limit, samples_of(signal, records)) }
+}
+
+pub fn Trip.has_checked(self, signal: Signal) -> Bool {
+  proved require @signals.has(signal)
+  claim result == is_checked(signal, @records)
+
+  watches = @by_frame.get(signal.frame) else panic("every signal is watched")
+  watches.any(watch => watch.signal == signal and watch.detectors.all(each => each.has_checked))
 }
 
 pub fn Trip.findings(self, vehicle: Str) -> List<Finding> {

@@ -105,10 +105,23 @@ pub proof fn faults_do_not_overlap(limit: Limit, samples: [Sample], early: Span,
   claim if limit.duration >= 0s { samples[early.from].at < samples[late.from].at }
 }
 
+// Two successive samples are close enough to be in one fault, and aren't at the same time.
+pub spec fn can_check(limit: Limit, samples: [Sample]) -> Bool {
+  any i in 1..samples.size { 0s < samples[i].at - samples[i - 1].at <= limit.max_gap }
+}
+
+// Samples that can't check a limit never have a fault, however far out of range they are.
+pub proof fn fault_needs_checking(fault: Fault, limit: Limit, samples: [Sample]) {
+  require are_in_order(samples) and limit.duration >= 0s and is_fault_of(fault, limit, samples)
+  claim can_check(limit, samples)
+}
+
 pub type Detector {
   pub readonly limit: Limit,
   open: Fault? = none,  // The stretch that the latest sample is in, however short it is so far.
   faults: List<Fault> = [],
+  latest: Moment? = none,
+  pub readonly has_checked: Bool = false,
 
   // Every sample that was added, and where `open` and `faults` are among them.
   pub readonly samples: ProofOnly<List<Sample>> = proof_only([]),
@@ -116,6 +129,7 @@ pub type Detector {
   spans: ProofOnly<List<Span>> = proof_only([]),
 }
   claim are_in_order(@samples)
+  claim @latest == @samples.last()?.at and @has_checked == can_check(@limit, @samples)
   claim lists_faults(@faults, @spans, @limit, @samples, @samples.size)
   claim match @open {
     some(stretch) => @open_span.to == @samples.size
@@ -139,6 +153,9 @@ pub fn Detector.add(edit self, sample: Sample) {
   condition = @limit.condition
   is_out_of_range = condition.is_met_by(value)
   @samples = proof_only(@samples + [sample])
+  if @latest is some(previous) and 0s < at - previous <= @limit.max_gap { @has_checked = true }
+  @latest = at
+
   if @open is some(stretch) {
     if is_out_of_range and at - stretch.last <= @limit.max_gap {
       is_peak = condition.excess(value) > condition.excess(stretch.peak)

@@ -16,6 +16,7 @@ Fault = collections.namedtuple("Fault", "first last signal unit limit peak")
 
 # Counts the rare cases, to show at the end that the random inputs reached each.
 reached = collections.Counter()
+RARE_CASES = 15
 
 
 def stamp(ms):
@@ -68,7 +69,8 @@ def latest(log):
 
 def together(logs, rank=lambda log: (latest(log), log.name)):
     """Returns the records in order of time, then of their log's rank, and then of their line."""
-    keyed = [((r.at, rank(log), line), r) for log in logs for line, r in enumerate(log.records)]
+    keyed = [((r.at, place, line), r) for log, place in zip(logs, map(rank, logs))
+             for line, r in enumerate(log.records)]
     return [record for _, record in sorted(keyed)]
 
 
@@ -100,6 +102,20 @@ def all_faults(signals, records):
     return {fault for s in signals for limit in s.limits for fault in faults_of(s, limit, records)}
 
 
+def count_rare_merges(signals, own, faults):
+    if len(+reached) == RARE_CASES:  # This is slow, so it stops once each case has been seen.
+        return
+    apart = [all_faults(signals, log.records) for log in own]
+    reached["a fault in two logs"] += sum(map(len, apart)) > len(set().union(*apart))
+    spans = sorted((min(r.at for r in log.records), latest(log)) for log in own if log.records)
+    overlap = any(early[1] > late[0] for early, late in zip(spans, spans[1:]))
+    reached[f"a fault across logs that {'overlap' if overlap else 'follow'}"] += bool(faults.difference(*apart))
+    by_name = all_faults(signals, together(own, lambda log: log.name))
+    reached["a tie that the latest timestamps settle"] += faults != by_name
+    as_given = all_faults(signals, together(own, lambda log: (latest(log), own.index(log))))
+    reached["a tie that the names settle"] += faults != as_given
+
+
 def mails_for(signals, fleet, logs):
     """Maps each mechanic to their vehicles, and each of those to its faults."""
     mails = {}
@@ -109,16 +125,7 @@ def mails_for(signals, fleet, logs):
         if faults:
             mailbox, domain = address.split("@")
             mails.setdefault(f"{mailbox}@{domain.lower()}", {})[vehicle] = faults
-
-        apart = [all_faults(signals, log.records) for log in own]
-        reached["a fault in two logs"] += sum(map(len, apart)) > len(set().union(*apart))
-        spans = sorted((min(r.at for r in log.records), latest(log)) for log in own if log.records)
-        overlap = any(early[1] > late[0] for early, late in zip(spans, spans[1:]))
-        reached[f"a fault across logs that {'overlap' if overlap else 'follow'}"] += bool(faults.difference(*apart))
-        by_name = all_faults(signals, together(own, lambda log: log.name))
-        reached["a tie that the latest timestamps settle"] += faults != by_name
-        as_given = all_faults(signals, together(own, lambda log: (latest(log), own.index(log))))
-        reached["a tie that the names settle"] += faults != as_given
+        count_rare_merges(signals, own, faults)
     reached["several mails"] += len(mails) > 1
     reached["a mail about several vehicles"] += any(len(mail) > 1 for mail in mails.values())
     return mails
@@ -369,6 +376,6 @@ for seed in range(100):
         compare(seed)
     except AssertionError as error:
         raise AssertionError(f"the program and the model differ for seed {seed}") from error
-assert len(+reached) == 15, reached
+assert len(+reached) == RARE_CASES, reached
 long_trip(2000)
 large_fleet(5000)

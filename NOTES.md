@@ -1,22 +1,8 @@
 # Notes
 
 ## Open questions about the spec
-- **Is a stretch that lasts exactly its duration a fault?** The spec says both "longer than its
-  duration" and "minimum durations". It isn't reported, since "longer than" is the explicit one.
-- **Which bit numbering do the definitions use?** Two are common, and a wrong guess gives believable
-  wrong values. So each definition file has to name its own, and there's no default.
-- **What if a signal fits in eight bytes, but a record of its frame is too short for it?** That is
-  taken as "bits run past the payload" too, so the run is refused and names the signal and the line.
 - **Does a log's "file name" include its folder, when it settles a tie?** It's taken to: names are
   compared as they are written on the command line, byte by byte.
-- **Should one bad record hold up the whole fleet's mail?** It does, even if it's a last line that
-  was cut short, so that the run can be repeated without mailing anyone twice. The alternative is to
-  mail the other vehicles' faults, and name the logs that were left out.
-- **Should `send` carry on once its output is closed, as by `| head`?** It stops, as most commands
-  do, so the remaining mechanics are neither mailed nor named. Only the exit code shows it.
-- **Do loggers write leap seconds?** The spec doesn't say. 23:59:60 is read as the next day's
-  00:00:00, so a log that runs through one is refused as out of order if a frame has several
-  records a second. The alternative is to hold time still for that second.
 
 ## Rules that must always hold
 1. A value comes from exactly the bits that its definition names, with the sign taken from its own
@@ -34,6 +20,14 @@
 9. Every vehicle with a log on which a signal's limits weren't checked is covered by a warning.
 
 ## Other rules that a user would notice
+- A stretch that lasts exactly its duration is no fault.
+- Each definition file has to name its `numbering`. There's no default.
+- A record that is damaged, or too short for a signal of its frame, refuses the whole run, even if
+  it's a last line that was cut short.
+- A closed output, as after `| head`, stops `send`. The remaining mechanics are neither mailed nor
+  named.
+- A leap second is read as the next day's first second. So a log that runs through one is refused
+  as out of order if a frame has several records a second.
 - A mechanic whose vehicles had no faults gets no mail.
 - Nothing is remembered between runs, so sending the same logs again mails the same faults again.
 - An option that is given twice is refused, so a run has one definition file and one fleet file.

@@ -6,7 +6,7 @@ import formats/definitions { Signal }
 import formats/trip_log { FrameId, Record }
 
 // A signal has one sample for each record of its frame, unless the reading isn't available.
-spec fn samples_of(signal: Signal, records: [Record]) -> [Sample] {
+pub spec fn samples_of(signal: Signal, records: [Record]) -> [Sample] {
   claim every sample in result {
     any record in records { record.frame == signal.frame and record.at == sample.at }
   }

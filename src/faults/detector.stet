@@ -114,6 +114,22 @@ pub spec fn can_check(limit: Limit, samples: [Sample]) -> Bool {
 pub proof fn fault_needs_checking(fault: Fault, limit: Limit, samples: [Sample]) {
   require are_in_order(samples) and limit.duration >= 0s and is_fault_of(fault, limit, samples)
   claim can_check(limit, samples)
+
+  prove every span: Span {
+    if is_fault(limit, samples, span) { can_check(limit, samples) }
+  } by {
+    lasting_span_can_check(limit, samples, span)
+  }
+}
+
+proof fn lasting_span_can_check(limit: Limit, samples: [Sample], span: Span) {
+  require is_unbroken(limit, samples, span) and samples[span.from].at < samples[span.to - 1].at
+  claim can_check(limit, samples)
+  decreases span.to
+
+  if samples[span.to - 1].at <= samples[span.to - 2].at {
+    lasting_span_can_check(limit, samples, Span { from: span.from, to: span.to - 1 })
+  }
 }
 
 pub type Detector {

@@ -4,12 +4,20 @@ pub module
 
 import time
 import ./lines { Problem }
-import ./trip_log { Parser }
+import ./trip_log { Parser, Record }
 
-pub data Period { earliest: Moment, latest: Moment }
+pub data Period { earliest: Moment, latest: Moment } where earliest <= latest
 
 // A log with no records has no period.
 pub data Outline { vehicle: Text, period: Period? }
+
+// The period is just long enough for these records.
+pub spec fn is_period_of(period: Period?, records: [Record]) -> Bool {
+  Period { earliest, latest } = period else return records.size == 0
+  (every record in records { earliest <= record.at <= latest })
+    and (any record in records { record.at == earliest })
+    and (any record in records { record.at == latest })
+}
 
 pub fn including(period: Period?, at: Moment) -> Period {
   so_far = period else return Period { earliest: at, latest: at }

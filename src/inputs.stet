@@ -33,7 +33,7 @@ pub fn read_lines(file: cli.File, handle: fn([u8]) fails Problem) {
 }
 
 pub fn skim_log(file: cli.File, position: Int) -> LogFile {
-  claim if succeeds { result.file == file }
+  claim if succeeds { result.file == file and io.Reader.each_line returned _ }
 
   reading(file, () => {
     reader = io.reader(file.path())

@@ -1,5 +1,6 @@
 // Goes through all the logs, and works out what each mechanic has to be told.
 import cli
+import io
 import smtp { Address }
 import faults/finding { Finding }
 import formats/definitions { Signal }
@@ -30,27 +31,81 @@ spec fn is_in_scan(finding: Finding, signals: [Signal], scan: Scan) -> Bool {
   finding.vehicle == scan.vehicle and is_finding_of(finding, signals, scan.records)
 }
 
+spec fn lists_just_faults(summaries: [Summary], signals: [Signal], scans: [Scan]) -> Bool {
+  every finding: Finding {
+    is_listed(finding, summaries) == any scan in scans { is_in_scan(finding, signals, scan) }
+  }
+}
+
+spec fn is_true_scan(scan: Scan, signals: [Signal]) -> Bool {
+  (every finding: Finding {
+    scan.findings.has(finding) == is_in_scan(finding, signals, scan)
+  })
+    and scan.checked.size == signals.size
+    and every at, signal in signals { scan.checked[at] == is_checked(signal, scan.records) }
+}
+
+spec fn logs_skimmed() -> [LogFile] { inputs.skim_log.calls.filter_map(call => call.result) }
+spec fn scans_made() -> [Scan] { scan_vehicle.calls.filter_map(call => call.result) }
+
+// `own` has just the vehicle's logs, in order of their latest timestamps, and then of their names.
+spec fn are_logs_of(vehicle: Str, own: [LogFile], all: [LogFile]) -> Bool {
+  opaque
+  is_permutation(own, all.filter(log => log.outline.vehicle == vehicle))
+    and every later in 0..own.size {
+      every earlier in 0..later {
+        if own[earlier].outline.period is some(a) and own[later].outline.period is some(b) {
+          a.latest < b.latest
+            or (a.latest == b.latest and own[earlier].file.text() <= own[later].file.text())
+        }
+      }
+    }
+}
+
+spec fn was_warned_of(signal: Signal, vehicle: Str) -> Bool {
+  any warn(warned, vehicles, _) returned _ { warned == signal and vehicles.has(vehicle) }
+}
+
 // Fails if any log is refused, so that the run can be repeated without mailing anyone twice. The
 // other logs are still read, so that one run names all the bad ones.
 pub fn run(signals: [Signal], mechanics: Map<Text, Address>, files: [cli.File]) -> List<Summary> {
-  var logs = List<LogFile>(), refusals = List<Refusal>()
-  for position, file in files {
-    log = inputs.skim_log(file, position) catch refused {
-      refusals.push(Refusal { position, message: refused.message })
-      continue
+  claim before inputs.skim_log(file, _) { files.get(inputs.skim_log.calls.size) == file }
+  claim if succeeds {
+    inputs.skim_log never failed and inputs.skim_log.calls.size == files.size
+  }
+
+  claim if succeeds { read_log never failed }
+  claim if fails { inputs.skim_log failed _ or read_log failed _ }
+
+  // Each vehicle that has a log is scanned once, with all its logs and no others.
+  claim before scan_vehicle(vehicle, own_logs, defined, _, _) {
+    are_logs_of(vehicle, own_logs, logs_skimmed())
+      and defined == signals
+      and every scan in scans_made() { scan.vehicle != vehicle }
+  }
+
+  claim if succeeds {
+    every log in logs_skimmed() {
+      any scan in scans_made() { scan.vehicle == log.outline.vehicle }
     }
-
-    logs.push(log)
   }
 
-  // This is the order in which records with equal timestamps are taken.
-  logs.sort_by(log => (log.outline.period?.latest else Moment.epoch(), log.file.text()))
+  // Every fault of every vehicle goes to its mechanic, and nothing else does.
+  claim if succeeds { is_routed(result, mechanics) }
+  claim if succeeds { lists_just_faults(result, signals, scans_made()) }
 
-  var scans = List<Scan>()
-  for vehicle, own_logs in logs.group_by(log => log.outline.vehicle) {
-    scans.push(scan_vehicle(vehicle, own_logs, signals, mechanics, edit refusals))
+  // No vehicle looks healthy just because a signal couldn't be checked on it.
+  claim if succeeds {
+    every scan in scans_made() {
+      every signal in signals {
+        is_checked(signal, scan.records) or was_warned_of(signal, scan.vehicle)
+      }
+    }
   }
 
+  var refusals = List<Refusal>()
+  logs = skim_logs(files, edit refusals)
+  scans = scan_fleet(logs, signals, mechanics, edit refusals)
   if not refusals.is_empty() {
     for refusal in refusals.sorted_by(refusal => refusal.position) { complain(refusal.message) }
     fail Refused {
@@ -59,7 +114,99 @@ pub fn run(signals: [Signal], mechanics: Map<Text, Address>, files: [cli.File]) 
   }
 
   warn_of_unchecked(signals, scans)
-  summarize(scans.flat_map(scan => scan.findings), mechanics)
+  summarize_scans(scans, proof_only(signals), mechanics)
+}
+
+fn summarize_scans(
+  scans: [Scan],
+  signals: ProofOnly<List<Signal>>,
+  mechanics: Map<Text, Address>,
+) -> List<Summary> {
+  proved require every scan in scans { is_true_scan(scan, signals) and mechanics.has(scan.vehicle) }
+  claim is_routed(result, mechanics) and lists_just_faults(result, signals, scans)
+
+  findings = scans.flat_map(scan => scan.findings)
+  prove every finding: Finding {
+    findings.has(finding) == any scan in scans { is_in_scan(finding, signals, scan) }
+  }
+
+  summarize(findings, mechanics)
+}
+
+fn skim_logs(files: [cli.File], edit refusals: List<Refusal>) -> List<LogFile> {
+  claim before inputs.skim_log(file, _) { files.get(inputs.skim_log.calls.size) == file }
+  claim inputs.skim_log.calls.size == files.size and result == logs_skimmed()
+  claim refusals.is_empty() == ((old refusals).is_empty() and inputs.skim_log never failed)
+
+  var logs = List<LogFile>()
+  for position, file in files {
+    invariant inputs.skim_log.calls.size == position and logs == logs_skimmed()
+    invariant refusals.is_empty() == ((old refusals).is_empty() and inputs.skim_log never failed)
+
+    log = inputs.skim_log(file, position) catch refused {
+      refusals.push(Refusal { position, message: refused.message })
+      continue
+    }
+
+    logs.push(log)
+  }
+
+  logs
+}
+
+fn scan_fleet(
+  logs: [LogFile],
+  signals: [Signal],
+  mechanics: Map<Text, Address>,
+  edit refusals: List<Refusal>,
+) -> List<Scan> {
+  claim before scan_vehicle(vehicle, own_logs, defined, _, _) {
+    are_logs_of(vehicle, own_logs, logs)
+      and defined == signals
+      and every scan in scans_made() { scan.vehicle != vehicle }
+  }
+
+  claim every log in logs {
+    any scan in result { scan.vehicle == log.outline.vehicle }
+  }
+
+  claim result == scans_made() and every scan in result { is_true_scan(scan, signals) }
+  claim refusals.is_empty() == ((old refusals).is_empty() and read_log never failed)
+  claim if refusals.is_empty() {
+    every scan in result { mechanics.has(scan.vehicle) }
+  }
+
+  logs_of = by_vehicle(logs)
+  var scans = List<Scan>()
+  for vehicle, own_logs in logs_of {
+    invariant refusals.is_empty() == ((old refusals).is_empty() and read_log never failed)
+    invariant every scan in scans { not _rest.has(scan.vehicle) }
+    invariant every log in logs {
+      _rest.has(log.outline.vehicle) or any scan in scans { scan.vehicle == log.outline.vehicle }
+    }
+
+    invariant scans == scans_made()
+    invariant every scan in scans { is_true_scan(scan, signals) }
+    invariant if refusals.is_empty() {
+      every scan in scans { mechanics.has(scan.vehicle) }
+    }
+
+    scans.push(scan_vehicle(vehicle, own_logs, signals, mechanics, edit refusals))
+  }
+
+  scans
+}
+
+// Each vehicle's logs are in the order in which records with equal timestamps are taken.
+fn by_vehicle(logs: [LogFile]) -> Map<Text, List<LogFile>> {
+  claim every log in logs { result.has(log.outline.vehicle) }
+  claim every vehicle, own in result { are_logs_of(vehicle, own, logs) }
+  claim every vehicle, own in result { own.size > 0 and own[0].outline.vehicle == vehicle }
+
+  // A log with no records could go anywhere.
+  logs
+    .sorted_by(log => (log.outline.period?.latest else Moment.epoch(), log.file.text()))
+    .group_by(log => log.outline.vehicle)
 }
 
 // The records of the logs that have been read, one log after another.
@@ -97,17 +244,19 @@ fn scan_vehicle(
 
   // The vehicle is judged on all the records of those logs together, and on nothing else.
   claim if read_log never failed { is_merge_of(result.records, records_read(), signals) }
-  claim result.vehicle == vehicle and result.checked.size == signals.size
-  claim every finding: Finding {
-    result.findings.has(finding) == is_in_scan(finding, signals, result)
+  claim result.vehicle == vehicle and is_true_scan(result, signals)
+  claim if read_log never failed {
+    every log in logs { mechanics.has(log.outline.vehicle) }
   }
-
-  claim every at, signal in signals { result.checked[at] == is_checked(signal, result.records) }
 
   var merger = Merger(signals, do_overlap(logs)), frames = List<FrameId>()
   for at, log in logs {
     invariant merger.signals == signals and (merger.is_holding or are_apart(logs))
     invariant read_log.calls.size == at
+    invariant if read_log never failed {
+      every earlier in 0..at { mechanics.has(logs[earlier].outline.vehicle) }
+    }
+
     invariant refusals.size >= old refusals.size
       and (refusals.size == old refusals.size) == read_log never failed
     invariant if read_log never failed { merger.records == records_read() }
@@ -155,6 +304,7 @@ fn read_log(log: LogFile, mechanics: Map<Text, Address>, edit merger: Merger) ->
 
   // The log is read to its end by one parser, and no problem with it is passed over.
   claim if succeeds { inputs.reread_lines(log) returned _ }
+  claim if succeeds and log.content is :on_disk(_) { io.Reader.each_line returned _ }
   claim if succeeds { Parser.read_line never failed and Merger.add never failed }
   claim if succeeds {
     Parser.new.calls.size == 1 and inputs.finish_log returned result
@@ -216,16 +366,40 @@ fn read_log(log: LogFile, mechanics: Map<Text, Address>, edit merger: Merger) ->
 
 // A mistyped frame id, or a vehicle that is sampled too seldom, would otherwise look healthy.
 fn warn_of_unchecked(signals: [Signal], scans: [Scan]) {
+  proved require every scan in scans { is_true_scan(scan, signals) }
+  claim every scan in scans {
+    every signal in signals {
+      is_checked(signal, scan.records) or was_warned_of(signal, scan.vehicle)
+    }
+  }
+
+  // There are no false warnings.
+  claim before warn(signal, vehicles, _) {
+    vehicles.size > 0 and every vehicle in vehicles {
+      any scan in scans {
+        scan.vehicle == vehicle and not is_checked(signal, scan.records)
+      }
+    }
+  }
+
   var frames = Set<FrameId>()
   for scan in scans { frames.extend(scan.frames) }
 
   for at, signal in signals {
+    invariant every scan in scans {
+      every earlier in 0..at {
+        scan.checked[earlier] or was_warned_of(signals[earlier], scan.vehicle)
+      }
+    }
+
     vehicles = scans.filter_map(scan => if scan.checked[at] { none } else { scan.vehicle })
     if not vehicles.is_empty() { warn(signal, vehicles, frames.has(signal.frame)) }
   }
 }
 
 fn warn(signal: Signal, vehicles: [Str], is_frame_logged: Bool) {
+  claim complain.calls.size == 1
+
   ending: Text = if is_frame_logged {
     " on {vehicles.sorted().join(", ")}"
   } else {

@@ -1,3 +1,4 @@
+import cli
 import system { FakeDisk, FakeEnv }
 import formats/fleet
 

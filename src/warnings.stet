@@ -1,0 +1,55 @@
+// Warns of the signals that couldn't be checked.
+import formats/definitions { Signal }
+import formats/trip_log { FrameId }
+import ./messages { complain }
+import ./scanning { Scan, is_true_scan }
+import ./trip { is_checked }
+
+pub spec fn was_warned_of(signal: Signal, vehicle: Str) -> Bool {
+  any warn(warned, vehicles, _) returned _ { warned == signal and vehicles.has(vehicle) }
+}
+
+// A mistyped frame id, or a vehicle that is sampled too seldom, would otherwise look healthy.
+pub fn warn_of_unchecked(signals: [Signal], scans: [Scan]) {
+  proved require every scan in scans { is_true_scan(scan, signals) }
+  claim every scan in scans {
+    every signal in signals {
+      is_checked(signal, scan.records) or was_warned_of(signal, scan.vehicle)
+    }
+  }
+
+  // There are no false warnings.
+  claim before warn(signal, vehicles, _) {
+    vehicles.size > 0 and every vehicle in vehicles {
+      any scan in scans {
+        scan.vehicle == vehicle and not is_checked(signal, scan.records)
+      }
+    }
+  }
+
+  var frames = Set<FrameId>()
+  for scan in scans { frames.extend(scan.frames) }
+
+  for at, signal in signals {
+    invariant every scan in scans {
+      every earlier in 0..at {
+        scan.checked[earlier] or was_warned_of(signals[earlier], scan.vehicle)
+      }
+    }
+
+    vehicles = scans.filter_map(scan => if scan.checked[at] { none } else { scan.vehicle })
+    if not vehicles.is_empty() { warn(signal, vehicles, frames.has(signal.frame)) }
+  }
+}
+
+fn warn(signal: Signal, vehicles: [Str], is_frame_logged: Bool) {
+  claim complain.calls.size == 1
+
+  ending: Text = if is_frame_logged {
+    " on {vehicles.sorted().join(", ")}"
+  } else {
+    ", since no log has its frame"
+  }
+
+  complain("warning: signal {signal.name} wasn't checked{ending}")
+}

@@ -32,6 +32,8 @@ pub proof fn merges_agree(a: [Record], b: [Record], records: [Record], signal: S
     of_frame(frame, records),
     (x, y) => x.at < y.at,
   )
+
+  // Each merge's samples come from the signal's own frame alone.
   other_frames_give_no_samples(signal, a)
   other_frames_give_no_samples(signal, b)
 }
@@ -157,7 +159,6 @@ proof fn ordered_frame_is_by_time(frame: FrameId, records: [Record]) {
   claim is_by_time(of_frame(frame, records), of_frame(frame, records))
 
   own = of_frame(frame, records)
-  prove own.sorted((a, b) => a.at < b.at)
   keeps_ties_by_indexes(own, own, range_list(0, own.size), (a, b) => a.at < b.at)
 }
 

@@ -110,8 +110,6 @@ fn do_overlap(logs: [LogFile]) -> Bool {
 
   var previous: Period? = none
   for at, log in logs {
-    invariant are_apart(logs[..at])
-    invariant previous is none or any earlier in 0..at { logs[earlier].outline.period == previous }
     invariant every earlier in 0..at {
       if logs[earlier].outline.period is some(a) { previous is some(b) and a.latest <= b.latest }
     }

@@ -94,12 +94,7 @@ fn summarize_scans(
 
   claim is_routed(result, mechanics) and lists_just_faults(result, signals, scans)
 
-  findings = scans.flat_map(scan => scan.findings)
-  prove every finding: Finding {
-    findings.has(finding) == any scan in scans { is_in_scan(finding, signals, scan) }
-  }
-
-  summarize(findings, mechanics)
+  summarize(scans.flat_map(scan => scan.findings), mechanics)
 }
 
 fn skim_logs(files: [cli.File], edit refusals: List<Refusal>) -> List<LogFile> {
@@ -109,9 +104,6 @@ fn skim_logs(files: [cli.File], edit refusals: List<Refusal>) -> List<LogFile> {
 
   var logs = List<LogFile>()
   for position, file in files {
-    invariant inputs.skim_log.calls.size == position and logs == logs_skimmed()
-    invariant refusals.is_empty() == ((old refusals).is_empty() and inputs.skim_log never failed)
-
     log = inputs.skim_log(file, position) catch refused {
       refusals.push(Refusal { position, message: refused.message })
       continue

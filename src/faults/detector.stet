@@ -96,7 +96,7 @@ pub proof fn fault_hides_no_good_sample(fault: Fault, limit: Limit, samples: [Sa
 }
 
 // One limit's faults don't overlap, and each begins at its own time. So listing equal faults once
-// never merges two from the same log.
+// never merges two of one vehicle.
 pub proof fn faults_do_not_overlap(limit: Limit, samples: [Sample], early: Span, late: Span) {
   require are_in_order(samples)
   require is_fault(limit, samples, early) and is_fault(limit, samples, late)

@@ -39,7 +39,7 @@ pub fn summarize(findings: [Finding], mechanics: Map<Text, Address>) -> List<Sum
   require every finding in findings { mechanics.has(finding.vehicle) }
   claim has_just(result, findings) and is_routed(result, mechanics)
 
-  // A log that is given twice would otherwise list its faults twice.
+  // No fault is listed twice, whatever the caller passes.
   distinct = Set.of(findings).keys()
   ordered =
     distinct.sorted_by(finding => (finding.vehicle[..], finding.fault.first, finding.signal[..]))

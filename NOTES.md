@@ -3,6 +3,8 @@
 ## Open questions about the spec
 - **Does a log's "file name" include its folder, when it settles a tie?** It's taken to: names are
   compared as they are written on the command line, byte by byte.
+- **Does "up to twice as long" cover sorting logs that overlap?** It's taken to be about reading
+  them. With the sort, a run can take somewhat more than twice as long, as README.md shows.
 
 ## Rules that must always hold
 1. A value comes from exactly the bits that its definition names, with the sign taken from its own

@@ -98,19 +98,44 @@ go in order of each log's latest timestamp, and then of its file name.
 | `lsb0`, as in DBC files | 7 6 5 4 3 2 1 0 | 15 … 8 |
 | `msb0` | 0 1 2 3 4 5 6 7 | 8 … 15 |
 
+## Time and memory
+
+`preview` and `send` go through each log twice. They first skim it for its vehicle and its period of
+time, and then read each vehicle's logs in order. `decode` reads its log once.
+
+| A vehicle's logs | Memory | Time, against one plain reading |
+|-|-|-|
+| Files that follow each other | Doesn't grow with the records | 1.3 to 1.6 times |
+| Pipes | The size of their text, until the run ends | About the same as for files |
+| Any two of them overlap | 40 to 55 bytes for each record that has a signal, in all its logs | About twice, with the sort |
+
+Logs don't overlap if one begins at the very time that another ends. Only one vehicle's records are
+held at a time. Overlap costs most when there's just one signal, where up to 2.9 times was measured.
+
+With 400 signals, six logs of 36 million records in all (1.8 GB) took 7 to 9 seconds and 13 MB. With
+an early download beside them they took 10 to 14 seconds and 1.6 GB, and through a pipe, 10 seconds
+and 1.8 GB.
+
 ## What's proved, and what's tested
 
 Proved, for every input:
 - A raw value is exactly the bits that its start bit, length, byte order and numbering name, with
   the sign taken from its own length. Scaling it neither rounds nor overflows.
 - Decoding a signal is refused exactly when its bits run past the payload.
-- Each record that is read from a log reaches every limit of its frame's signals once, in order of
-  time. A record that is out of order, or too short for one of those signals, refuses the run.
-- In each log, every stretch that stays out of range for longer than a limit's duration, with no
-  gap, is found under its own signal and limit, with its first and last time and its peak. Nothing
-  else is. Of two values that are equally far out of range, the earlier is the peak.
-- Every fault of every log is in the summary for the mechanic of the vehicle that the log names,
-  once, and in nobody else's. A summary has nothing else, and no address has two.
+- A reading is unavailable exactly when its unsigned bits are in one of its signal's `unavailable`
+  ranges. It's then never a sample, and every other record of the signal's frame is one.
+- A record that is out of order within its log, or too short for a signal of its frame, refuses the
+  run.
+- Each vehicle is judged once, on all the logs that name it and no others. Each of their samples
+  reaches every limit of its signal once, in order of time, with equal timestamps in the order that
+  is given above. That the skim found a log's true vehicle and period is checked on every run.
+- In those samples, every stretch that stays out of range for longer than a limit's duration, with
+  no gap, is found under its own signal and limit, with its first and last time and its peak.
+  Nothing else is. Of two values that are equally far out of range, the earlier is the peak.
+- Every fault of every vehicle is in the summary for its mechanic, once, and in nobody else's. A
+  summary has nothing else, and no address has two.
+- Unless the run is refused, a signal's warning covers just the vehicles with a log on which its
+  limits weren't checked. Which of the two warnings is printed, and its words, are only tested.
 - `send` tries each summary's mail once, addressed to its mechanic alone, until the relay itself
   fails. Each summary gets exactly one outcome, which is the mail library's answer for that mail, or
   "not mailed" if it wasn't tried. So a mail that wasn't accepted is never reported as sent, and
@@ -122,14 +147,12 @@ Proved, for every input:
 The proofs start at what the parsers return, and stop at the calls to the mail library. So these
 are only tested:
 - Reading the command line and the files, and turning their text into records, signals and
-  addresses. That includes skipping no line, and taking domains that differ in case as one.
+  addresses. That includes skipping no line, keeping a pipe's lines, that the skim never has a
+  sound log refused, and taking domains that differ in case as one.
 - Turning a summary into text, and so that a mail's text has all of its summary's faults, in order.
   The same goes for what `decode` and `preview` print, and the wording of messages and warnings.
 - The exchange with the relay, and that the library's answer matches the relay's.
 
-test/model.py compares the built program's values and whole mails with a separate model, on random
-fleets, definitions and logs. test/relay.py has it mail a real SMTP listener, with and without TLS,
-that accepts, defers, refuses or hangs up on each mail.
-
-Logs are read a line at a time. One of 36 million records (1.8 GB), with 400 signals, took 7 seconds
-and 14 MB of memory.
+test/model.py compares the built program's values, whole mails and warnings with a separate model,
+on random fleets, definitions and logs, named in two orders. test/relay.py has it mail a real SMTP
+listener, with and without TLS, that accepts, defers, refuses or hangs up on each mail.

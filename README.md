@@ -105,12 +105,13 @@ time, and then read each vehicle's logs in order. `decode` reads its log once.
 
 | A vehicle's logs | Memory | Time, against one plain reading |
 |-|-|-|
-| Files that follow each other | Doesn't grow with the records | 1.3 to 1.6 times |
+| Files that follow each other | Only the faults that are found | 1.3 to 1.6 times |
 | Pipes | The size of their text, until the run ends | About the same as for files |
 | Any two of them overlap | 40 to 55 bytes for each record that has a signal, in all its logs | About twice, with the sort |
 
-Logs don't overlap if one begins at the very time that another ends. Only one vehicle's records are
-held at a time. Overlap costs most when there's just one signal, where up to 2.9 times was measured.
+A log that begins at the very time that another ends, and goes on past it, follows it. Only one
+vehicle's records are held at a time. Overlap costs most when there's just one signal, where up to
+2.9 times was measured.
 
 With 400 signals, six logs of 36 million records in all (1.8 GB) took 7 to 9 seconds and 13 MB. With
 an early download beside them they took 10 to 14 seconds and 1.6 GB, and through a pipe, 10 seconds

@@ -1,10 +1,8 @@
 # Notes
 
 ## Open questions about the spec
-- **Does a log's "file name" include its folder, when it settles a tie?** It's taken to: names are
-  compared as they are written on the command line, byte by byte.
-- **Does "up to twice as long" cover sorting logs that overlap?** It's taken to be about reading
-  them. With the sort, a run can take somewhat more than twice as long, as README.md shows.
+- **What should `send` do if the sent file is edited while it runs?** It keeps the edit and stops, as
+  if a write had failed. So one mail may be repeated, and the rest wait for the next run.
 
 ## Rules that must always hold
 1. A value comes from exactly the bits that its definition names, with the sign taken from its own
@@ -15,23 +13,38 @@
 4. No fault is missed: a vehicle's faults are exactly those of all its logs' samples together, each
    listed once with its real first and last timestamp and its peak, in whatever order the logs are
    named.
-5. A mechanic gets one mail, with all the faults of their own vehicles and nobody else's.
-6. Nothing is mailed by a preview, or if any input was refused.
+5. A mechanic gets one mail, with the faults of their own vehicles and nobody else's. A fault is
+   left out only if the sent file covers it, or its vehicle is named as held back.
+6. Nothing is mailed by a preview, or if any input was refused. The one exception is that with
+   `--sent`, a refused log whose `vehicle` line is sound holds back only that vehicle.
 7. A mail that the relay didn't accept is never reported as sent.
 8. An unavailable reading is never taken for a value.
-9. Every vehicle with a log on which a signal's limits weren't checked is covered by a warning.
+9. Every vehicle with a log on which a signal's limits weren't checked is covered by a warning,
+   unless it's named as held back.
+10. `send` records only what the relay accepted, and does so before it reports that mail or tries
+    the next. The sent file's other lines and comments stay, and `preview` never writes.
+11. After a `send --sent` that exits with 0, the same run again mails nothing.
+12. No fault is mailed or recorded for a vehicle with a refused log.
+13. A `send` that is killed at any moment leaves a usable sent file, and the next run repeats one
+    mail at most.
 
 ## Other rules that a user would notice
 - A stretch that lasts exactly its duration is no fault.
 - Each definition file has to name its `numbering`. There's no default.
-- A record that is damaged, or too short for a signal of its frame, refuses the whole run, even if
-  it's a last line that was cut short.
+- A record that is damaged, or too short for a signal of its frame, refuses its log, even if it's
+  a last line that was cut short.
 - A closed output, as after `| head`, stops `send`. The remaining mechanics are neither mailed nor
   named.
 - A leap second is read as the next day's first second. So a log that runs through one is refused
   as out of order if a frame has several records a second.
 - A mechanic whose vehicles had no faults gets no mail.
-- Nothing is remembered between runs, so sending the same logs again mails the same faults again.
+- Without `--sent` nothing is remembered, so sending the same logs again mails the same faults again.
+- A limit in the sent file is damaged if a definition file would refuse it, as `outside 9 to 1` is.
+- A log that can't be opened names no vehicle, so it refuses the whole run, even with `--sent`. So
+  does one whose `vehicle` line changes during the run.
+- A run in which every vehicle is held back says that there is nothing to mail, and exits with 3.
+- The line that names the vehicles that are held back comes before any warnings.
+- A mail that was accepted but couldn't be recorded is still reported as mailed.
 - An option that is given twice is refused, so a run has one definition file and one fleet file.
 - A mail lists its vehicles by name, and each one's faults by their first timestamp.
 - A fault that is still going on when its vehicle's logs end is reported up to its last sample.

@@ -54,7 +54,7 @@ table Property | expected: Str {
   gap          | duration_rule
 }
 
-const number_rule = "a number from -5e19 to 5e19, with up to 18 decimal places"
+internal const number_rule = "a number from -5e19 to 5e19, with up to 18 decimal places"
 const duration_rule = "a duration such as 500ms, 30s or 2m"
 
 pub fn parse(text: Str) -> List<Signal> fails Problem {
@@ -167,7 +167,7 @@ fn Block.limits(self) -> List<Limit> fails Problem {
   var limits = List<Limit>()
   for line in @faults {
     max_gap = gap else fail @problem("has a fault limit, so it needs a `gap` line")
-    (condition, duration) = parse_fault(line)
+    (condition, duration) = parse_limit(line, line.words[1..])
     limit = Limit { condition, duration, max_gap }
     if limits.has(limit) { fail line.problem("this fault limit is already set") }
     limits.push(limit)
@@ -176,11 +176,12 @@ fn Block.limits(self) -> List<Limit> fails Problem {
   limits
 }
 
-fn parse_fault(line: Line) -> (Condition, Duration) fails Problem {
-  condition: Condition = match line.words {
-    [_, "above", high, "for", _] => :above(parse_bound(line, high))
-    [_, "below", low, "for", _] => :below(parse_bound(line, low))
-    [_, "outside", low, "to", high, "for", _] =>
+// Reads the words at the end of a line, such as `above 105 for 25s`.
+internal fn parse_limit(line: Line, words: [Text]) -> (Condition, Duration) fails Problem {
+  condition: Condition = match words {
+    ["above", high, "for", _] => :above(parse_bound(line, high))
+    ["below", low, "for", _] => :below(parse_bound(line, low))
+    ["outside", low, "to", high, "for", _] =>
       :outside(parse_bound(line, low), parse_bound(line, high))
     else => fail line.problem(
       "expected `above HIGH`, `below LOW` or `outside LOW to HIGH`, and then `for DURATION`"
@@ -191,8 +192,8 @@ fn parse_fault(line: Line) -> (Condition, Duration) fails Problem {
     fail line.problem("the low bound is above the high one")
   }
 
-  duration = parse_duration(line.words[line.words.size - 1])
-    else fail line.problem("`for` needs {duration_rule}")
+  duration =
+    parse_duration(words[words.size - 1]) else fail line.problem("`for` needs {duration_rule}")
   (condition, duration)
 }
 

@@ -19,7 +19,7 @@ pub fn parse(text: Str) -> Map<Text, Address> fails Problem {
 }
 
 // Case never matters in a domain. It may before the @, so that part is left as it is.
-fn parse_address(text: Str) -> Address? {
+internal fn parse_address(text: Str) -> Address? {
   (mailbox, domain) = text.cut_last('@')
   Address.parse("{mailbox}@{(try domain).lower_ascii()}")
 }

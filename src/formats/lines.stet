@@ -22,17 +22,23 @@ internal fn check_ending(line: [u8], line_number: Int) fails Problem {
 internal fn split(text: Str) -> List<Line> fails Problem {
   var lines = List<Line>()
   for index, written in text.trim_prefix("\u{FEFF}").lines() {
-    check_ending(written, index + 1)
-    if is_ignored(written) { continue }
-    line = Line { number: index + 1, words: written.words().map(word => Text(word)) }
-    if line.words.any(word => word.char_list().any(c => c.is_unsafe_to_print())) {
-      fail line.problem("the line has a control character")
-    }
-
-    lines.push(line)
+    if read_line(written, index + 1) is some(line) { lines.push(line) }
   }
 
   lines
+}
+
+// Returns none for a blank line or a comment, which needn't be UTF-8.
+internal fn read_line(written: [u8], number: Int) -> Line? fails Problem {
+  check_ending(written, number)
+  if is_ignored(written) { return none }
+  text = written.utf8() else fail Problem { line_number: number, message: "the line isn't UTF-8" }
+  line = Line { number, words: text.words().map(word => Text(word)) }
+  if line.words.any(word => word.char_list().any(c => c.is_unsafe_to_print())) {
+    fail line.problem("the line has a control character")
+  }
+
+  line
 }
 
 test "comments and blank lines are skipped, but counted" {

@@ -6,6 +6,7 @@ import formats/definitions { Signal }
 import formats/fleet
 import formats/lines { Problem }
 import formats/outline { Outline, Skimmer }
+import formats/sent { Entry }
 import formats/trip_log { Overview, Parser }
 
 pub data Refused { message: Text }
@@ -25,6 +26,16 @@ pub fn read_signals(file: cli.File) -> List<Signal> {
 pub fn read_fleet(file: cli.File) -> Map<Text, Address> {
   text = read_text(file)
   fleet.parse(text) catch problem { fail refusal(file, problem) }
+}
+
+pub fn read_sent(file: cli.File) -> List<Entry> {
+  var entries = List<Entry>(), number = 0
+  read_lines(file, line => {
+    number += 1
+    if sent.parse_line(line, number) is some(entry) { entries.push(entry) }
+  })
+
+  entries
 }
 
 // Passes each line to `handle`, in the order of the file.

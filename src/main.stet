@@ -5,6 +5,7 @@ import formats/trip_log { Parser }
 import mailing/delivery { Outcome, is_mail_of }
 import mailing/summary { Summary }
 import server/mail { Relay, Session }
+import ./history { History }
 import ./inputs { Refused }
 import ./messages { complain }
 import ./survey
@@ -24,6 +25,7 @@ data Decode {
 data Preview {
   signals: cli.File,  // the definition file
   fleet: cli.File,    // each vehicle's mechanic
+  sent: cli.File?,    // the faults that were mailed before, which are left out
 }
 
 data Send {
@@ -35,7 +37,10 @@ data Send {
 
 Command is cli.Cli
 Decode is cli.Cli { signals as "--signals FILE" }
-Preview is cli.Cli { signals as "--signals FILE", fleet as "--fleet FILE" }
+
+Preview is cli.Cli {
+  signals as "--signals FILE", fleet as "--fleet FILE", sent as "--sent FILE"
+}
 
 Send is cli.Cli {
   signals as "--signals FILE", fleet as "--fleet FILE", from as "--from ADDRESS"
@@ -87,7 +92,7 @@ fn preview(logs: Logs, options: Preview) -> u8 {
   claim before survey.run(_, _, surveyed) { surveyed == logs }
   claim if succeeds { survey.run returned _ }
 
-  for summary in find_summaries(options.signals, options.fleet, logs) {
+  for summary in find_summaries(options.signals, options.fleet, options.sent, logs) {
     Console.print(
       "To: {summary.mechanic.as_str()}\nSubject: {summary.subject()}\n\n{summary.body()}"
     )
@@ -107,7 +112,7 @@ fn send(logs: Logs, options: Send) -> u8 {
     fail Refused { message: "{e}" }
   }
 
-  mail_all(relay, sender, find_summaries(options.signals, options.fleet, logs))
+  mail_all(relay, sender, find_summaries(options.signals, options.fleet, none, logs))
 }
 
 // The outcome is what became of the mail for the summary that is next to be reported. It's judged
@@ -155,10 +160,18 @@ fn report(summary: Summary, outcome: Outcome) {
   }
 }
 
-fn find_summaries(signals: cli.File, fleet: cli.File, logs: Logs) -> List<Summary> {
-  summaries = survey.run(inputs.read_signals(signals), inputs.read_fleet(fleet), logs)
+fn find_summaries(
+  signals: cli.File,
+  fleet: cli.File,
+  sent: cli.File?,
+  logs: Logs,
+) -> List<Summary> {
+  (defined, mechanics) = (inputs.read_signals(signals), inputs.read_fleet(fleet))
+  mailed = History(if sent is some(file) { inputs.read_sent(file) } else { [] })
+  summaries = mailed.news_in(survey.run(defined, mechanics, logs))
   if summaries.is_empty() {
-    Console.print("No sustained faults, so there is nothing to mail.")
+    faults = if sent is none { "sustained faults" } else { "new sustained faults" }
+    Console.print("No {faults}, so there is nothing to mail.")
   }
 
   summaries

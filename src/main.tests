@@ -1,7 +1,7 @@
 // These tests run the real main on a simulated machine.
 import server/scenarios {
-  Behavior, CommandResult, checkpoint, mail_relay_address, run_command, set_certificate_problem,
-  set_peer, set_peer_behavior, write_file,
+  Behavior, CommandResult, checkpoint, mail_relay_address, read_file, run_command,
+  set_certificate_problem, set_peer, set_peer_behavior, write_file,
 }
 
 const signals = """
@@ -498,5 +498,141 @@ test "any login that can't be used is named, and its password isn't shown" with 
     result = run_send(each("hot", "--no-tls hot"))
     expect result.exit_code == 2 and result.stderr.starts_with("faultmail: SMTP_LOGIN: ")
     expect not result.stderr.contains("hunter2")
+  })
+}
+
+const no_new_faults = "No new sustained faults, so there is nothing to mail.\n"
+
+// These are 110, 115, 112 and 111 °C.
+const first_half_minute = "0:96 10:9B 20:98 30:97"
+
+const too_hot = "above 105 for 25s"
+
+// A line of the sent file, for the vehicle's own mechanic.
+fn sent_line(vehicle: Str, first: Int, last: Int, peak: Int, limit: Str = too_hot) -> Text {
+  mechanic = if vehicle == "T2" { "bo@a.test" } else { "ann@a.test" }
+  "{vehicle} {mechanic} coolant {time_at(first)} {time_at(last)} {peak} {limit}\n"
+}
+
+// A fault in a mail, whose first line ends in `how`.
+fn listed(how: Str, first: Int, last: Int, peak: Int) -> Text {
+  "- coolant was {how}\n    first: {time_at(first)}\n    last:  {time_at(last)}\n    peak:  {peak} C\n"
+}
+
+fn previewed(mechanic: Str, subject: Str, body: Str) -> Text {
+  "To: {mechanic}@a.test\nSubject: {subject}\n\n{body}\n"
+}
+
+test "a fault that was mailed is left out, as is a mechanic with no others" with scenarios {
+  with_coolant_only(() => {
+    write_log("a", "T1", "{first_half_minute} 40:82 100:96 110:9B 120:98 130:97")
+    write_log("b", "T2", first_half_minute)
+    sent = "# mailed on Tuesday\n\n" + sent_line("T1", 0, 30, 115) + sent_line("T2", 0, 30, 115)
+    write_file("sent", sent)
+    expect run_preview("--sent sent a b") == one_fault(100, 130, 115)
+    expect read_file("sent") == sent
+
+    write_file("sent", "")
+    expect run_preview("--sent sent a b") == run_preview("a b")
+  })
+}
+
+test "a line covers a fault however it's spelled, and may be longer and worse" with scenarios {
+  with_coolant_only(() => {
+    write_log("a", "T1", first_half_minute)
+    write_log("b", "T2", "20:96 30:9B 40:98 50:97")
+    respelled = "T1 ann@A.TEST coolant 2027-01-05T09:00:00+01:00 2027-01-05T08:00:30Z 115.0 "
+      + "above 105.0 for 25000ms\r\n"
+    unknown = "T9 cy@a.test oil 2026-01-01T00:00:00Z 2026-01-01T00:01:00Z -3 below 1.5 for 2s"
+    write_file("sent", "\u{FEFF}" + respelled + sent_line("T2", 0, 50, 120) + unknown)
+    expect run_preview("--sent sent a b") == CommandResult { stdout: no_new_faults }
+  })
+}
+
+test "a fault that has grown longer or worse is listed whole, as an update" with scenarios {
+  with_coolant_only(() => {
+    write_log("a", "T1", first_half_minute)
+    write_log("a2", "T1", "40:99 50:94")
+    write_log("c", "T3", first_half_minute)
+    write_log("c2", "T3", "15:A5")
+    write_file("sent", sent_line("T1", 0, 30, 115) + sent_line("T3", 0, 30, 115))
+    longer = listed("above 105 C for 50s (25s allowed) [update]", 0, 50, 115)
+    worse = listed("above 105 C for 30s (25s allowed) [update]", 0, 30, 125)
+    expect run_preview("--sent sent a a2 c c2") == CommandResult {
+      stdout: previewed("ann", "2 sustained faults on 2 vehicles", "T1\n{longer}\nT3\n{worse}"),
+    }
+  })
+}
+
+test "a line only matches its own vehicle, mechanic, signal and limit" with scenarios {
+  with_coolant_only(() => {
+    write_log("a", "T1", first_half_minute)
+    (from, to) = each(
+      ("T1", "T3"),
+      ("ann", "Ann"),
+      ("coolant", "oil"),
+      ("above 105", "above 104"),
+      ("above 105", "outside -99 to 105"),
+      ("25s", "24s"),
+    )
+
+    write_file("sent", sent_line("T1", 0, 30, 115).replace(from, to))
+    expect run_preview("--sent sent a") == one_fault(0, 30, 115)
+  })
+}
+
+test "each limit is remembered apart, and a line that only touches is no update" with scenarios {
+  with_tool(() => {
+    write_file("signals", coolant_only + "fault above 105 for 5s")
+    write_log("a", "T1", first_half_minute)
+    write_log("b", "T2", "30:96 40:9B 50:98 60:97")
+    write_file(
+      "sent",
+      sent_line("T1", 0, 30, 115)
+        + sent_line("T2", 30, 60, 115).replace("bo@", "ann@")
+        + sent_line("T2", 0, 30, 115)
+        + sent_line("T2", 30, 60, 115, "above 105 for 5s"),
+    )
+    shorter = listed("above 105 C for 30s (5s allowed)", 0, 30, 115)
+    touching = listed("above 105 C for 30s (25s allowed)", 30, 60, 115)
+    expect run_preview("--sent sent a b") == CommandResult {
+      stdout: previewed("ann", "1 sustained fault on T1", "T1\n{shorter}")
+        + previewed("bo", "1 sustained fault on T2", "T2\n{touching}"),
+    }
+  })
+}
+
+test "peaks compare by distance from the range, and two lines don't add up" with scenarios {
+  with_tool(() => {
+    write_file("signals", coolant_only.replace("above 105", "outside 60 to 105"))
+    write_log(
+      "a",
+      "T1",
+      "0:5F 10:5A 20:5F 30:5F 40:82 100:5F 110:59 120:5F 130:5F 140:82 "
+        + "200:96 210:9B 220:98 230:97 240:96 250:96",
+    )
+    lines =
+      [0, 100, 200, 220].map(at => sent_line("T1", at, at + 30, 115, "outside 60 to 105 for 25s"))
+    write_file("sent", lines.join(""))
+    lower = listed("outside 60 to 105 C for 30s (25s allowed) [update]", 100, 130, 49)
+    longer = listed("outside 60 to 105 C for 50s (25s allowed) [update]", 200, 250, 115)
+    expect run_preview("--sent sent a") == CommandResult {
+      stdout: previewed("ann", "2 sustained faults on T1", "T1\n{lower}{longer}"),
+    }
+  })
+}
+
+test "a sent file that is missing or damaged refuses the run" with scenarios {
+  with_tool(() => {
+    expect run_preview("--sent sent hot") == refused("sent: no such file or folder")
+    expect read_file("sent") is none
+
+    write_file("sent", "# mailed\n" + sent_line("T2", 30, 30, 115))
+    expect run_preview("--sent sent hot")
+      == refused("sent:2: the last time has to be after the first")
+
+    write_file("sent", "\n\n" + sent_line("T2", 0, 30, 115).first_bytes(40))
+    expect run_preview("--sent sent hot")
+      == refused("sent:3: expected a vehicle, a mechanic, a signal, two times, a peak and a limit")
   })
 }

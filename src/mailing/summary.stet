@@ -5,7 +5,8 @@ import smtp { Address }
 import time
 import faults/finding { Finding }
 
-pub data Summary { mechanic: Address, findings: List<Finding> }
+// `updates` has those of the findings that the mechanic has heard of in part.
+pub data Summary { mechanic: Address, findings: List<Finding>, updates: Set<Finding> = Set() }
 
 // Every finding is in a summary, and summaries have nothing else.
 spec fn has_just(summaries: [Summary], findings: [Finding]) -> Bool {
@@ -71,19 +72,21 @@ pub fn Summary.subject(self) -> Text {
 pub fn Summary.body(self) -> Text {
   var sections = List<Text>()
   for vehicle, findings in @findings.group_by(finding => finding.vehicle) {
-    sections.push("{vehicle}\n{findings.map(describe).join("")}")
+    faults = findings.map(finding => describe(finding, @updates.has(finding)))
+    sections.push("{vehicle}\n{faults.join("")}")
   }
 
   sections.join("\n")
 }
 
-fn describe(finding: Finding) -> Text {
+fn describe(finding: Finding, is_update: Bool) -> Text {
   Finding { signal, unit, limit, fault, .. } = finding
   suffix = if unit is some(name) { " {name}" } else { "" }
   allowed = time.format_duration(limit.duration)
   lasted = time.format_duration(fault.last - fault.first)
+  mark = if is_update { " [update]" } else { "" }
   """
-    - {signal} was {limit.condition}{suffix} for {lasted} ({allowed} allowed)
+    - {signal} was {limit.condition}{suffix} for {lasted} ({allowed} allowed){mark}
         first: {fault.first}
         last:  {fault.last}
         peak:  {fault.peak.with_unit(unit)}

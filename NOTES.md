@@ -1,8 +1,11 @@
 # Notes
 
 ## Open questions about the spec
-- **What should `send` do if the sent file is edited while it runs?** It keeps the edit and stops, as
-  if a write had failed. So one mail may be repeated, and the rest wait for the next run.
+- **What should `send` do if the sent file is edited while it runs?** It keeps the edit. If the file
+  was replaced or changed its size, it stops as if a write had failed. So one mail may be repeated,
+  and the rest wait for the next run.
+- **Does "killed at any moment" include a power cut?** It's taken not to. On some disks, a cut during
+  a write can leave a damaged last line, and runs are refused until it's deleted.
 
 ## Rules that must always hold
 1. A value comes from exactly the bits that its definition names, with the sign taken from its own

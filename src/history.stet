@@ -40,6 +40,14 @@ fn History.overlaps(self, mechanic: Address, finding: Finding) -> Bool {
   coverage.overlaps(extent_of(finding.fault, finding.limit.condition))
 }
 
+// Returns what the sent file has to say once this summary has been mailed.
+pub fn entries_for(summary: Summary) -> List<Entry> {
+  summary.findings.map(finding => Entry {
+    topic: topic_of(summary.mechanic, finding),
+    fault: finding.fault,
+  })
+}
+
 fn topic_of(mechanic: Address, finding: Finding) -> Topic {
   Topic {
     vehicle: finding.vehicle,

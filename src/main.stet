@@ -8,6 +8,7 @@ import server/mail { Relay, Session }
 import ./history { History }
 import ./inputs { Refused }
 import ./messages { complain }
+import ./recorder { Recorder }
 import ./survey
 
 // Decodes sensor signals from trip logs, and mails sustained faults to mechanics.
@@ -31,6 +32,7 @@ data Preview {
 data Send {
   signals: cli.File,  // the definition file
   fleet: cli.File,    // each vehicle's mechanic
+  sent: cli.File?,    // the faults that were mailed before, which are left out and added to
   from: Text,         // the sender's address
   no_tls: Bool,       // use a relay on this machine that has no TLS
 }
@@ -43,7 +45,10 @@ Preview is cli.Cli {
 }
 
 Send is cli.Cli {
-  signals as "--signals FILE", fleet as "--fleet FILE", from as "--from ADDRESS"
+  signals as "--signals FILE",
+  fleet as "--fleet FILE",
+  sent as "--sent FILE",
+  from as "--from ADDRESS"
 }
 
 // Nothing is mailed until all of the input has been read and accepted.
@@ -112,7 +117,10 @@ fn send(logs: Logs, options: Send) -> u8 {
     fail Refused { message: "{e}" }
   }
 
-  mail_all(relay, sender, find_summaries(options.signals, options.fleet, none, logs))
+  var recorder = if options.sent is some(file) { Recorder.open(file) } else { none }
+  summaries = find_summaries(options.signals, options.fleet, options.sent, logs)
+  if not summaries.is_empty() and edit recorder is some(open) { open.check_writable() }
+  mail_all(relay, sender, summaries, edit recorder)
 }
 
 // The outcome is what became of the mail for the summary that is next to be reported. It's judged
@@ -130,20 +138,37 @@ spec fn is_true_outcome(outcome: Outcome, summary: Summary) -> Bool {
 }
 
 // Returns the exit code.
-fn mail_all(relay: Relay, sender: Address, summaries: [Summary]) -> u8 {
+fn mail_all(relay: Relay, sender: Address, summaries: [Summary], edit recorder: Recorder?) -> u8 {
   // Each summary is reported once, with its true outcome.
   claim before report(summary, _) { summaries.get(report.calls.size) == summary }
   claim before report(summary, outcome) { is_true_outcome(outcome, summary) }
   claim report.calls.size == summaries.size
-  claim (result == 0) == every report(_, outcome) returned _ { outcome is :accepted }
+  claim (result == 0)
+    == (Recorder.add never failed and every report(_, outcome) returned _ { outcome is :accepted })
 
   var exit_code: u8 = 0
   delivery.deliver(relay, sender, summaries, (summary, outcome) => {
+    problem = if outcome is :accepted { record(summary, edit recorder) } else { none }
     report(summary, outcome)
-    if outcome is not :accepted { exit_code = mail_failed }
+    if outcome is not :accepted or problem is not none { exit_code = mail_failed }
+
+    error = try problem
+    complain(
+      "the mail to {summary.mechanic.as_str()} wasn't recorded, so it may be repeated: {error}"
+    )
+    "an earlier mail couldn't be recorded"
   })
 
   exit_code
+}
+
+// Adds the summary's faults to the sent file, if there is one. Returns why that failed, or none.
+fn record(summary: Summary, edit recorder: Recorder?) -> Text? {
+  if edit recorder is some(open) {
+    open.add(history.entries_for(summary)) catch error { return "{error.unquoted()}" }
+  }
+
+  none
 }
 
 fn report(summary: Summary, outcome: Outcome) {
@@ -178,7 +203,7 @@ fn find_summaries(
 }
 
 fn main() -> u8 {
-  claim every mail_all(_, _, _) returned exit_code { result == exit_code }
+  claim every mail_all(_, _, _, _) returned exit_code { result == exit_code }
 
   // A run that was refused is never taken for one that is done, or that mailed anyone.
   claim if decode failed _ or preview failed _ or send failed _ { result == 2 }

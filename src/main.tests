@@ -1,7 +1,10 @@
 // These tests run the real main on a simulated machine.
+import sim
+import tasks
 import server/scenarios {
-  Behavior, CommandResult, checkpoint, mail_relay_address, read_file, run_command,
-  set_certificate_problem, set_peer, set_peer_behavior, write_file,
+  Behavior, CommandResult, PeerResponse, kill, set_disk_fault, start_command, wait, checkpoint,
+  mail_relay_address, read_file, run_command, set_certificate_problem, set_peer, set_peer_behavior,
+  write_file,
 }
 
 const signals = """
@@ -634,5 +637,182 @@ test "a sent file that is missing or damaged refuses the run" with scenarios {
     write_file("sent", "\n\n" + sent_line("T2", 0, 30, 115).first_bytes(40))
     expect run_preview("--sent sent hot")
       == refused("sent:3: expected a vehicle, a mechanic, a signal, two times, a peak and a limit")
+  })
+}
+
+// Ann has to hear of T1 and T3, and then Bo of T2.
+fn with_unmailed_faults(scene: fn()) {
+  with_coolant_only(() => {
+    for (name, vehicle) in [("a", "T1"), ("b", "T2"), ("c", "T3")] {
+      write_log(name, vehicle, first_half_minute)
+    }
+
+    write_file("sent", "# mailed\n")
+    scene()
+  })
+}
+
+const nightly = "send --signals signals --fleet fleet --from depot@a.test --sent sent a b c"
+const mailed_ann = "Mailed ann@a.test: 2 sustained faults on 2 vehicles\n"
+const mailed_bo = "Mailed bo@a.test: 1 sustained fault on T2\n"
+
+fn lines_for_ann() -> Text { sent_line("T1", 0, 30, 115) + sent_line("T3", 0, 30, 115) }
+fn lines_for_bo() -> Text { sent_line("T2", 0, 30, 115) }
+
+test "send records what it mails, and then mails only what is new" with scenarios {
+  with_unmailed_faults(() => {
+    since = checkpoint()
+    expect run_command(nightly) == CommandResult { stdout: mailed_ann + mailed_bo }
+    recorded = "# mailed\n" + lines_for_ann() + lines_for_bo()
+    expect read_file("sent") == recorded
+
+    expect run_command(nightly) == CommandResult { stdout: no_new_faults }
+    expect since.outgoing_calls("MAIL").size == 2 and read_file("sent") == recorded
+
+    write_log("b", "T2", "{first_half_minute} 40:96")
+    expect run_command(nightly) == CommandResult { stdout: mailed_bo }
+    expect since.outgoing_calls("MAIL")[2].body.lines()
+      == "T2\n{listed("above 105 C for 40s (25s allowed) [update]", 0, 40, 115)}".lines()
+    expect read_file("sent") == recorded + sent_line("T2", 0, 40, 115)
+  })
+}
+
+test "a refused mail isn't recorded, so it's tried again" with scenarios {
+  with_unmailed_faults(() => {
+    response: PeerResponse = each(:status(550), :status(451))
+    set_peer_behavior("relay", Behavior { response, path: "bo@a.test" })
+    result = run_command(nightly)
+    expect result.exit_code == 1 and result.stdout == mailed_ann
+    expect read_file("sent") == "# mailed\n" + lines_for_ann()
+
+    set_peer_behavior("relay", Behavior { path: "bo@a.test" })
+    expect run_command(nightly) == CommandResult { stdout: mailed_bo }
+  })
+}
+
+test "an unconfirmed mail isn't recorded, so it's tried again" with scenarios {
+  with_unmailed_faults(() => {
+    set_peer("relay", :drop)
+    expect run_command(nightly).exit_code == 1 and read_file("sent") == "# mailed\n"
+
+    set_peer("relay", :ok)
+    expect run_command(nightly) == CommandResult { stdout: mailed_ann + mailed_bo }
+  })
+}
+
+test "send mails nobody if the sent file is missing, damaged or can't be written" with scenarios {
+  with_unmailed_faults(() => {
+    since = checkpoint()
+    expect run_send("--sent typo a") == refused("typo: no such file or folder")
+    expect read_file("typo") is none
+    expect run_send("--sent fleet a")
+      == refused("fleet:1: expected a vehicle, a mechanic, a signal, two times, a peak and a limit")
+
+    set_disk_fault(each(:full, :error))
+    result = run_command(nightly)
+    expect result.exit_code == 2 and result.stderr.starts_with("faultmail: sent: ")
+    expect since.outgoing_calls("MAIL").is_empty() and read_file("sent") == "# mailed\n"
+  })
+}
+
+test "a write that fails later names its mechanic, and the rest aren't mailed" with scenarios {
+  with_unmailed_faults(() => {
+    since = checkpoint()
+    set_peer("relay", :slow(2s))
+    running = start_command(nightly)
+    wait(1s)
+    set_disk_fault(:full)
+    expect running.wait_for_exit(1m) == 1 and running.stdout() == mailed_ann
+    expect running.stderr() == """
+      faultmail: the mail to ann@a.test wasn't recorded, so it may be repeated: sent: the disk is full
+      faultmail: bo@a.test wasn't mailed about T2: an earlier mail couldn't be recorded
+
+      """
+
+    expect since.outgoing_calls("MAIL").size == 1 and read_file("sent") == "# mailed\n"
+  })
+}
+
+test "a send is refused while another is using the file, but a preview isn't" with scenarios {
+  with_unmailed_faults(() => {
+    since = checkpoint()
+    set_peer("relay", :slow(2s))
+    running = start_command(nightly)
+    wait(each(1s, 3s))
+    expect run_command(nightly) == refused("sent: another `send` is using it")
+    expect run_preview("--sent sent b") == run_preview("b")
+    expect running.wait_for_exit(1m) == 0 and since.outgoing_calls("MAIL").size == 2
+  })
+}
+
+test "an edit that adds or removes text during a send is kept, and stops it" with scenarios {
+  with_unmailed_faults(() => {
+    set_peer("relay", :slow(2s))
+    running = start_command(nightly)
+    wait(1s)
+    edited: Text = each("", "# mailed\n# by hand\n")
+    write_file("sent", edited)
+    expect running.wait_for_exit(1m) == 1 and running.stdout() == mailed_ann
+    expect running.stderr().starts_with("faultmail: the mail to ann@a.test wasn't recorded")
+    expect read_file("sent") == edited
+  })
+}
+
+test "an edit in place that keeps the size is kept too, and the send goes on" with scenarios {
+  with_unmailed_faults(() => {
+    set_peer("relay", :slow(2s))
+    running = start_command(nightly)
+    wait(1s)
+    write_file("sent", "# MAILED\n")
+    expect running.wait_for_exit(1m) == 0
+    expect read_file("sent") == "# MAILED\n" + lines_for_ann() + lines_for_bo()
+  })
+}
+
+test "sends that start together mail each fault once" with scenarios {
+  with_unmailed_faults(() => {
+    since = checkpoint()
+    results = simulate(only: [], () => tasks.map_index(3, _ => run_command(nightly)))
+    expect results.count(result => result == CommandResult { stdout: mailed_ann + mailed_bo }) == 1
+    expect since.outgoing_calls("MAIL").size == 2
+    expect read_file("sent") == "# mailed\n" + lines_for_ann() + lines_for_bo()
+  })
+}
+
+const most_file_operations = 90
+
+test "after a kill at any file operation, the next run repeats one mail at most" with scenarios {
+  with_unmailed_faults(() => {
+    since = checkpoint()
+    operation = each(1..=most_file_operations)
+    (_, killed) =
+      sim.pause_at_file_operation(operation, 1m, () => run_command(nightly), _ => kill())
+    if operation == most_file_operations { expect killed is none }
+
+    expect run_command(nightly).exit_code == 0
+    expect run_command(nightly) == CommandResult { stdout: no_new_faults }
+    expect since.outgoing_calls("MAIL").size <= 3
+    expect since.outgoing_calls("MAIL {each("ann", "bo")}@a.test").size >= 1
+  })
+}
+
+test "whatever fails, no fault goes unmailed and no line is lost" with scenarios {
+  with_unmailed_faults(() => {
+    since = checkpoint()
+    first = simulate(() => run_command(nightly))
+
+    // A power cut, unlike a kill, can leave zeros in what was being added. That line is damaged, so
+    // it's refused until the user deletes it.
+    lines = (read_file("sent") else "").lines().map(line => Text(line))
+    if lines.find_where(line => line.has(0)) is some(at) {
+      expect run_command(nightly) == refused("sent:{at + 1}: the line has a control character")
+      write_file("sent", lines.filter(line => not line.has(0)).map(line => "{line}\n").join(""))
+    }
+
+    second = run_command(nightly)
+    expect second.exit_code == 0 and (first.exit_code != 0 or second.stdout == no_new_faults)
+    expect read_file("sent") is some(text) and text.starts_with("# mailed\n")
+    expect since.outgoing_calls("MAIL ann@a.test").size >= 1
+    expect since.outgoing_calls("MAIL bo@a.test").size >= 1
   })
 }

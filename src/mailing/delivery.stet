@@ -49,28 +49,35 @@ spec fn has_relay_failed() -> Bool {
   }
 }
 
+spec fn was_told_to_stop() -> Bool { pass_on returned some(_) }
+
 // Makes one attempt at each summary, and passes on its outcome at once. There are no retries, since
-// the user is there to decide, and a second try could deliver a mail twice.
-pub fn deliver(relay: Relay, sender: Address, summaries: [Summary], report: fn(Summary, Outcome)) {
+// the user is there to decide, and a second try could deliver a mail twice. `report` may return a
+// reason not to try the rest.
+pub fn deliver(
+  relay: Relay,
+  sender: Address,
+  summaries: [Summary],
+  report: fn(Summary, Outcome) -> Text?,
+) {
   claim before Session.send(_, message) {
     summaries.get(Session.send.calls.size) is some(summary) and is_mail_of(message, summary)
   }
 
-  // Every mail is tried until the relay itself is at fault, and none after that.
-  claim Session.send.calls.size == summaries.size or has_relay_failed()
-  claim before Session.send(_, _) { not has_relay_failed() }
+  // Every mail is tried until the relay itself is at fault or the caller says so, and none after.
+  claim Session.send.calls.size == summaries.size or has_relay_failed() or was_told_to_stop()
+  claim before Session.send(_, _) { not has_relay_failed() and not was_told_to_stop() }
   claim never uses network except [Session.send, Session.close]
 
   var session = mail.new_session(relay, mail.Options {})
 
-  // Once the relay itself is at fault, more attempts would only wait again or lock the login out.
-  var relay_problem: Text? = none
+  var reason_to_stop: Text? = none
   for at, summary in summaries {
-    invariant (relay_problem is not none) == has_relay_failed()
-    invariant relay_problem is not none or Session.send.calls.size == at
+    invariant (reason_to_stop is not none) == (has_relay_failed() or was_told_to_stop())
+    invariant reason_to_stop is not none or Session.send.calls.size == at
 
-    if relay_problem is some(reason) {
-      report(summary, :not_sent(reason))
+    if reason_to_stop is some(reason) {
+      _ = pass_on(summary, :not_sent(reason), report)
       continue
     }
 
@@ -79,15 +86,21 @@ pub fn deliver(relay: Relay, sender: Address, summaries: [Summary], report: fn(S
       :outcome_unknown(_) => :unknown
       :partly_accepted(_) => panic("a mail has one recipient")
       :rejected(receipt) | :retry(receipt) => {
-        if receipt.is_server_fault { relay_problem = explain(receipt) }
+        // If the relay is at fault, more attempts would only wait again or lock the login out.
+        if receipt.is_server_fault { reason_to_stop = explain(receipt) }
         :not_sent(explain(receipt))
       }
     }
 
-    report(summary, outcome)
+    if pass_on(summary, outcome, report) is some(reason) { reason_to_stop = reason }
   }
 
   session.close()
+}
+
+// A claim can't name a callback's calls, but it can name this function's.
+fn pass_on(summary: Summary, outcome: Outcome, report: fn(Summary, Outcome) -> Text?) -> Text? {
+  report(summary, outcome)
 }
 
 fn compose(sender: Address, summary: Summary) -> Mail {

@@ -11,6 +11,10 @@ import formats/trip_log { Overview, Parser }
 
 pub data Refused { message: Text }
 
+// Why the log at this position on the command line was refused. It has a vehicle if the log's
+// `vehicle` line is sound.
+pub data Refusal { position: Int, message: Text, vehicle: Text? }
+
 // A log that has been skimmed. `position` is its place among the logs on the command line.
 pub data LogFile { file: cli.File, position: Int, outline: Outline, content: Content }
 
@@ -46,10 +50,11 @@ pub fn read_lines(file: cli.File, handle: fn([u8]) fails Problem) {
 pub fn skim_log(file: cli.File, position: Int) -> LogFile {
   claim if succeeds { result.file == file and io.Reader.each_line returned _ }
 
+  var skimmer = Skimmer()
   reading(file, () => {
     reader = io.reader(file.path())
     size = reader.size()
-    var skimmer = Skimmer(), lines = List<u8>()
+    var lines = List<u8>()
     reader.each_line(line => {
       skimmer.read_line(line)
       if size is none {
@@ -60,7 +65,9 @@ pub fn skim_log(file: cli.File, position: Int) -> LogFile {
 
     content: Content = if size is some(bytes) { :on_disk(bytes) } else { :kept(Frozen.of(lines)) }
     LogFile { file, position, outline: skimmer.finish(), content }
-  })
+  }) catch refused {
+    fail Refusal { position, message: refused.message, vehicle: skimmer.vehicle() }
+  }
 }
 
 // Passes each line of a log that has been skimmed to `handle`, in the order of the file.

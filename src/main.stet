@@ -9,7 +9,7 @@ import ./history { History }
 import ./inputs { Refused }
 import ./messages { complain }
 import ./recorder { Recorder }
-import ./survey
+import ./survey { Survey }
 
 // Decodes sensor signals from trip logs, and mails sustained faults to mechanics.
 type Command =
@@ -55,7 +55,7 @@ Send is cli.Cli {
 claim before delivery.deliver(_, _, _, _) { survey.run returned _ }
 
 // The logs are judged by the definitions and the fleet that were read.
-claim before survey.run(signals, mechanics, _) {
+claim before survey.run(signals, mechanics, _, _) {
   last inputs.read_signals returned defined
     and identical(defined, signals)
     and last inputs.read_fleet returned fleet
@@ -64,13 +64,14 @@ claim before survey.run(signals, mechanics, _) {
 
 // What is mailed is just what the survey found, and it's mailed once.
 claim before delivery.deliver(_, _, summaries, _) {
-  not delivery.deliver called and last survey.run returned found and found == summaries
+  not delivery.deliver called and last survey.run returned found and found.summaries == summaries
 }
 
 claim never uses network except [delivery.deliver]
 
 const mail_failed: u8 = 1
 const input_refused: u8 = 2
+const vehicle_held_back: u8 = 3
 
 fn decode(log: cli.File, options: Decode) -> u8 {
   by_frame = inputs.read_signals(options.signals).group_by(signal => signal.frame)
@@ -94,20 +95,21 @@ fn decode(log: cli.File, options: Decode) -> u8 {
 
 fn preview(logs: Logs, options: Preview) -> u8 {
   claim never uses network
-  claim before survey.run(_, _, surveyed) { surveyed == logs }
+  claim before survey.run(_, _, surveyed, _) { surveyed == logs }
   claim if succeeds { survey.run returned _ }
 
-  for summary in find_summaries(options.signals, options.fleet, options.sent, logs) {
+  news = find_news(options.signals, options.fleet, options.sent, logs)
+  for summary in news.summaries {
     Console.print(
       "To: {summary.mechanic.as_str()}\nSubject: {summary.subject()}\n\n{summary.body()}"
     )
   }
 
-  0
+  if news.held_back.is_empty() { 0 } else { vehicle_held_back }
 }
 
 fn send(logs: Logs, options: Send) -> u8 {
-  claim before survey.run(_, _, surveyed) { surveyed == logs }
+  claim before survey.run(_, _, surveyed, _) { surveyed == logs }
   claim if succeeds { mail_all returned result }
 
   // These come first, so that a mistake in them doesn't wait for the logs to be read.
@@ -118,9 +120,10 @@ fn send(logs: Logs, options: Send) -> u8 {
   }
 
   var recorder = if options.sent is some(file) { Recorder.open(file) } else { none }
-  summaries = find_summaries(options.signals, options.fleet, options.sent, logs)
-  if not summaries.is_empty() and edit recorder is some(open) { open.check_writable() }
-  mail_all(relay, sender, summaries, edit recorder)
+  news = find_news(options.signals, options.fleet, options.sent, logs)
+  if not news.summaries.is_empty() and edit recorder is some(open) { open.check_writable() }
+  exit_code = mail_all(relay, sender, news.summaries, edit recorder)
+  if exit_code == 0 and not news.held_back.is_empty() { vehicle_held_back } else { exit_code }
 }
 
 // The outcome is what became of the mail for the summary that is next to be reported. It's judged
@@ -185,21 +188,18 @@ fn report(summary: Summary, outcome: Outcome) {
   }
 }
 
-fn find_summaries(
-  signals: cli.File,
-  fleet: cli.File,
-  sent: cli.File?,
-  logs: Logs,
-) -> List<Summary> {
+// Returns the survey without what the sent file covers.
+fn find_news(signals: cli.File, fleet: cli.File, sent: cli.File?, logs: Logs) -> Survey {
   (defined, mechanics) = (inputs.read_signals(signals), inputs.read_fleet(fleet))
   mailed = History(if sent is some(file) { inputs.read_sent(file) } else { [] })
-  summaries = mailed.news_in(survey.run(defined, mechanics, logs))
+  found = survey.run(defined, mechanics, logs, sent is not none)
+  summaries = mailed.news_in(found.summaries)
   if summaries.is_empty() {
     faults = if sent is none { "sustained faults" } else { "new sustained faults" }
     Console.print("No {faults}, so there is nothing to mail.")
   }
 
-  summaries
+  Survey { ..found, summaries }
 }
 
 fn main() -> u8 {

@@ -816,3 +816,70 @@ test "whatever fails, no fault goes unmailed and no line is lost" with scenarios
     expect since.outgoing_calls("MAIL bo@a.test").size >= 1
   })
 }
+
+const cut_off = "vehicle T2\n2027-01-05T08:00:40Z 100 82\n2027-01-05T08:0"
+const cut_off_problem = "faultmail: cut:3: expected a timestamp, a frame id and a payload\n"
+
+test "with --sent, a bad log holds back only its vehicle, even an unknown one" with scenarios {
+  with_unmailed_faults(() => {
+    write_log("x", "T9", first_half_minute)
+    write_file("cut", cut_off)
+    expect run_preview("--sent sent x a b cut cut") == CommandResult {
+      ..one_fault(0, 30, 115),
+      exit_code: 3,
+      stderr: "faultmail: x: vehicle T9 isn't in the fleet file\n{cut_off_problem.repeat(2)}"
+        + "faultmail: held back: T2, T9\n",
+    }
+  })
+}
+
+test "a vehicle that is held back is neither mailed nor recorded until it's mended" with scenarios {
+  with_unmailed_faults(() => {
+    since = checkpoint()
+    write_file("cut", cut_off)
+    stderr = cut_off_problem + "faultmail: held back: T2\n"
+    expect run_command("{nightly} cut")
+      == CommandResult { exit_code: 3, stdout: mailed_ann, stderr }
+    expect run_send("--sent sent b cut")
+      == CommandResult { exit_code: 3, stdout: no_new_faults, stderr }
+    expect since.outgoing_calls("MAIL").size == 1
+    expect read_file("sent") == "# mailed\n" + lines_for_ann()
+
+    write_log("cut", "T2", "40:82")
+    expect run_command("{nightly} cut") == CommandResult { stdout: mailed_bo }
+  })
+}
+
+test "warnings are as if the logs of a vehicle that is held back weren't named" with scenarios {
+  with_unmailed_faults(() => {
+    write_file("cut", cut_off)
+    write_log("idle", "T1", "")
+    expect run_preview("--sent sent idle b cut").stderr
+      == cut_off_problem
+        + "faultmail: held back: T2\n"
+        + "faultmail: warning: signal coolant wasn't checked, since no log has its frame\n"
+    expect run_preview("--sent sent a cut").stderr == cut_off_problem + "faultmail: held back: T2\n"
+  })
+}
+
+test "a failed mail outranks a vehicle that is held back" with scenarios {
+  with_unmailed_faults(() => {
+    write_file("cut", cut_off)
+    set_peer("relay", :down)
+    expect run_command("{nightly} cut").exit_code == 1
+  })
+}
+
+test "a log with no sound `vehicle` line still refuses the whole run" with scenarios {
+  with_unmailed_faults(() => {
+    write_file("cut", cut_off)
+    text: Str? = each(none, "", "vehicle", "vehicle T 2", "2027-01-05T08:00:00Z 100 96\n")
+    if text is some(contents) { write_file("nameless", contents) }
+
+    since = checkpoint()
+    result = run_command("{nightly} cut nameless")
+    expect result.exit_code == 2 and result == run_send("a b c cut nameless")
+    expect result == run_preview("--sent sent a b c cut nameless")
+    expect since.outgoing_calls("MAIL").is_empty() and read_file("sent") == "# mailed\n"
+  })
+}

@@ -6,7 +6,7 @@ import formats/definitions { Signal }
 import formats/lines { Problem }
 import formats/outline { Period, including, is_period_of }
 import formats/trip_log { FrameId, Overview, Parser, Record }
-import ./inputs { LogFile, Refused }
+import ./inputs { LogFile, Refusal, Refused }
 import ./merger { Merger, is_merge_of }
 import ./trip { is_checked, is_finding_of }
 
@@ -18,9 +18,6 @@ pub data Scan {
   checked: List<Bool>,
   records: ProofOnly<List<Record>>,
 }
-
-// Why the log at this position on the command line was refused.
-pub data Refusal { position: Int, message: Text }
 
 // The finding is a real fault of the vehicle that was scanned.
 pub spec fn is_in_scan(finding: Finding, signals: [Signal], scan: Scan) -> Bool {
@@ -91,8 +88,8 @@ pub fn scan_vehicle(
       any earlier in 0..at { is_within(record, logs[earlier]) }
     }
 
-    overview = read_log(log, mechanics, edit merger) catch refused {
-      refusals.push(Refusal { position: log.position, message: refused.message })
+    overview = read_log(log, mechanics, edit merger) catch refusal {
+      refusals.push(refusal)
       continue
     }
 
@@ -163,29 +160,35 @@ pub fn read_log(log: LogFile, mechanics: Map<Text, Address>, edit merger: Merger
   // The logs were put in order by their outlines, so one that no longer matches its own is refused.
   changed = Problem { line_number: none, message: "the log changed while it was being read" }
   var parser = Parser(), seen: Period? = none
-  inputs.reread_lines(log, line => {
-    invariant merger.records == old merger.records + parser.records
-    invariant merger.signals == old merger.signals and merger.is_holding == old merger.is_holding
-    invariant is_period_of(seen, parser.records)
-      and every record in parser.records { is_within(record, log) }
+  {
+    inputs.reread_lines(log, line => {
+      invariant merger.records == old merger.records + parser.records
+      invariant merger.signals == old merger.signals and merger.is_holding == old merger.is_holding
+      invariant is_period_of(seen, parser.records)
+        and every record in parser.records { is_within(record, log) }
 
-    record = parser.read_line(line) else return
-    period = log.outline.period else fail changed
-    if not (period.earliest <= record.at <= period.latest) { fail changed }
-    seen = including(seen, record.at)
-    merger.add(record)
-  })
+      record = parser.read_line(line) else return
+      period = log.outline.period else fail changed
+      if not (period.earliest <= record.at <= period.latest) { fail changed }
+      seen = including(seen, record.at)
+      merger.add(record)
+    })
 
-  overview = inputs.finish_log(log.file, parser)
-  if overview.vehicle != log.outline.vehicle or seen != log.outline.period {
-    fail inputs.refusal(log.file, changed)
-  }
-
-  if not mechanics.has(overview.vehicle) {
-    fail Refused {
-      message: "{log.file.text()}: vehicle {overview.vehicle} isn't in the fleet file",
+    overview = inputs.finish_log(log.file, parser)
+    if overview.vehicle != log.outline.vehicle or seen != log.outline.period {
+      fail inputs.refusal(log.file, changed)
     }
-  }
 
-  overview
+    if not mechanics.has(overview.vehicle) {
+      fail Refused {
+        message: "{log.file.text()}: vehicle {overview.vehicle} isn't in the fleet file",
+      }
+    }
+
+    overview
+  } catch refused {
+    // If its `vehicle` line has changed, there's no telling whose log it is.
+    vehicle = if parser.vehicle == log.outline.vehicle { parser.vehicle } else { none }
+    fail Refusal { position: log.position, message: refused.message, vehicle }
+  }
 }

@@ -4,11 +4,14 @@ import smtp { Address }
 import faults/finding { Finding }
 import formats/definitions { Signal }
 import mailing/summary { Summary, is_listed, is_routed, summarize }
-import ./inputs { LogFile, Refused }
+import ./inputs { LogFile, Refusal, Refused }
 import ./messages { complain }
-import ./scanning { Refusal, Scan, is_in_scan, is_true_scan, read_log, scan_vehicle }
+import ./scanning { Scan, is_in_scan, is_true_scan, read_log, scan_vehicle }
 import ./trip { is_checked }
 import ./warnings { warn_of_unchecked, was_warned_of }
+
+// `held_back` has the vehicles that were left out because a log of theirs was refused.
+pub data Survey { summaries: List<Summary>, held_back: List<Text> }
 
 spec fn lists_just_faults(summaries: [Summary], signals: [Signal], scans: [Scan]) -> Bool {
   every finding: Finding {
@@ -35,14 +38,20 @@ spec fn are_logs_of(vehicle: Str, own: [LogFile], all: [LogFile]) -> Bool {
 }
 
 // Fails if any log is refused, so that the run can be repeated without mailing anyone twice. The
-// other logs are still read, so that one run names all the bad ones.
-pub fn run(signals: [Signal], mechanics: Map<Text, Address>, files: [cli.File]) -> List<Summary> {
+// other logs are still read, so that one run names all the bad ones. With `may_hold_back`, it only
+// fails for a log whose vehicle isn't known.
+pub fn run(
+  signals: [Signal],
+  mechanics: Map<Text, Address>,
+  files: [cli.File],
+  may_hold_back: Bool,
+) -> Survey {
   claim before inputs.skim_log(file, _) { files.get(inputs.skim_log.calls.size) == file }
-  claim if succeeds {
-    inputs.skim_log never failed and inputs.skim_log.calls.size == files.size
+  claim if succeeds { inputs.skim_log.calls.size == files.size }
+  claim if succeeds and not may_hold_back {
+    inputs.skim_log never failed and read_log never failed and result.held_back.size == 0
   }
 
-  claim if succeeds { read_log never failed }
   claim if fails { inputs.skim_log failed _ or read_log failed _ }
 
   // Each vehicle that has a log is scanned once, with all its logs and no others.
@@ -58,32 +67,47 @@ pub fn run(signals: [Signal], mechanics: Map<Text, Address>, files: [cli.File]) 
     }
   }
 
-  // Every fault of every vehicle goes to its mechanic, and nothing else does.
-  claim if succeeds { is_routed(result, mechanics) }
-  claim if succeeds { lists_just_faults(result, signals, scans_made()) }
+  // Every fault of every vehicle that isn't held back goes to its mechanic, and nothing else does.
+  claim if succeeds { is_routed(result.summaries, mechanics) }
+  claim if succeeds {
+    lists_just_faults(
+      result.summaries,
+      signals,
+      scans_made().filter(scan => not result.held_back.has(scan.vehicle)),
+    )
+  }
 
   // No vehicle looks healthy just because a signal couldn't be checked on it.
   claim if succeeds {
     every scan in scans_made() {
       every signal in signals {
-        is_checked(signal, scan.records) or was_warned_of(signal, scan.vehicle)
+        result.held_back.has(scan.vehicle)
+          or is_checked(signal, scan.records)
+          or was_warned_of(signal, scan.vehicle)
       }
     }
   }
 
   var refusals = List<Refusal>()
   logs = skim_logs(files, edit refusals)
-  scans = scan_fleet(logs, signals, mechanics, edit refusals)
-  if not refusals.is_empty() {
-    for refusal in refusals.sorted_by(refusal => refusal.position) { complain(refusal.message) }
+  var scans = scan_fleet(logs, signals, mechanics, edit refusals)
+  for refusal in refusals.sorted_by(refusal => refusal.position) { complain(refusal.message) }
+  if refusals.any(refusal => not may_hold_back or refusal.vehicle is none) {
     fail Refused {
       message: "{refusals.size.with_noun("log was", "logs were")} refused, so nothing is mailed",
     }
   }
 
+  held = Set.of(refusals.filter_map(refusal => refusal.vehicle))
+  held_back = held.keys().sorted()
+  if not held_back.is_empty() { name_held_back(held_back) }
+
+  scans.retain(scan => not held.has(scan.vehicle))
   warn_of_unchecked(signals, scans)
-  summarize_scans(scans, proof_only(signals), mechanics)
+  Survey { summaries: summarize_scans(scans, proof_only(signals), mechanics), held_back }
 }
+
+fn name_held_back(vehicles: [Text]) { complain("held back: {vehicles.join(", ")}") }
 
 fn summarize_scans(
   scans: [Scan],
@@ -104,8 +128,8 @@ fn skim_logs(files: [cli.File], edit refusals: List<Refusal>) -> List<LogFile> {
 
   var logs = List<LogFile>()
   for position, file in files {
-    log = inputs.skim_log(file, position) catch refused {
-      refusals.push(Refusal { position, message: refused.message })
+    log = inputs.skim_log(file, position) catch refusal {
+      refusals.push(refusal)
       continue
     }
 

@@ -36,6 +36,9 @@ pub fn Skimmer.read_line(edit self, line: [u8]) fails Problem {
   }
 }
 
+// Returns none until a sound `vehicle` line has been read.
+pub fn Skimmer.vehicle(self) -> Text? { @heading.vehicle }
+
 pub fn Skimmer.finish(self) -> Outline fails Problem {
   Outline { vehicle: @heading.finish().vehicle, period: @period }
 }

@@ -1,6 +1,6 @@
 #!/usr/bin/env python3
-# Compares the built program with a plain model of the spec, on random fleets, definitions and logs,
-# and then runs a trip of two million records through it, and a large fleet.
+# Compares the built program with a plain model of the spec, on random fleets, definitions, logs and
+# sent files, and then runs a trip of two million records through it, and a large fleet.
 import collections, datetime, decimal, os, pathlib, random, re, subprocess
 from decimal import Decimal
 
@@ -12,11 +12,12 @@ Signal = collections.namedtuple("Signal", "name frame bits signed factor offset 
 Limit = collections.namedtuple("Limit", "low high duration")  # One bound may be infinite.
 Record = collections.namedtuple("Record", "at frame payload")
 Log = collections.namedtuple("Log", "name vehicle records")
-Fault = collections.namedtuple("Fault", "first last signal unit limit peak")
+Fault = collections.namedtuple("Fault", "first last signal unit limit peak is_update", defaults=[False])
+Sent = collections.namedtuple("Sent", "vehicle mechanic signal first last peak limit")
 
 # Counts the rare cases, to show at the end that the random inputs reached each.
 reached = collections.Counter()
-RARE_CASES = 15
+RARE_CASES = 20
 
 
 def stamp(ms):
@@ -131,6 +132,29 @@ def mails_for(signals, fleet, logs):
     return mails
 
 
+def news_in(mails, sent):
+    """Leaves out the faults that a line covers, and marks those that one overlaps."""
+    def excess(limit, value):
+        return max(value - limit.high, limit.low - value)
+
+    news = {}
+    for mechanic, mail in mails.items():
+        for vehicle, faults in mail.items():
+            for f in faults:
+                lines = [line for line in sent if (line.vehicle, line.mechanic, line.signal, line.limit)
+                         == (vehicle, mechanic, f.signal, f.limit)]
+                spanning = [line for line in lines if line.first <= f.first and line.last >= f.last]
+                if any(excess(f.limit, line.peak) >= excess(f.limit, f.peak) for line in spanning):
+                    reached["a fault that is covered"] += 1
+                    continue
+                is_update = any(max(line.first, f.first) < min(line.last, f.last) for line in lines)
+                reached["an update for its peak alone"] += bool(spanning)
+                reached["a line that only touches"] += not is_update and any(line.last == f.first for line in lines)
+                news.setdefault(mechanic, {}).setdefault(vehicle, set()).add(f._replace(is_update=is_update))
+    reached["a mechanic with nothing new"] += len(news) < len(mails)
+    return news
+
+
 def was_checked(signal, records):
     times = [at for at, _ in samples_of(signal, records)]
     return any(0 < late - early <= signal.gap for early, late in zip(times, times[1:]))
@@ -155,7 +179,7 @@ def warnings_for(signals, logs):
 
 MAIL = re.compile(r"To: (\S+)\nSubject: (.+)\n\n((?:\S+\n(?:[- ] .+\n)+\n)+)")
 FAULT = re.compile(r"- (\S+) was (?:above (\S+)|below (\S+)|outside (\S+) to (\S+))( kPa|) "
-                   r"for (\S+) \((\S+) allowed\)\n +first: (\S+)\n +last: +(\S+)\n +peak: +(\S+)\6\n")
+                   r"for (\S+) \((\S+) allowed\)( \[update\]|)\n +first: (\S+)\n +last: +(\S+)\n +peak: +(\S+)\6\n")
 
 
 def matches(pattern, text):
@@ -169,18 +193,18 @@ def milliseconds(duration):
     return sum(Decimal(count) * {"ms": 1, "s": 1000, "m": 60_000}[unit] for count, unit in parts)
 
 
-def read_fault(name, above, below, low, high, unit, lasted, allowed, first, last, peak):
+def read_fault(name, above, below, low, high, unit, lasted, allowed, mark, first, last, peak):
     start, end = (datetime.datetime.fromisoformat(at[:-1]) for at in (first, last))
     assert milliseconds(lasted) == (end - start) // datetime.timedelta(milliseconds=1), lasted
     limit = Limit(Decimal(below or low or "-Inf"), Decimal(above or high or "Inf"), milliseconds(allowed))
-    return Fault(first, last, name, unit.strip(), limit, Decimal(peak))
+    return Fault(first, last, name, unit.strip(), limit, Decimal(peak), bool(mark))
 
 
-def previewed(*logs, warnings=""):
+def previewed(*logs, warnings="", exit_code=0):
     """Returns the mails as mails_for does, and checks their subjects, their order and the warnings."""
     result = run("preview", "--fleet", "fleet", *logs)
-    assert (result.returncode, result.stderr) == (0, warnings), result
-    if result.stdout == "No sustained faults, so there is nothing to mail.\n":
+    assert (result.returncode, result.stderr) == (exit_code, warnings), result
+    if result.stdout == f"No {'new ' * ('--sent' in logs)}sustained faults, so there is nothing to mail.\n":
         return {}
 
     mails = {}
@@ -268,6 +292,37 @@ def random_signal(rng, name, frame, size, numbering):
     return signal, lines
 
 
+def random_sent(rng, mails):
+    """Returns lines that are near the faults: each is as mailed, or differs in a few ways."""
+    def moved(at):
+        ms = (datetime.datetime.fromisoformat(at[:-1]) - START) // datetime.timedelta(milliseconds=1)
+        return stamp(ms + rng.choice([0, 0, -1, 1, -500, 500]))
+
+    faults = [(mechanic, vehicle, fault) for mechanic, mail in mails.items() for vehicle in mail
+              for fault in sorted(mail[vehicle])]
+    sent = []
+    for mechanic, vehicle, f in faults:
+        exact = Sent(vehicle, mechanic, f.signal, f.first, f.last, f.peak, f.limit)
+        if mechanic == "bo@a.test":
+            sent.append(exact)
+        for _ in range(rng.randrange(3)):
+            other_mechanic, other_vehicle, other = rng.choice(faults)
+            line = exact._replace(first=moved(f.first), last=moved(f.last),
+                                  peak=f.peak + rng.choice([0, 0, Decimal("1e-18"), Decimal("-1e-18")]))
+            sent.append(line._replace(**rng.choice([
+                {}, {}, {}, {"vehicle": other_vehicle}, {"mechanic": other_mechanic}, {"signal": other.signal},
+                {"limit": other.limit}, {"limit": f.limit._replace(duration=f.limit.duration + 1)},
+                {"peak": other.peak}, {"first": stamp(-1000), "last": f.first}])))
+    rng.shuffle(sent)
+    return [line for line in sent if line.first < line.last]
+
+
+def write_sent(sent):
+    write("sent", ["# mailed"] + [
+        f"{s.vehicle} {s.mechanic.replace('.test', '.TEST')} {s.signal} {s.first} {s.last} {s.peak} "
+        f"{condition(s.limit)} for {s.limit.duration}ms" for s in sent])
+
+
 def write_log(name, vehicle, records):
     write(name, [f"vehicle {vehicle}"] + [f"{stamp(r.at)} {r.frame} {r.payload.hex()}" for r in records])
 
@@ -299,6 +354,27 @@ def check_short_record(rng, signals, names, vehicle, records):
     result = run("preview", "--fleet", "fleet", *rng.sample([*names, "short"], len(names) + 1))
     assert (result.returncode, result.stdout) == (2, ""), result
     assert re.match(rf"faultmail: short:{at + 2}: signal \S+ runs past the payload", result.stderr), result
+
+
+def check_sent(rng, signals, logs, mails):
+    """With a sent file, and up to two logs that are cut off, which may be a stranger's."""
+    sent = random_sent(rng, mails)
+    write_sent(sent)
+    held = rng.sample(["T3", "T10", "T1", "T2", "T9"], rng.choice([0, 0, 1, 2]))
+    for vehicle in held:
+        write(f"cut-{vehicle}", [f"vehicle {vehicle}", stamp(0)[:12]])
+    names = [log.name for log in logs] + [f"cut-{vehicle}" for vehicle in held]
+    rng.shuffle(names)
+
+    stderr = "".join(f"faultmail: {name}:2: expected a timestamp, a frame id and a payload\n"
+                     for name in names if name.startswith("cut-"))
+    stderr += f"faultmail: held back: {', '.join(sorted(held))}\n" if held else ""
+    others = [log for log in logs if log.vehicle not in held]
+    stderr += warnings_for(signals, others) if others else ""
+    reached["a fault that is held back"] += any(vehicle in mail for mail in mails.values() for vehicle in held)
+    kept = {mechanic: {vehicle: mail[vehicle] for vehicle in mail if vehicle not in held}
+            for mechanic, mail in mails.items() if set(mail) - set(held)}
+    assert previewed("--sent", "sent", *names, warnings=stderr, exit_code=3 if held else 0) == news_in(kept, sent)
 
 
 def compare(seed):
@@ -334,6 +410,7 @@ def compare(seed):
     assert previewed(*names, warnings=warnings) == mails
     assert previewed(*reversed(names), warnings=warnings) == mails
     check_short_record(rng, signals, names, *driven[0])
+    check_sent(rng, signals, logs, mails)
 
 
 def long_trip(seconds):

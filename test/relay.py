@@ -1,53 +1,9 @@
 #!/usr/bin/env python3
 # Has the built program mail the example's faults to a real SMTP listener on the loopback address.
-import base64, email, email.policy, itertools, os, pathlib, socketserver, ssl, subprocess, threading
+import itertools, os, pathlib, ssl, subprocess
+from listener import FATES, PASSWORD, listening
 
 EXAMPLE = pathlib.Path(__file__).resolve().parent.parent / "example"
-PASSWORD = "hunter2"
-
-# What the relay may do with a mail, and its last answer about it.
-FATES = {"accepted": "250 queued", "no_mailbox": "550 no such user", "deferred": "451 try later",
-         "rejected": "554 looks like spam", "hung_up": None}
-
-
-class Session(socketserver.StreamRequestHandler):
-    timeout = 30
-
-    def reply(self, text):
-        self.connection.sendall(text.encode() + b"\r\n")
-
-    def handle(self):
-        relay = self.server
-        self.reply("220 ready")
-        while line := self.rfile.readline().decode().strip():
-            verb = line.split()[0]
-            if verb == "EHLO":
-                self.reply("250-hi\r\n" + ("250-STARTTLS\r\n" if relay.tls else "") + "250 AUTH PLAIN")
-            elif verb == "STARTTLS":
-                self.reply("220 go on")
-                self.connection = relay.tls.wrap_socket(self.connection, server_side=True)
-                self.rfile = self.connection.makefile("rb")
-            elif verb == "AUTH":
-                relay.logins += 1
-                is_right = base64.b64decode(line.split()[2]) == f"\0depot\0{PASSWORD}".encode()
-                self.reply("235 welcome" if is_right else "535 wrong password")
-            elif verb == "RCPT":
-                recipient = line[line.index("<") + 1:line.index(">")]
-                relay.recipients.append(recipient)
-                fate = relay.fates.get(recipient, "accepted")
-                self.reply(FATES[fate] if fate == "no_mailbox" else "250 ok")
-            elif verb == "DATA":
-                self.reply("354 go on")
-                data = b"".join(iter(self.rfile.readline, b".\r\n"))
-                if fate == "hung_up":
-                    return
-                if fate == "accepted":
-                    relay.mails.append(email.message_from_bytes(data, policy=email.policy.default))
-                self.reply(FATES[fate])
-            elif verb == "QUIT":
-                return
-            else:
-                self.reply("250 ok")
 
 
 def run(command, *options, **settings):
@@ -58,13 +14,8 @@ def run(command, *options, **settings):
 
 
 def send(*options, tls=None, fates={}, **settings):
-    with socketserver.TCPServer(("127.0.0.1", 0), Session) as relay:
-        relay.tls, relay.mails, relay.logins = tls, [], 0
-        relay.fates, relay.recipients = fates, []
-        threading.Thread(target=relay.serve_forever, args=[0.01], daemon=True).start()
-        address = f"localhost:{relay.server_address[1]}"
-        result = run("send", "--from", "depot@example.com", *options, SMTP=address, **settings)
-        relay.shutdown()
+    with listening(tls, fates) as relay:
+        result = run("send", "--from", "depot@example.com", *options, SMTP=relay.address, **settings)
     return result, relay
 
 
@@ -102,6 +53,15 @@ for pair in itertools.product(FATES, repeat=2):
     assert result.returncode == (0 if pair == ("accepted", "accepted") else 1), (fates, result)
     assert relay.recipients == list(vehicles), (fates, relay.recipients)
     assert [mail["to"] for mail in relay.mails] == [m for m in fates if fates[m] == "accepted"], fates
+
+    # With a sent file, just the mails that were accepted are recorded, and the next run has the rest.
+    pathlib.Path("sent").write_text("")
+    result, _ = send("--no-tls", "--sent", "sent", fates=fates)
+    assert (result.stdout, result.stderr) == (stdout, stderr), (fates, result)
+    recorded = [line.split()[1] for line in pathlib.Path("sent").read_text().splitlines()]
+    assert recorded == [m for m in fates for _ in range(2) if fates[m] == "accepted"], (fates, recorded)
+    result, relay = send("--no-tls", "--sent", "sent")
+    assert result.returncode == 0 and relay.recipients == [m for m in fates if fates[m] != "accepted"], fates
 
 # Without that option, a relay that has no TLS gets neither the login nor a mail.
 result, relay = send(SMTP_LOGIN=f"depot:{PASSWORD}@localhost")

@@ -15,6 +15,15 @@ pub data Refused { message: Text }
 // `vehicle` line is sound.
 pub data Refusal { position: Int, message: Text, vehicle: Text? }
 
+pub spec fn blames(refusals: [Refusal], vehicle: Text?) -> Bool {
+  any refusal in refusals { refusal.vehicle == vehicle }
+}
+
+// The vehicle has to be held back, or else the whole run refused.
+pub spec fn stops(refusals: [Refusal], vehicle: Text) -> Bool {
+  blames(refusals, vehicle) or blames(refusals, none)
+}
+
 // A log that has been skimmed. `position` is its place among the logs on the command line.
 pub data LogFile { file: cli.File, position: Int, outline: Outline, content: Content }
 
@@ -33,6 +42,11 @@ pub fn read_fleet(file: cli.File) -> Map<Text, Address> {
 }
 
 pub fn read_sent(file: cli.File) -> List<Entry> {
+  // The file is read to its end, and no damaged line is passed over.
+  claim if succeeds {
+    io.Reader.each_line returned _ and sent.parse_line never failed
+  }
+
   var entries = List<Entry>(), number = 0
   read_lines(file, line => {
     number += 1

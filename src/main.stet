@@ -5,7 +5,7 @@ import formats/trip_log { Parser }
 import mailing/delivery { Outcome, is_mail_of }
 import mailing/summary { Summary }
 import server/mail { Relay, Session }
-import ./history { History }
+import ./history { History, are_entries_for }
 import ./inputs { Refused }
 import ./messages { complain }
 import ./recorder { Recorder }
@@ -62,12 +62,25 @@ claim before survey.run(signals, mechanics, _, _) {
     and identical(fleet, mechanics)
 }
 
-// What is mailed is just what the survey found, and it's mailed once.
+// What is mailed is just what the survey found and the sent file doesn't cover, and it's mailed
+// once.
+claim before History.news_in(mailed, summaries) {
+  last survey.run returned found
+    and identical(found.summaries, summaries)
+    and if inputs.read_sent called {
+      last inputs.read_sent returned entries and mailed.entries == entries
+    } else {
+      mailed.entries.size == 0
+    }
+}
+
 claim before delivery.deliver(_, _, summaries, _) {
-  not delivery.deliver called and last survey.run returned found and found.summaries == summaries
+  not delivery.deliver called and last History.news_in returned news and identical(news, summaries)
 }
 
 claim never uses network except [delivery.deliver]
+claim never uses files except [files.read, Recorder.open, Recorder.check_writable, Recorder.add]
+claim never uses Recorder.add except [mail_all]
 
 const mail_failed: u8 = 1
 const input_refused: u8 = 2
@@ -93,10 +106,29 @@ fn decode(log: cli.File, options: Decode) -> u8 {
   0
 }
 
+// The logs are those that were named. Only with a sent file, which has been read, may any be bad.
+spec fn is_as_asked(
+  surveyed: [cli.File],
+  may_hold_back: Bool,
+  logs: Logs,
+  sent: cli.File?,
+) -> Bool {
+  surveyed == logs and match sent {
+    some(file) => may_hold_back and last inputs.read_sent(read) returned _ and read == file
+    none => not may_hold_back and inputs.read_sent never called
+  }
+}
+
 fn preview(logs: Logs, options: Preview) -> u8 {
   claim never uses network
-  claim before survey.run(_, _, surveyed, _) { surveyed == logs }
-  claim if succeeds { survey.run returned _ }
+  claim never uses files except [files.read]
+  claim before survey.run(_, _, surveyed, may_hold_back) {
+    is_as_asked(surveyed, may_hold_back, logs, options.sent)
+  }
+
+  claim if succeeds {
+    last survey.run returned found and result == if found.held_back.size > 0 { 3 } else { 0 }
+  }
 
   news = find_news(options.signals, options.fleet, options.sent, logs)
   for summary in news.summaries {
@@ -109,8 +141,22 @@ fn preview(logs: Logs, options: Preview) -> u8 {
 }
 
 fn send(logs: Logs, options: Send) -> u8 {
-  claim before survey.run(_, _, surveyed, _) { surveyed == logs }
-  claim if succeeds { mail_all returned result }
+  claim before survey.run(_, _, surveyed, may_hold_back) {
+    is_as_asked(surveyed, may_hold_back, logs, options.sent)
+  }
+
+  claim if succeeds {
+    last survey.run returned found
+      and last mail_all returned exit_code
+      and result == if exit_code == 0 and found.held_back.size > 0 { 3 } else { exit_code }
+  }
+
+  // The sent file is locked before it's read, and a write has been tried before anything is mailed.
+  claim before inputs.read_sent(file) { Recorder.open(file) returned _ }
+  claim before mail_all(_, _, summaries, recorder) {
+    (recorder is none) == (options.sent is none)
+      and (options.sent is none or summaries.size == 0 or Recorder.check_writable returned _)
+  }
 
   // These come first, so that a mistake in them doesn't wait for the logs to be read.
   sender = Address.parse(options.from)
@@ -140,6 +186,10 @@ spec fn is_true_outcome(outcome: Outcome, summary: Summary) -> Bool {
   }
 }
 
+spec fn mails_accepted() -> Int {
+  Session.send.calls.count(call => call.result is some(:accepted(_)))
+}
+
 // Returns the exit code.
 fn mail_all(relay: Relay, sender: Address, summaries: [Summary], edit recorder: Recorder?) -> u8 {
   // Each summary is reported once, with its true outcome.
@@ -148,6 +198,24 @@ fn mail_all(relay: Relay, sender: Address, summaries: [Summary], edit recorder: 
   claim report.calls.size == summaries.size
   claim (result == 0)
     == (Recorder.add never failed and every report(_, outcome) returned _ { outcome is :accepted })
+
+  claim result <= 1
+
+  // Only the faults of a mail that the relay has just accepted are recorded.
+  claim before Recorder.add(_, entries) {
+    summaries.get(report.calls.size) is some(summary)
+      and is_true_outcome(:accepted, summary)
+      and are_entries_for(entries, summary)
+  }
+
+  // Each such mail is recorded once, before it's reported or the next is tried.
+  claim before report(_, _) {
+    old recorder is none or Recorder.add.calls.size == mails_accepted()
+  }
+
+  claim before Session.send(_, _) {
+    report.calls.size == Session.send.calls.size and Recorder.add never failed
+  }
 
   var exit_code: u8 = 0
   delivery.deliver(relay, sender, summaries, (summary, outcome) => {
@@ -203,7 +271,8 @@ fn find_news(signals: cli.File, fleet: cli.File, sent: cli.File?, logs: Logs) ->
 }
 
 fn main() -> u8 {
-  claim every mail_all(_, _, _, _) returned exit_code { result == exit_code }
+  claim every preview(_, _) returned exit_code { result == exit_code }
+  claim every send(_, _) returned exit_code { result == exit_code }
 
   // A run that was refused is never taken for one that is done, or that mailed anyone.
   claim if decode failed _ or preview failed _ or send failed _ { result == 2 }

@@ -6,7 +6,7 @@ import formats/definitions { Signal }
 import formats/lines { Problem }
 import formats/outline { Period, including, is_period_of }
 import formats/trip_log { FrameId, Overview, Parser, Record }
-import ./inputs { LogFile, Refusal, Refused }
+import ./inputs { LogFile, Refusal, Refused, blames, stops }
 import ./merger { Merger, is_merge_of }
 import ./trip { is_checked, is_finding_of }
 
@@ -53,6 +53,10 @@ spec fn are_apart(logs: [LogFile]) -> Bool {
   }
 }
 
+pub spec fn was_read_refused(vehicle: Text?) -> Bool {
+  any read_log(_, _, _) failed refusal { refusal.vehicle == vehicle }
+}
+
 pub fn scan_vehicle(
   vehicle: Str,
   logs: [LogFile],
@@ -63,26 +67,32 @@ pub fn scan_vehicle(
   // Each log is read once, in order, and is refused only for a problem of its own.
   claim before read_log(log, _, _) { logs.get(read_log.calls.size) == log }
   claim read_log.calls.size == logs.size
-  claim refusals.size >= old refusals.size
-    and (refusals.size == old refusals.size) == read_log never failed
+  claim every owner: Text? {
+    blames(refusals, owner) == (blames(old refusals, owner) or was_read_refused(owner))
+  }
+
+  claim every read_log(log, _, _) failed _ { stops(refusals, log.outline.vehicle) }
 
   // The vehicle is judged on all the records of those logs together, and on nothing else.
   claim if read_log never failed { is_merge_of(result.records, records_read(), signals) }
   claim result.vehicle == vehicle and is_true_scan(result, signals)
-  claim if read_log never failed {
-    every log in logs { mechanics.has(log.outline.vehicle) }
+  claim every log in logs {
+    mechanics.has(log.outline.vehicle) or stops(refusals, log.outline.vehicle)
   }
 
   var merger = Merger(signals, do_overlap(logs)), frames = List<FrameId>()
   for at, log in logs {
     invariant merger.signals == signals and (merger.is_holding or are_apart(logs))
     invariant read_log.calls.size == at
-    invariant if read_log never failed {
-      every earlier in 0..at { mechanics.has(logs[earlier].outline.vehicle) }
+    invariant every earlier in logs[..at] {
+      mechanics.has(earlier.outline.vehicle) or stops(refusals, earlier.outline.vehicle)
     }
 
-    invariant refusals.size >= old refusals.size
-      and (refusals.size == old refusals.size) == read_log never failed
+    invariant every owner: Text? {
+      blames(refusals, owner) == (blames(old refusals, owner) or was_read_refused(owner))
+    }
+
+    invariant every read_log(refused, _, _) failed _ { stops(refusals, refused.outline.vehicle) }
     invariant if read_log never failed { merger.records == records_read() }
     invariant every record in merger.records {
       any earlier in 0..at { is_within(record, logs[earlier]) }
@@ -151,6 +161,9 @@ pub fn read_log(log: LogFile, mechanics: Map<Text, Address>, edit merger: Merger
           or not is_period_of(log.outline.period, overview.records)
       }
   }
+
+  // A refusal is never blamed on another vehicle.
+  claim if fails Refusal { vehicle: some(vehicle), .. } { vehicle == log.outline.vehicle }
 
   claim merger.signals == old merger.signals and merger.is_holding == old merger.is_holding
   claim every record in merger.records {

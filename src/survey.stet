@@ -4,9 +4,9 @@ import smtp { Address }
 import faults/finding { Finding }
 import formats/definitions { Signal }
 import mailing/summary { Summary, is_listed, is_routed, summarize }
-import ./inputs { LogFile, Refusal, Refused }
+import ./inputs { LogFile, Refusal, Refused, blames, stops }
 import ./messages { complain }
-import ./scanning { Scan, is_in_scan, is_true_scan, read_log, scan_vehicle }
+import ./scanning { Scan, is_in_scan, is_true_scan, read_log, scan_vehicle, was_read_refused }
 import ./trip { is_checked }
 import ./warnings { warn_of_unchecked, was_warned_of }
 
@@ -22,6 +22,15 @@ spec fn lists_just_faults(summaries: [Summary], signals: [Signal], scans: [Scan]
 spec fn logs_skimmed() -> [LogFile] { inputs.skim_log.calls.filter_map(call => call.result) }
 
 spec fn scans_made() -> [Scan] { scan_vehicle.calls.filter_map(call => call.result) }
+
+spec fn was_skim_refused(vehicle: Text?) -> Bool {
+  any inputs.skim_log(_, _) failed refusal { refusal.vehicle == vehicle }
+}
+
+// A log of this vehicle was refused. With none, it's a log whose vehicle isn't known.
+spec fn was_refused(vehicle: Text?) -> Bool {
+  was_skim_refused(vehicle) or was_read_refused(vehicle)
+}
 
 // `own` has just the vehicle's logs, in order of their latest timestamps, and then of their names.
 spec fn are_logs_of(vehicle: Str, own: [LogFile], all: [LogFile]) -> Bool {
@@ -53,6 +62,23 @@ pub fn run(
   }
 
   claim if fails { inputs.skim_log failed _ or read_log failed _ }
+  claim if may_hold_back { fails == was_refused(none) }
+
+  // Just the vehicles with a refused log are held back, and they are named.
+  claim if succeeds {
+    every vehicle: Text { result.held_back.has(vehicle) == was_refused(vehicle) }
+  }
+
+  claim if succeeds and result.held_back.size > 0 { name_held_back(result.held_back) called }
+
+  // No fault is mailed for a vehicle with a refused log.
+  claim if succeeds {
+    every read_log(log, _, _) failed _ {
+      every finding: Finding {
+        if is_listed(finding, result.summaries) { finding.vehicle != log.outline.vehicle }
+      }
+    }
+  }
 
   // Each vehicle that has a log is scanned once, with all its logs and no others.
   claim before scan_vehicle(vehicle, own_logs, defined, _, _) {
@@ -98,13 +124,20 @@ pub fn run(
     }
   }
 
-  held = Set.of(refusals.filter_map(refusal => refusal.vehicle))
-  held_back = held.keys().sorted()
+  held_back = hold_back(refusals, edit scans)
   if not held_back.is_empty() { name_held_back(held_back) }
-
-  scans.retain(scan => not held.has(scan.vehicle))
   warn_of_unchecked(signals, scans)
   Survey { summaries: summarize_scans(scans, proof_only(signals), mechanics), held_back }
+}
+
+// Drops the scans of the vehicles that have a refused log, and returns those vehicles by name.
+fn hold_back(refusals: [Refusal], edit scans: List<Scan>) -> List<Text> {
+  claim every vehicle: Text { result.has(vehicle) == blames(refusals, vehicle) }
+  claim scans == (old scans).filter(scan => not result.has(scan.vehicle))
+
+  vehicles = Set.of(refusals.filter_map(refusal => refusal.vehicle)).keys().sorted()
+  scans.retain(scan => not vehicles.has(scan.vehicle))
+  vehicles
 }
 
 fn name_held_back(vehicles: [Text]) { complain("held back: {vehicles.join(", ")}") }
@@ -124,10 +157,16 @@ fn summarize_scans(
 fn skim_logs(files: [cli.File], edit refusals: List<Refusal>) -> List<LogFile> {
   claim before inputs.skim_log(file, _) { files.get(inputs.skim_log.calls.size) == file }
   claim inputs.skim_log.calls.size == files.size and result == logs_skimmed()
-  claim refusals.is_empty() == ((old refusals).is_empty() and inputs.skim_log never failed)
+  claim every owner: Text? {
+    blames(refusals, owner) == (blames(old refusals, owner) or was_skim_refused(owner))
+  }
 
   var logs = List<LogFile>()
   for position, file in files {
+    invariant every owner: Text? {
+      blames(refusals, owner) == (blames(old refusals, owner) or was_skim_refused(owner))
+    }
+
     log = inputs.skim_log(file, position) catch refusal {
       refusals.push(refusal)
       continue
@@ -156,15 +195,21 @@ fn scan_fleet(
   }
 
   claim result == scans_made() and every scan in result { is_true_scan(scan, signals) }
-  claim refusals.is_empty() == ((old refusals).is_empty() and read_log never failed)
-  claim if refusals.is_empty() {
-    every scan in result { mechanics.has(scan.vehicle) }
+  claim every owner: Text? {
+    blames(refusals, owner) == (blames(old refusals, owner) or was_read_refused(owner))
   }
+
+  claim every read_log(log, _, _) failed _ { stops(refusals, log.outline.vehicle) }
+  claim every scan in result { mechanics.has(scan.vehicle) or stops(refusals, scan.vehicle) }
 
   logs_of = by_vehicle(logs)
   var scans = List<Scan>()
   for vehicle, own_logs in logs_of {
-    invariant refusals.is_empty() == ((old refusals).is_empty() and read_log never failed)
+    invariant every owner: Text? {
+      blames(refusals, owner) == (blames(old refusals, owner) or was_read_refused(owner))
+    }
+
+    invariant every read_log(log, _, _) failed _ { stops(refusals, log.outline.vehicle) }
     invariant every scan in scans { not _rest.has(scan.vehicle) }
     invariant every log in logs {
       _rest.has(log.outline.vehicle) or any scan in scans { scan.vehicle == log.outline.vehicle }
@@ -172,9 +217,7 @@ fn scan_fleet(
 
     invariant scans == scans_made()
     invariant every scan in scans { is_true_scan(scan, signals) }
-    invariant if refusals.is_empty() {
-      every scan in scans { mechanics.has(scan.vehicle) }
-    }
+    invariant every scan in scans { mechanics.has(scan.vehicle) or stops(refusals, scan.vehicle) }
 
     scans.push(scan_vehicle(vehicle, own_logs, signals, mechanics, edit refusals))
   }

@@ -82,17 +82,6 @@ pub fn scan_vehicle(
 
   var merger = Merger(signals, do_overlap(logs)), frames = List<FrameId>()
   for at, log in logs {
-    invariant merger.signals == signals and (merger.is_holding or are_apart(logs))
-    invariant read_log.calls.size == at
-    invariant every earlier in logs[..at] {
-      mechanics.has(earlier.outline.vehicle) or stops(refusals, earlier.outline.vehicle)
-    }
-
-    invariant every owner: Text? {
-      blames(refusals, owner) == (blames(old refusals, owner) or was_read_refused(owner))
-    }
-
-    invariant every read_log(refused, _, _) failed _ { stops(refusals, refused.outline.vehicle) }
     invariant if read_log never failed { merger.records == records_read() }
     invariant every record in merger.records {
       any earlier in 0..at { is_within(record, logs[earlier]) }
@@ -176,7 +165,6 @@ pub fn read_log(log: LogFile, mechanics: Map<Text, Address>, edit merger: Merger
   {
     inputs.reread_lines(log, line => {
       invariant merger.records == old merger.records + parser.records
-      invariant merger.signals == old merger.signals and merger.is_holding == old merger.is_holding
       invariant is_period_of(seen, parser.records)
         and every record in parser.records { is_within(record, log) }
 

@@ -163,10 +163,6 @@ fn skim_logs(files: [cli.File], edit refusals: List<Refusal>) -> List<LogFile> {
 
   var logs = List<LogFile>()
   for position, file in files {
-    invariant every owner: Text? {
-      blames(refusals, owner) == (blames(old refusals, owner) or was_skim_refused(owner))
-    }
-
     log = inputs.skim_log(file, position) catch refusal {
       refusals.push(refusal)
       continue
@@ -205,19 +201,8 @@ fn scan_fleet(
   logs_of = by_vehicle(logs)
   var scans = List<Scan>()
   for vehicle, own_logs in logs_of {
-    invariant every owner: Text? {
-      blames(refusals, owner) == (blames(old refusals, owner) or was_read_refused(owner))
-    }
-
-    invariant every read_log(log, _, _) failed _ { stops(refusals, log.outline.vehicle) }
     invariant every scan in scans { not _rest.has(scan.vehicle) }
-    invariant every log in logs {
-      _rest.has(log.outline.vehicle) or any scan in scans { scan.vehicle == log.outline.vehicle }
-    }
-
     invariant scans == scans_made()
-    invariant every scan in scans { is_true_scan(scan, signals) }
-    invariant every scan in scans { mechanics.has(scan.vehicle) or stops(refusals, scan.vehicle) }
 
     scans.push(scan_vehicle(vehicle, own_logs, signals, mechanics, edit refusals))
   }

@@ -62,20 +62,22 @@ claim before survey.run(signals, mechanics, _, _) {
     and identical(fleet, mechanics)
 }
 
-// What is mailed is just what the survey found and the sent file doesn't cover, and it's mailed
-// once.
+// What is new is worked out from the survey and the sent file that was read.
 claim before History.news_in(mailed, summaries) {
   last survey.run returned found
     and identical(found.summaries, summaries)
-    and if inputs.read_sent called {
-      last inputs.read_sent returned entries and mailed.entries == entries
-    } else {
-      mailed.entries.size == 0
-    }
+    and last inputs.read_sent returned entries
+    and mailed.entries == entries
 }
 
+// What is mailed is just what is new, or with no sent file all that was found. It's mailed once.
 claim before delivery.deliver(_, _, summaries, _) {
-  not delivery.deliver called and last History.news_in returned news and identical(news, summaries)
+  not delivery.deliver called
+    and if inputs.read_sent called {
+      last History.news_in returned news and identical(news, summaries)
+    } else {
+      last survey.run returned found and identical(found.summaries, summaries)
+    }
 }
 
 claim never uses network except [delivery.deliver]
@@ -259,15 +261,15 @@ fn report(summary: Summary, outcome: Outcome) {
 // Returns the survey without what the sent file covers.
 fn find_news(signals: cli.File, fleet: cli.File, sent: cli.File?, logs: Logs) -> Survey {
   (defined, mechanics) = (inputs.read_signals(signals), inputs.read_fleet(fleet))
-  mailed = History(if sent is some(file) { inputs.read_sent(file) } else { [] })
-  found = survey.run(defined, mechanics, logs, sent is not none)
-  summaries = mailed.news_in(found.summaries)
-  if summaries.is_empty() {
+  mailed = if sent is some(file) { History(inputs.read_sent(file)) } else { none }
+  var found = survey.run(defined, mechanics, logs, sent is not none)
+  if mailed is some(earlier) { found.summaries = earlier.news_in(found.summaries) }
+  if found.summaries.is_empty() {
     faults = if sent is none { "sustained faults" } else { "new sustained faults" }
     Console.print("No {faults}, so there is nothing to mail.")
   }
 
-  Survey { ..found, summaries }
+  found
 }
 
 fn main() -> u8 {

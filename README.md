@@ -17,6 +17,10 @@ Build it with `stet release -o out/faultmail`, and keep the files in out/ togeth
     SMTP=localhost:2525 out/faultmail send --no-tls --from depot@example.com \
       --signals example/signals.txt --fleet example/fleet.txt example/*.log
 
+    # Every night, mail only what is new. The file has to exist, so `touch sent.txt` once.
+    SMTP=localhost:2525 out/faultmail send --no-tls --from depot@example.com --sent sent.txt \
+      --signals example/signals.txt --fleet example/fleet.txt example/*.log
+
 Each fault in a mail looks like this, with times in UTC:
 
     TRUCK-12
@@ -38,14 +42,42 @@ Warnings change neither the mails nor the exit code.
 | Exit code | Meaning |
 |-|-|
 | 0 | It's done, whether or not there were faults. |
-| 1 | A mail wasn't sent, or may not have been. Its vehicles are named, so run `send` again with just their logs. |
+| 1 | A mail wasn't sent, may not have been, or wasn't recorded. With `--sent`, run `send` again. Without it, do so with just the logs of the vehicles that are named. |
 | 2 | An option, a setting or a file was refused. Nothing was mailed. |
+| 3 | With `--sent`, some vehicles were held back. It's done for all the others. |
 | 101 | Standard output couldn't be written. Some mails may have been sent. |
 | 141 | A pipe was closed, as by `head`. `send` stops there, and doesn't name the mails that are left. |
 
+## Remembering what was mailed
+
+With `--sent FILE`, `preview` and `send` leave out the faults that were mailed before. The file has
+a line for each, with its vehicle, mechanic, signal, first time, last time, peak and limit:
+
+    T1 ann@example.com coolant 2027-01-05T08:00:00.000Z 2027-01-05T08:00:30.000Z 115 above 105 for 25s
+
+You may edit it between runs, and it may be empty or name vehicles, signals and limits that are
+gone. The run is refused if it's missing, or has a line that is damaged or whose last time isn't
+after its first.
+
+- A line matches a fault with the same vehicle, mechanic, signal and limit, including its duration.
+  Addresses compare as in the fleet file, and numbers, times and durations by value.
+- A fault is left out if a single matching line begins no later, ends no earlier, and has a peak at
+  least as far out of range. Any other is listed whole, and its first line ends with ` [update]` if
+  a matching line overlaps it by more than an instant.
+- Once the relay accepts a mail, `send` adds its faults to the file. A refused or unconfirmed mail
+  adds nothing, so the next run tries it again. `preview` never writes.
+- `send` is refused before mailing if the file can't be written, or another `send` is using it. If a
+  write fails later, it names the mechanic whose mail went unrecorded, and mails nobody else.
+- After a kill, the next run repeats one mail at most. That mail's lines may be left in the file as
+  comments, with `#` in place of their first byte, and can be deleted.
+
+With `--sent`, a refused log whose `vehicle` line is sound holds back only that vehicle, even one
+that isn't in the fleet file. The run goes on as if none of its logs had been named. Standard error
+has each log's problem, and then `faultmail: held back: T2, T3`.
+
 ## The files
 
-All three are lines of words, which end in LF or CR LF. Blank lines, and lines that begin with `#`,
+All four are lines of words, which end in LF or CR LF. Blank lines, and lines that begin with `#`,
 are skipped.
 
 **The fleet file** has a line for each vehicle, such as `TRUCK-12 ann@example.com`.
@@ -59,7 +91,8 @@ id in hex, and up to eight payload bytes in hex.
 `preview` and `send` take the samples of all the logs that name one vehicle together, in order of
 time. So logs may follow, overlap or fill holes in each other, and an in-range sample from any of
 them ends a fault. Samples with equal timestamps keep their order within a log. Between logs, they
-go in order of each log's latest timestamp, and then of its file name.
+go in order of each log's latest timestamp, and then of its name as written on the command
+line, folder included, byte by byte.
 
 **The definition file** names its bit numbering, and then lists the signals.
 
@@ -111,11 +144,15 @@ time, and then read each vehicle's logs in order. `decode` reads its log once.
 
 A log that begins at the very time that another ends, and goes on past it, follows it. Only one
 vehicle's records are held at a time. Overlap costs most when there's just one signal, where up to
-2.9 times was measured.
+2.9 times was measured, and three are allowed.
 
 With 400 signals, six logs of 36 million records in all (1.8 GB) took 7 to 9 seconds and 13 MB. With
 an early download beside them they took 10 to 14 seconds and 1.6 GB, and through a pipe, 10 seconds
 and 1.8 GB.
+
+With a sent file of 200,000 lines and as many faults, `preview` took 1 to 3 seconds and 340 MB.
+`send` took 2 seconds for one mail, 3 for 500 and 15 for 5,000, since it syncs the file twice for
+each.
 
 ## What's proved, and what's tested
 
@@ -125,25 +162,35 @@ Proved, for every input:
 - Decoding a signal is refused exactly when its bits run past the payload.
 - A reading is unavailable exactly when its unsigned bits are in one of its signal's `unavailable`
   ranges. It's then never a sample, and every other record of the signal's frame is one.
-- A record that is out of order within its log, or too short for a signal of its frame, refuses the
-  run.
+- A record that is out of order within its log, or too short for a signal of its frame, refuses that
+  log. Without `--sent`, a refused log refuses the run.
+- With `--sent`, a refused log refuses the run only if its vehicle isn't known. Just the vehicles of
+  the other refused logs are held back, and none of their faults is mailed or recorded. Telling
+  whether a `vehicle` line is sound is only tested.
 - Each vehicle is judged once, on all the logs that name it and no others. Each of their samples
   reaches every limit of its signal once, in order of time, with equal timestamps in the order that
   is given above. That the skim found a log's true vehicle and period is checked on every run.
 - In those samples, every stretch that stays out of range for longer than a limit's duration, with
   no gap, is found under its own signal and limit, with its first and last time and its peak.
   Nothing else is. Of two values that are equally far out of range, the earlier is the peak.
-- Every fault of every vehicle is in the summary for its mechanic, once, and in nobody else's. A
-  summary has nothing else, and no address has two.
-- Unless the run is refused, a signal's warning covers just the vehicles with a log on which its
-  limits weren't checked. Which of the two warnings is printed, and its words, are only tested.
+- Every fault of every vehicle is in the summary for its mechanic, once, and in nobody else's,
+  unless its vehicle is held back or a line of the sent file covers it. A summary has nothing else,
+  none is empty, and no address has two. A fault is marked as an update exactly when a matching line
+  overlaps it.
+- Unless the run is refused, a signal's warning covers every vehicle with a log on which its limits
+  weren't checked, unless it's held back, and none on which they were. Which of the two warnings is
+  printed, its words, and that it leaves out the vehicles that are held back, are only tested.
 - `send` tries each summary's mail once, addressed to its mechanic alone, until the relay itself
-  fails. Each summary gets exactly one outcome, which is the mail library's answer for that mail, or
-  "not mailed" if it wasn't tried. So a mail that wasn't accepted is never reported as sent, and
-  the exit code is 0 only if every mail was accepted. A run that is killed, or whose output pipe is
-  closed, stops without trying or reporting the rest.
-- `preview` never uses the network, and `send` only mails once every input has been accepted. A run
-  that refuses a file or a setting exits with 2, and has mailed nobody.
+  fails or a mail can't be recorded. Each summary gets exactly one outcome, which is the mail
+  library's answer for that mail, or "not mailed" if it wasn't tried. So a mail that wasn't accepted
+  is never reported as sent, and the exit code is 0 or 3 only if every mail was accepted and no
+  write failed. A run that is killed, or whose output pipe is closed, stops without trying or
+  reporting the rest.
+- `send --sent` tries to record just the faults of each mail that was accepted, once, before it
+  reports that mail or tries the next. A file that keeps its lines and gains those leaves nothing to
+  mail for the same faults. That the lines are written, and read back the same, is only tested.
+- `preview` never uses the network or writes a file, and `send` only mails once every input has been
+  accepted or held back. A run that is refused exits with 2, and has mailed nobody.
 
 The proofs start at what the parsers return, and stop at the calls to the mail library. So these
 are only tested:
@@ -152,8 +199,11 @@ are only tested:
   sound log refused, and taking domains that differ in case as one.
 - Turning a summary into text, and so that a mail's text has all of its summary's faults, in order.
   The same goes for what `decode` and `preview` print, and the wording of messages and warnings.
+- Locking and writing the sent file. A simulation kills `send` at each file operation, fails the
+  disk, and starts several at once.
 - The exchange with the relay, and that the library's answer matches the relay's.
 
 test/model.py compares the built program's values, whole mails and warnings with a separate model,
-on random fleets, definitions and logs, named in two orders. test/relay.py has it mail a real SMTP
-listener, with and without TLS, that accepts, defers, refuses or hangs up on each mail.
+on random fleets, definitions, sent files and logs, named in two orders. test/relay.py has it mail a
+real SMTP listener, with and without TLS, that accepts, defers, refuses or hangs up on each mail.
+test/nightly.py kills it as it records, limits the file's size, and runs 200,000 lines and faults.

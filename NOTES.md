@@ -1,11 +1,10 @@
 # Notes
 
 ## Open questions about the spec
-- **What should `send` do if the sent file is edited while it runs?** It keeps the edit. If the file
-  was replaced or changed its size, it stops as if a write had failed. So one mail may be repeated,
-  and the rest wait for the next run.
-- **Does "killed at any moment" include a power cut?** It's taken not to. On some disks, a cut during
-  a write can leave a damaged last line, and runs are refused until it's deleted.
+- **Is a fault that began before `--since`, and was still going on at that time, left out?** It's
+  taken not to be: it's listed whole, with its real first time and peak. Otherwise a truck that is
+  still overheating would be mailed to nobody. So a fault is left out only if its last time is before
+  `--since`, and a mail may show a first time that is earlier.
 
 ## Rules that must always hold
 1. A value comes from exactly the bits that its definition names, with the sign taken from its own
@@ -17,7 +16,8 @@
    listed once with its real first and last timestamp and its peak, in whatever order the logs are
    named.
 5. A mechanic gets one mail, with the faults of their own vehicles and nobody else's. A fault is
-   left out only if the sent file covers it, or its vehicle is named as held back.
+   left out only if the sent file covers it, its vehicle is named as held back, or it ended before
+   `--since`.
 6. Nothing is mailed by a preview, or if any input was refused. The one exception is that with
    `--sent`, a refused log whose `vehicle` line is sound holds back only that vehicle.
 7. A mail that the relay didn't accept is never reported as sent.
@@ -25,11 +25,14 @@
 9. Every vehicle with a log on which a signal's limits weren't checked is covered by a warning,
    unless it's named as held back.
 10. `send` records only what the relay accepted, and does so before it reports that mail or tries
-    the next. The sent file's other lines and comments stay, and `preview` never writes.
+    the next. A fault that wasn't mailed is never recorded. The sent file's other lines and comments
+    stay, however old they are, and `preview` never writes.
 11. After a `send --sent` that exits with 0, the same run again mails nothing.
 12. No fault is mailed or recorded for a vehicle with a refused log.
 13. A `send` that is killed at any moment leaves a usable sent file, and the next run repeats one
-    mail at most.
+    mail at most. Being killed doesn't include a power cut.
+14. `--since` only leaves faults out. It never shortens one, and changes no refusal, held-back
+    vehicle or warning. Without it, no fault is left out for its age.
 
 ## Other rules that a user would notice
 - A stretch that lasts exactly its duration is no fault.
@@ -42,6 +45,8 @@
   as out of order if a frame has several records a second.
 - A mechanic whose vehicles had no faults gets no mail.
 - Without `--sent` nothing is remembered, so sending the same logs again mails the same faults again.
+- `--since` is refused if it has a space in place of the `T`, since a log can't have that. A time in
+  the future is accepted.
 - A limit in the sent file is damaged if a definition file would refuse it, as `outside 9 to 1` is.
 - A log that can't be opened names no vehicle, so it refuses the whole run, even with `--sent`. So
   does one whose `vehicle` line changes during the run.

@@ -68,8 +68,12 @@ after its first.
   adds nothing, so the next run tries it again. `preview` never writes.
 - `send` is refused before mailing if the file can't be written, or another `send` is using it. If a
   write fails later, it names the mechanic whose mail went unrecorded, and mails nobody else.
+- A `send` that finds the file changed, because it was replaced or has another size, keeps the edit
+  and stops as for a failed write. So one mail may be repeated, and the rest wait for the next run.
 - After a kill, the next run repeats one mail at most. That mail's lines may be left in the file as
   comments, with `#` in place of their first byte, and can be deleted.
+- Being killed doesn't include a power cut. On some disks, a cut during a write can leave a damaged
+  last line, and runs are refused until it's deleted.
 
 With `--sent`, a refused log whose `vehicle` line is sound holds back only that vehicle, even one
 that isn't in the fleet file. The run goes on as if none of its logs had been named. Standard error

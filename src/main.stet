@@ -9,6 +9,7 @@ import ./history { History, are_entries_for }
 import ./inputs { Refused }
 import ./messages { complain }
 import ./recorder { Recorder }
+import ./start_time
 import ./survey { Survey }
 
 // Decodes sensor signals from trip logs, and mails sustained faults to mechanics.
@@ -27,12 +28,14 @@ data Preview {
   signals: cli.File,  // the definition file
   fleet: cli.File,    // each vehicle's mechanic
   sent: cli.File?,    // the faults that were mailed before, which are left out
+  since: Text?,       // leave out the faults that ended before this timestamp, or date in UTC
 }
 
 data Send {
   signals: cli.File,  // the definition file
   fleet: cli.File,    // each vehicle's mechanic
   sent: cli.File?,    // the faults that were mailed before, which are left out and added to
+  since: Text?,       // leave out the faults that ended before this timestamp, or date in UTC
   from: Text,         // the sender's address
   no_tls: Bool,       // use a relay on this machine that has no TLS
 }
@@ -41,13 +44,17 @@ Command is cli.Cli
 Decode is cli.Cli { signals as "--signals FILE" }
 
 Preview is cli.Cli {
-  signals as "--signals FILE", fleet as "--fleet FILE", sent as "--sent FILE"
+  signals as "--signals FILE",
+  fleet as "--fleet FILE",
+  sent as "--sent FILE",
+  since as "--since TIME"
 }
 
 Send is cli.Cli {
   signals as "--signals FILE",
   fleet as "--fleet FILE",
   sent as "--sent FILE",
+  since as "--since TIME",
   from as "--from ADDRESS"
 }
 
@@ -132,7 +139,8 @@ fn preview(logs: Logs, options: Preview) -> u8 {
     last survey.run returned found and result == if found.held_back.size > 0 { 3 } else { 0 }
   }
 
-  news = find_news(options.signals, options.fleet, options.sent, logs)
+  since = read_since(options.since)
+  news = find_news(options.signals, options.fleet, options.sent, since, logs)
   for summary in news.summaries {
     Console.print(
       "To: {summary.mechanic.as_str()}\nSubject: {summary.subject()}\n\n{summary.body()}"
@@ -161,6 +169,7 @@ fn send(logs: Logs, options: Send) -> u8 {
   }
 
   // These come first, so that a mistake in them doesn't wait for the logs to be read.
+  since = read_since(options.since)
   sender = Address.parse(options.from)
     else fail Refused { message: "--from isn't an email address" }
   relay = delivery.relay_from_settings(not options.no_tls) catch e {
@@ -168,7 +177,7 @@ fn send(logs: Logs, options: Send) -> u8 {
   }
 
   var recorder = if options.sent is some(file) { Recorder.open(file) } else { none }
-  news = find_news(options.signals, options.fleet, options.sent, logs)
+  news = find_news(options.signals, options.fleet, options.sent, since, logs)
   if not news.summaries.is_empty() and edit recorder is some(open) { open.check_writable() }
   exit_code = mail_all(relay, sender, news.summaries, edit recorder)
   if exit_code == 0 and not news.held_back.is_empty() { vehicle_held_back } else { exit_code }
@@ -258,15 +267,32 @@ fn report(summary: Summary, outcome: Outcome) {
   }
 }
 
-// Returns the survey without what the sent file covers.
-fn find_news(signals: cli.File, fleet: cli.File, sent: cli.File?, logs: Logs) -> Survey {
+fn read_since(option: Text?) -> Moment? {
+  start_time.parse(try option) else fail Refused {
+    message: "--since has to be a timestamp such as 2027-01-05T08:00:00Z, or a date such as 2027-01-06",
+  }
+}
+
+// Returns the survey without what ended before `since`, or what the sent file covers.
+fn find_news(
+  signals: cli.File,
+  fleet: cli.File,
+  sent: cli.File?,
+  since: Moment?,
+  logs: Logs,
+) -> Survey {
   (defined, mechanics) = (inputs.read_signals(signals), inputs.read_fleet(fleet))
   mailed = if sent is some(file) { History(inputs.read_sent(file)) } else { none }
   var found = survey.run(defined, mechanics, logs, sent is not none)
+  if since is some(start) {
+    found.summaries = start_time.leave_out_old(found.summaries, start)
+  }
+
   if mailed is some(earlier) { found.summaries = earlier.news_in(found.summaries) }
   if found.summaries.is_empty() {
     faults = if sent is none { "sustained faults" } else { "new sustained faults" }
-    Console.print("No {faults}, so there is nothing to mail.")
+    period = if since is some(start) { " since {start}" } else { "" }
+    Console.print("No {faults}{period}, so there is nothing to mail.")
   }
 
   found

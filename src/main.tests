@@ -1,6 +1,7 @@
 // These tests run the real main on a simulated machine.
 import sim
 import tasks
+import time
 import server/scenarios {
   Behavior, CommandResult, PeerResponse, kill, set_disk_fault, start_command, wait, checkpoint,
   mail_relay_address, read_file, run_command, set_certificate_problem, set_peer, set_peer_behavior,
@@ -881,5 +882,172 @@ test "a log with no sound `vehicle` line still refuses the whole run" with scena
     expect result.exit_code == 2 and result == run_send("a b c cut nameless")
     expect result == run_preview("--sent sent a b c cut nameless")
     expect since.outgoing_calls("MAIL").is_empty() and read_file("sent") == "# mailed\n"
+  })
+}
+
+// Returns records of frame 0x100, ten seconds apart, from a time such as "05T08:00:00".
+fn records_from(start: Str, payloads: Str) -> Text {
+  var records = ""
+  for index, payload in payloads.words().list() {
+    records.add("{in_january(start) + index * 10s} 100 {payload}\n")
+  }
+
+  records
+}
+
+fn in_january(day_and_time: Str) -> Moment {
+  time.parse("2027-01-{day_and_time}Z") else panic("that's a time")
+}
+
+// The records of a fault of 30 seconds, with a peak of 115 C, and then one that is in range.
+fn hot_from(start: Str) -> Text { records_from(start, "96 9B 98 97 82") }
+
+// A fault of the coolant in a mail.
+fn listed_from(start: Str, seconds: Int = 30, peak: Int = 115, mark: Str = "") -> Text {
+  first = in_january(start)
+  "- coolant was above 105 C for {seconds}s (25s allowed){mark}\n"
+    + "    first: {first}\n    last:  {first + seconds * 1s}\n    peak:  {peak} C\n"
+}
+
+test "--since leaves out old faults, and a mechanic who has no others" with scenarios {
+  with_coolant_only(() => {
+    later = records_from("05T14:00:00", "82 94 A0 95 93 82")
+    write_file("a", "vehicle T1\n" + hot_from("05T08:00:00") + later)
+    write_file("b", "vehicle T2\n" + hot_from("05T09:00:00"))
+    write_file("c", "vehicle T3\n" + hot_from("04T09:00:00"))
+    fault = listed_from("05T14:00:10", peak: 120)
+    expect run_preview("--since 2027-01-05T12:00:00Z a b c")
+      == CommandResult { stdout: previewed("ann", "1 sustained fault on T1", "T1\n{fault}") }
+  })
+}
+
+test "a fault that begins at the very start time is listed" with scenarios {
+  with_coolant_only(() => {
+    write_file("a", "vehicle T1\n" + hot_from("05T07:00:00") + hot_from("05T08:00:00"))
+    write_file("b", "vehicle T2\n" + records_from("05T08:30:00", "96 9B 98 97"))
+    expect run_preview("--since 2027-01-05T09:00:00+01:00 a b") == CommandResult {
+      stdout: previewed("ann", "1 sustained fault on T1", "T1\n{listed_from("05T08:00:00")}")
+        + previewed("bo", "1 sustained fault on T2", "T2\n{listed_from("05T08:30:00")}"),
+    }
+  })
+}
+
+test "a date means the start of that day in UTC" with scenarios {
+  with_coolant_only(() => {
+    (at_midnight, longer) =
+      (records_from("06T00:00:00", "96 9B 98 97"), records_from("06T10:00:00", "96 9B 98 97 9E 82"))
+    write_file("a", "vehicle T1\n" + hot_from("05T23:59:10") + at_midnight)
+    write_file("c", "vehicle T3\n" + hot_from("05T10:00:00") + longer)
+    body = "T1\n{listed_from("06T00:00:00")}\nT3\n{listed_from("06T10:00:00", 40, 118)}"
+    expect run_preview("--since 2027-01-06 a c")
+      == CommandResult { stdout: previewed("ann", "2 sustained faults on 2 vehicles", body) }
+  })
+}
+
+fn nothing_since(start: Str, faults: Str = "sustained faults") -> Text {
+  "No {faults} since {start}, so there is nothing to mail.\n"
+}
+
+test "a fault that was still going on at the start time is listed whole" with scenarios {
+  with_coolant_only(() => {
+    write_log("a", "T1", "{first_half_minute} 40:82")
+    expect run_preview("--since {time_at(each(1, 15, 30))} a") == one_fault(0, 30, 115)
+
+    just_after = "2027-01-05T08:00:30.000001Z"
+    expect run_preview("--since {just_after} a")
+      == CommandResult { stdout: nothing_since(just_after) }
+  })
+}
+
+test "with nothing to mail, the start time is written as in a mail" with scenarios {
+  with_coolant_only(() => {
+    write_file("a", "vehicle T1\n" + hot_from("05T08:00:00"))
+    day = each("2027-01-06", "9999-12-31")
+    nothing = CommandResult { stdout: nothing_since("{day}T00:00:00.000Z") }
+    expect run_preview("--since {day} a") == nothing and run_send("--since {day} a") == nothing
+
+    write_file("a", "vehicle T1\n" + hot_from("05T05:00:00") + hot_from("05T08:00:00"))
+    write_file("sent", sent_line("T1", 0, 30, 115))
+    expect run_preview("--sent sent --since 2027-01-05T01:30:00-05:00 a")
+      == CommandResult { stdout: nothing_since("2027-01-05T06:30:00.000Z", "new sustained faults") }
+  })
+}
+
+test "--since and --sent both apply" with scenarios {
+  with_coolant_only(() => {
+    grown = records_from("05T09:00:00", "96 9B 98 97 9F 82")
+    records = [hot_from("04T08:00:00"), hot_from("05T08:00:00"), grown, hot_from("05T10:00:00")]
+    write_file("a", "vehicle T1\n" + records.join(""))
+    mailed = sent_line("T1", 0, 30, 115)
+    write_file("sent", mailed + mailed.replace("T08", "T09"))
+    body = "T1\n{listed_from("05T09:00:00", 40, 119, " [update]")}{listed_from("05T10:00:00")}"
+    expect run_preview("--sent sent --since 2027-01-05 a")
+      == CommandResult { stdout: previewed("ann", "2 sustained faults on T1", body) }
+  })
+}
+
+test "old faults aren't recorded, so a run with an earlier time mails them" with scenarios {
+  with_coolant_only(() => {
+    write_file("a", "vehicle T1\n" + hot_from("04T08:00:00") + hot_from("05T08:00:00"))
+    write_file("b", "vehicle T2\n" + hot_from("03T08:00:00"))
+    ancient = sent_line("T3", 0, 30, 115).replace("2027", "2020")
+    write_file("sent", ancient)
+
+    since = checkpoint()
+    mailed_about_t1 = CommandResult { stdout: "Mailed ann@a.test: 1 sustained fault on T1\n" }
+    expect run_send("--sent sent --since 2027-01-05 a b") == mailed_about_t1
+    recent = sent_line("T1", 0, 30, 115)
+    expect read_file("sent") == ancient + recent
+    expect run_send("--sent sent --since 2027-01-05 a b")
+      == CommandResult { stdout: nothing_since("2027-01-05T00:00:00.000Z", "new sustained faults") }
+
+    expect run_send("--sent sent --since 2027-01-04 a b") == mailed_about_t1
+    expect run_send("--sent sent a b") == CommandResult { stdout: mailed_bo }
+    expect since.outgoing_calls("MAIL").map(mail => mail.body.lines().join("\n") + "\n") == [
+      "T1\n{listed_from("05T08:00:00")}",
+      "T1\n{listed_from("04T08:00:00")}",
+      "T2\n{listed_from("03T08:00:00")}",
+    ]
+    expect read_file("sent")
+      == ancient + recent + recent.replace("-05T", "-04T") + lines_for_bo().replace("-05T", "-03T")
+  })
+}
+
+test "an old log still refuses the run, or holds back its vehicle" with scenarios {
+  with_unmailed_faults(() => {
+    write_file("cut", "vehicle T2\n2027-01-02T08:00:00Z 100 82\n2027-01-02T08:0\n")
+    expect run_preview("--sent sent --since 2027-01-05 a cut b") == CommandResult {
+      ..one_fault(0, 30, 115),
+      exit_code: 3,
+      stderr: cut_off_problem + "faultmail: held back: T2\n",
+    }
+
+    result = run_preview("--since 2027-01-05 a cut b")
+    expect result.exit_code == 2 and result == run_preview("a cut b")
+  })
+}
+
+test "old samples count for the warnings as any others do" with scenarios {
+  with_unmailed_faults(() => {
+    write_log("b", "T2", "0:96")
+    expect run_preview("--since 2027-01-06 a b") == CommandResult {
+      stdout: nothing_since("2027-01-06T00:00:00.000Z"),
+      stderr: unchecked("coolant", "T2"),
+    }
+  })
+}
+
+test "a start time that is wrong or given twice refuses the run" with scenarios {
+  with_unmailed_faults(() => {
+    since = checkpoint()
+    command = each("preview --signals signals --fleet fleet a", nightly)
+    expect run_command("{command} --since={each("2027-02-30", "2027-01-05T08:00:00", "")}")
+      == refused(
+        "--since has to be a timestamp such as 2027-01-05T08:00:00Z, or a date such as 2027-01-06"
+      )
+    expect run_command("{command} --since 2027-01-05 --since 2027-01-06")
+      == refused("--since was given twice (see --help)")
+    expect since.outgoing_calls("MAIL").is_empty() and read_file("sent") == "# mailed\n"
+    expect run_command("decode --signals signals --since 2027-01-05 a").exit_code == 2
   })
 }

@@ -1,6 +1,6 @@
 #!/usr/bin/env python3
-# Compares the built program with a plain model of the spec, on random fleets, definitions, logs and
-# sent files, and then runs a trip of two million records through it, and a large fleet.
+# Compares the built program with a plain model of the spec, on random fleets, definitions, logs,
+# sent files and start times, and then runs a trip of two million records through it, and a large fleet.
 import collections, datetime, decimal, os, pathlib, random, re, subprocess
 from decimal import Decimal
 
@@ -17,11 +17,15 @@ Sent = collections.namedtuple("Sent", "vehicle mechanic signal first last peak l
 
 # Counts the rare cases, to show at the end that the random inputs reached each.
 reached = collections.Counter()
-RARE_CASES = 20
+RARE_CASES = 25
 
 
 def stamp(ms):
     return (START + datetime.timedelta(milliseconds=ms)).isoformat(timespec="milliseconds") + "Z"
+
+
+def unstamp(at):
+    return (datetime.datetime.fromisoformat(at[:-1]) - START) // datetime.timedelta(milliseconds=1)
 
 
 def run(command, *arguments):
@@ -132,6 +136,22 @@ def mails_for(signals, fleet, logs):
     return mails
 
 
+def recent_in(mails, since):
+    """Leaves out the faults that lie wholly before that time."""
+    recent = {}
+    for mechanic, mail in mails.items():
+        for vehicle, faults in mail.items():
+            for f in faults:
+                reached["a fault that begins at the start time"] += f.first == since
+                reached["a fault that spans the start time"] += f.first < since < f.last
+                reached["a fault that ends at the start time"] += f.last == since
+                if not (f.first < since and f.last < since):
+                    recent.setdefault(mechanic, {}).setdefault(vehicle, set()).add(f)
+    reached["a mechanic with only old faults"] += 0 < len(recent) < len(mails)
+    reached["a run with only old faults"] += 0 == len(recent) < len(mails)
+    return recent
+
+
 def news_in(mails, sent):
     """Leaves out the faults that a line covers, and marks those that one overlaps."""
     def excess(limit, value):
@@ -200,11 +220,12 @@ def read_fault(name, above, below, low, high, unit, lasted, allowed, mark, first
     return Fault(first, last, name, unit.strip(), limit, Decimal(peak), bool(mark))
 
 
-def previewed(*logs, warnings="", exit_code=0):
+def previewed(*logs, since=None, warnings="", exit_code=0):
     """Returns the mails as mails_for does, and checks their subjects, their order and the warnings."""
-    result = run("preview", "--fleet", "fleet", *logs)
+    result = run("preview", "--fleet", "fleet", *(["--since", since] if since else []), *logs)
     assert (result.returncode, result.stderr) == (exit_code, warnings), result
-    if result.stdout == f"No {'new ' * ('--sent' in logs)}sustained faults, so there is nothing to mail.\n":
+    period = f" since {since}" if since else ""
+    if result.stdout == f"No {'new ' * ('--sent' in logs)}sustained faults{period}, so there is nothing to mail.\n":
         return {}
 
     mails = {}
@@ -295,8 +316,7 @@ def random_signal(rng, name, frame, size, numbering):
 def random_sent(rng, mails):
     """Returns lines that are near the faults: each is as mailed, or differs in a few ways."""
     def moved(at):
-        ms = (datetime.datetime.fromisoformat(at[:-1]) - START) // datetime.timedelta(milliseconds=1)
-        return stamp(ms + rng.choice([0, 0, -1, 1, -500, 500]))
+        return stamp(unstamp(at) + rng.choice([0, 0, -1, 1, -500, 500]))
 
     faults = [(mechanic, vehicle, fault) for mechanic, mail in mails.items() for vehicle in mail
               for fault in sorted(mail[vehicle])]
@@ -315,6 +335,13 @@ def random_sent(rng, mails):
                 {"peak": other.peak}, {"first": stamp(-1000), "last": f.first}])))
     rng.shuffle(sent)
     return [line for line in sent if line.first < line.last]
+
+
+def random_since(rng, mails):
+    """Returns a time at or beside an end of a fault, which is often the very last."""
+    ends = sorted(at for mail in mails.values() for faults in mail.values() for f in faults
+                  for at in (f.first, f.last)) or [stamp(0)]
+    return stamp(unstamp(rng.choice([ends[-1], *rng.choices(ends, k=3)])) + rng.choice([0, 0, -1, 1]))
 
 
 def write_sent(sent):
@@ -356,7 +383,7 @@ def check_short_record(rng, signals, names, vehicle, records):
     assert re.match(rf"faultmail: short:{at + 2}: signal \S+ runs past the payload", result.stderr), result
 
 
-def check_sent(rng, signals, logs, mails):
+def check_sent(rng, signals, logs, mails, since=None):
     """With a sent file, and up to two logs that are cut off, which may be a stranger's."""
     sent = random_sent(rng, mails)
     write_sent(sent)
@@ -374,7 +401,8 @@ def check_sent(rng, signals, logs, mails):
     reached["a fault that is held back"] += any(vehicle in mail for mail in mails.values() for vehicle in held)
     kept = {mechanic: {vehicle: mail[vehicle] for vehicle in mail if vehicle not in held}
             for mechanic, mail in mails.items() if set(mail) - set(held)}
-    assert previewed("--sent", "sent", *names, warnings=stderr, exit_code=3 if held else 0) == news_in(kept, sent)
+    news = news_in(recent_in(kept, since) if since else kept, sent)
+    assert previewed("--sent", "sent", *names, since=since, warnings=stderr, exit_code=3 if held else 0) == news
 
 
 def compare(seed):
@@ -412,6 +440,10 @@ def compare(seed):
     check_short_record(rng, signals, names, *driven[0])
     check_sent(rng, signals, logs, mails)
 
+    since = random_since(rng, mails)
+    assert previewed(*names, since=since, warnings=warnings) == recent_in(mails, since)
+    check_sent(rng, signals, logs, mails, since)
+
 
 def long_trip(seconds):
     """A thousand records a second, which are out of range for the first 0.6 s of each."""
@@ -428,6 +460,7 @@ def long_trip(seconds):
     mails = {"ann@example.com": {"T1": faults}}
     for logs in [["log"], ["late", "early"], ["log", "early"]]:
         assert previewed(*logs) == mails, logs
+    assert previewed("late", "early", since=stamp(cut)) == recent_in(mails, stamp(cut))
 
     os.mkfifo("pipe")
     for other in ["late", "log"]:

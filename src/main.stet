@@ -9,7 +9,7 @@ import ./history { History, are_entries_for }
 import ./inputs { Refused }
 import ./messages { complain }
 import ./recorder { Recorder }
-import ./start_time
+import ./start_time { leave_out_old }
 import ./survey { Survey }
 
 // Decodes sensor signals from trip logs, and mails sustained faults to mechanics.
@@ -69,21 +69,34 @@ claim before survey.run(signals, mechanics, _, _) {
     and identical(fleet, mechanics)
 }
 
-// What is new is worked out from the survey and the sent file that was read.
-claim before History.news_in(mailed, summaries) {
-  last survey.run returned found
-    and identical(found.summaries, summaries)
-    and last inputs.read_sent returned entries
-    and mailed.entries == entries
+spec fn are_all_found(summaries: [Summary]) -> Bool {
+  last survey.run returned found and identical(found.summaries, summaries)
 }
 
-// What is mailed is just what is new, or with no sent file all that was found. It's mailed once.
+// These are all that the survey found, less the old faults if there's a start time.
+spec fn are_all_recent(summaries: [Summary]) -> Bool {
+  if leave_out_old called {
+    last leave_out_old returned recent and identical(recent, summaries)
+  } else {
+    are_all_found(summaries)
+  }
+}
+
+// Old faults are left out of the whole survey, so a start time never changes what is found.
+claim before leave_out_old(summaries, _) { are_all_found(summaries) }
+
+// What is new is worked out from the recent faults and the sent file that was read.
+claim before History.news_in(mailed, summaries) {
+  are_all_recent(summaries) and last inputs.read_sent returned entries and mailed.entries == entries
+}
+
+// What is mailed is just what is new, or with no sent file all that is recent. It's mailed once.
 claim before delivery.deliver(_, _, summaries, _) {
   not delivery.deliver called
     and if inputs.read_sent called {
       last History.news_in returned news and identical(news, summaries)
     } else {
-      last survey.run returned found and identical(found.summaries, summaries)
+      are_all_recent(summaries)
     }
 }
 
@@ -128,6 +141,14 @@ spec fn is_as_asked(
   }
 }
 
+// Old faults were left out by the time that `--since` names, and only if it was given.
+spec fn was_since_applied(option: Text?) -> Bool {
+  match option {
+    some(text) => last leave_out_old(_, since) returned _ and start_time.parse(text) == since
+    none => leave_out_old never called
+  }
+}
+
 fn preview(logs: Logs, options: Preview) -> u8 {
   claim never uses network
   claim never uses files except [files.read]
@@ -135,6 +156,7 @@ fn preview(logs: Logs, options: Preview) -> u8 {
     is_as_asked(surveyed, may_hold_back, logs, options.sent)
   }
 
+  claim if succeeds { was_since_applied(options.since) }
   claim if succeeds {
     last survey.run returned found and result == if found.held_back.size > 0 { 3 } else { 0 }
   }
@@ -155,6 +177,7 @@ fn send(logs: Logs, options: Send) -> u8 {
     is_as_asked(surveyed, may_hold_back, logs, options.sent)
   }
 
+  claim before mail_all(_, _, _, _) { was_since_applied(options.since) }
   claim if succeeds {
     last survey.run returned found
       and last mail_all returned exit_code
@@ -284,9 +307,7 @@ fn find_news(
   (defined, mechanics) = (inputs.read_signals(signals), inputs.read_fleet(fleet))
   mailed = if sent is some(file) { History(inputs.read_sent(file)) } else { none }
   var found = survey.run(defined, mechanics, logs, sent is not none)
-  if since is some(start) {
-    found.summaries = start_time.leave_out_old(found.summaries, start)
-  }
+  if since is some(start) { found.summaries = leave_out_old(found.summaries, start) }
 
   if mailed is some(earlier) { found.summaries = earlier.news_in(found.summaries) }
   if found.summaries.is_empty() {

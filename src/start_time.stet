@@ -1,6 +1,8 @@
 // The time that `--since` names, and which faults are too old to be mailed.
+import smtp { Address }
 import time
-import mailing/summary { Summary }
+import faults/finding { Finding }
+import mailing/summary { Summary, is_listed, is_routed }
 
 // Reads a timestamp as in a log, or a date, which means the start of that day in UTC.
 pub fn parse(text: Str) -> Moment? {
@@ -12,6 +14,26 @@ pub fn parse(text: Str) -> Moment? {
 // Leaves out the faults that ended before `since`, and then the summaries that have no others. A
 // fault that was still going on at that time is kept whole.
 pub fn leave_out_old(summaries: [Summary], since: Moment) -> List<Summary> {
+  claim every finding: Finding {
+    is_listed(finding, result)
+      == (is_listed(finding, summaries) and not (finding.fault.last < since))
+  }
+
+  claim every mechanics: Map<Text, Address> {
+    if is_routed(summaries, mechanics) { is_routed(result, mechanics) }
+  }
+
+  // Nobody goes untold of a fault that was going on at any moment from `since` on.
+  claim every finding: Finding {
+    every at: Moment {
+      if is_listed(finding, summaries)
+          and since <= at
+          and finding.fault.first <= at <= finding.fault.last {
+        is_listed(finding, result)
+      }
+    }
+  }
+
   summaries
     .map(summary => Summary {
       ..summary,

@@ -79,6 +79,20 @@ With `--sent`, a refused log whose `vehicle` line is sound holds back only that 
 that isn't in the fleet file. The run goes on as if none of its logs had been named. Standard error
 has each log's problem, and then `faultmail: held back: T2, T3`.
 
+## Leaving out old history
+
+With `--since TIME`, `preview` and `send` leave out the faults that ended before that time. TIME is a
+timestamp as in a log, or a date such as `2027-01-06`, which means the start of that day in UTC.
+Anything else refuses the run.
+
+- A fault that was still going on at that time is listed whole, with its real first time and peak.
+- A fault that is left out isn't counted in a subject, and a mechanic with no others gets no mail.
+- With `--sent`, both options apply. The file keeps its lines however old they are, and gains none
+  for a fault that is left out. So a later run with an earlier time, or none, mails the old faults
+  that were never mailed.
+- Every log is still read in full. Refusals, held-back vehicles, warnings and exit codes don't depend
+  on a log's age.
+
 ## The files
 
 All four are lines of words, which end in LF or CR LF. Blank lines, and lines that begin with `#`,
@@ -178,9 +192,12 @@ Proved, for every input:
   no gap, is found under its own signal and limit, with its first and last time and its peak.
   Nothing else is. Of two values that are equally far out of range, the earlier is the peak.
 - Every fault of every vehicle is in the summary for its mechanic, once, and in nobody else's,
-  unless its vehicle is held back or a line of the sent file covers it. A summary has nothing else,
-  none is empty, and no address has two. A fault is marked as an update exactly when a matching line
-  overlaps it.
+  unless its vehicle is held back, it ended before `--since` or a line of the sent file covers it. A
+  summary has nothing else, none is empty, and no address has two. A fault is marked as an update
+  exactly when a matching line overlaps it.
+- `--since` leaves out just the faults that ended before it, and shortens none. So it never hides
+  one that was going on at that time or later. Without it, none is left out for its age. Reading
+  TIME is only tested.
 - Unless the run is refused, a signal's warning covers every vehicle with a log on which its limits
   weren't checked, unless it's held back, and none on which they were. Which of the two warnings is
   printed, its words, and that it leaves out the vehicles that are held back, are only tested.
@@ -208,6 +225,7 @@ are only tested:
 - The exchange with the relay, and that the library's answer matches the relay's.
 
 test/model.py compares the built program's values, whole mails and warnings with a separate model,
-on random fleets, definitions, sent files and logs, named in two orders. test/relay.py has it mail a
-real SMTP listener, with and without TLS, that accepts, defers, refuses or hangs up on each mail.
-test/nightly.py kills it as it records, limits the file's size, and runs 200,000 lines and faults.
+on random fleets, definitions, sent files, start times and logs, named in two orders. test/relay.py
+has it mail a real SMTP listener, with and without TLS, that accepts, defers, refuses or hangs up on
+each mail. test/nightly.py kills it as it records, limits the file's size, and runs 200,000 lines
+and faults.

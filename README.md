@@ -174,52 +174,66 @@ each.
 
 ## What's proved, and what's tested
 
-Proved, for every input:
+These rules are proved for every input, apart from the parts that are marked as only tested.
+
+**Decoding**
 - A raw value is exactly the bits that its start bit, length, byte order and numbering name, with
   the sign taken from its own length. Scaling it neither rounds nor overflows.
-- Decoding a signal is refused exactly when its bits run past the payload.
+- A signal can't be read from a record exactly when its bits run past the payload.
 - A reading is unavailable exactly when its unsigned bits are in one of its signal's `unavailable`
   ranges. It's then never a sample, and every other record of the signal's frame is one.
-- A record that is out of order within its log, or too short for a signal of its frame, refuses that
-  log. Without `--sent`, a refused log refuses the run.
-- With `--sent`, a refused log refuses the run only if its vehicle isn't known. Just the vehicles of
-  the other refused logs are held back, and none of their faults is mailed or recorded. Telling
-  whether a `vehicle` line is sound is only tested.
+
+**Finding faults**
 - Each vehicle is judged once, on all the logs that name it and no others. Each of their samples
-  reaches every limit of its signal once, in order of time, with equal timestamps in the order that
-  is given above. That the skim found a log's true vehicle and period is checked on every run.
+  reaches every limit of its signal once, in the order that is given under "The files". That order
+  relies on the skim, whose vehicle and period for each log are checked on every run.
 - In those samples, every stretch that stays out of range for longer than a limit's duration, with
   no gap, is found under its own signal and limit, with its first and last time and its peak.
   Nothing else is. Of two values that are equally far out of range, the earlier is the peak.
-- Every fault of every vehicle is in the summary for its mechanic, once, and in nobody else's,
-  unless its vehicle is held back, it ended before `--since` or a line of the sent file covers it. A
-  summary has nothing else, none is empty, and no address has two. A fault is marked as an update
-  exactly when a matching line overlaps it.
-- `--since` leaves out just the faults that ended before it, and shortens none. So it never hides
-  one that was going on at that time or later. Without it, none is left out for its age. Reading
-  TIME is only tested.
-- Unless the run is refused, a signal's warning covers every vehicle with a log on which its limits
-  weren't checked, unless it's held back, and none on which they were. Which of the two warnings is
-  printed, its words, and that it leaves out the vehicles that are held back, are only tested.
-- `send` tries each summary's mail once, addressed to its mechanic alone, until the relay itself
-  fails or a mail can't be recorded. Each summary gets exactly one outcome, which is the mail
-  library's answer for that mail, or "not mailed" if it wasn't tried. So a mail that wasn't accepted
-  is never reported as sent, and the exit code is 0 or 3 only if every mail was accepted and no
-  write failed. A run that is killed, or whose output pipe is closed, stops without trying or
-  reporting the rest.
-- `send --sent` tries to record just the faults of each mail that was accepted, once, before it
-  reports that mail or tries the next. A file that keeps its lines and gains those leaves nothing to
-  mail for the same faults. That the lines are written, and read back the same, is only tested.
-- `preview` never uses the network or writes a file, and `send` only mails once every input has been
-  accepted or held back. A run that is refused exits with 2, and has mailed nobody.
+- If a signal wasn't checked on a vehicle that has a log, there's a warning, unless the run is
+  refused or the vehicle is held back. There's none for a vehicle on which it was checked. That
+  warnings leave out the vehicles that are held back is only tested.
 
-The proofs start at what the parsers return, and stop at the calls to the mail library. So these
+**Refusals**
+- A log is refused if a record is older than an earlier one of the same frame in that log, or is too
+  short for a signal of its frame. Without `--sent`, a refused log refuses the run.
+- With `--sent`, a refused log holds back its own vehicle and no other, and none of that vehicle's
+  faults is mailed or recorded. If the log's vehicle isn't known, it refuses the run. Telling
+  whether a `vehicle` line is sound is only tested.
+- `send` only mails once every input has been accepted or held back. A run that is refused exits
+  with 2, and has mailed nobody.
+
+**Who is told what.** A summary is the list of faults from which one mail is written.
+- Every fault is in the summary for its vehicle's mechanic, once, and in nobody else's. It's left
+  out just when its vehicle is held back, it ended before `--since`, or a line of the sent file
+  covers it. A summary has nothing else, none is empty, and no address has two.
+- `--since` shortens no fault, and never hides one that was going on at that time or later. Without
+  it, no fault is left out for its age.
+- With `--sent`, a fault is marked as an update exactly when a matching line overlaps it. That none
+  is marked without `--sent` is only tested.
+
+**Mailing and recording**
+- `send` tries each summary's mail at most once, addressed to its mechanic alone. It tries no more
+  once the relay itself fails or a mail can't be recorded. That it otherwise goes on to the next
+  mechanic, as after a refused address, is only tested.
+- Each summary is reported once, with the mail library's answer, or as not mailed if it wasn't
+  tried. So a mail that wasn't accepted is never reported as sent. A run that is killed, or whose
+  output pipe is closed, stops without trying or reporting the rest.
+- `send` exits with 0 or 3 only if every mail was accepted and no write to the sent file failed.
+- `send --sent` tries to record the faults of each accepted mail, and no others, before it reports
+  that mail or tries the next. Once the file has those lines, the same faults aren't mailed again.
+  That the lines are written, and read back the same, is only tested.
+- `preview` never uses the network or writes a file.
+
+The proofs start once the input has been read, and stop at the calls to the mail library. So these
 are only tested:
-- Reading the command line and the files, and turning their text into records, signals and
-  addresses. That includes skipping no line, keeping a pipe's lines, that the skim never has a
-  sound log refused, and taking domains that differ in case as one.
+- Reading the command line, including the TIME of `--since`, and turning the files' text into
+  records, signals and addresses. That includes skipping no line, keeping a pipe's lines, and taking
+  domains that differ in case as one.
+- That sound input is never refused, and that holding a vehicle back doesn't stop the others' mail.
 - Turning a summary into text, and so that a mail's text has all of its summary's faults, in order.
-  The same goes for what `decode` and `preview` print, and the wording of messages and warnings.
+  The same goes for what `decode` and `preview` print, and the wording of messages and warnings,
+  including which vehicles they name.
 - Locking and writing the sent file. A simulation kills `send` at each file operation, fails the
   disk, and starts several at once.
 - The exchange with the relay, and that the library's answer matches the relay's.

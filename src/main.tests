@@ -1051,3 +1051,50 @@ test "a start time that is wrong or given twice refuses the run" with scenarios 
     expect run_command("decode --signals signals --since 2027-01-05 a").exit_code == 2
   })
 }
+
+fn with_four_trucks(scene: fn()) {
+  with_tool(() => {
+    write_file("signals", coolant_only + "unavailable 0xFB to 0xFF")
+    write_file("fleet", "T4 cy@a.test\nT3 ann@a.test\nT2 bo@a.test\nT1 ann@a.test\n")
+    scene()
+  })
+}
+
+fn dropped_out(vehicles: Str, signal: Str = "coolant") -> Text {
+  "faultmail: warning: signal {signal} dropped out on {vehicles}\n"
+}
+
+test "a sensor that dies or flickers gets a warning, unless it's back within the gap"
+    with scenarios {
+  with_four_trucks(() => {
+    write_log("a", "T1", "0:82 10:82 20:FF 30:FF 40:FF")
+    write_log("b", "T2", "0:82 5:82 10:FF 15:FF 20:82")
+    write_log("c", "T3", "0:B4 10:B4 20:B4 30:FF 40:B4 50:B4 60:B4 70:FF 80:B4")
+    warned = CommandResult { stdout: no_faults, stderr: dropped_out("T1, T3") }
+    expect run_preview("c b a") == warned and run_send("c b a") == warned
+  })
+}
+
+test "a dropout may span two logs, but a night with no records isn't one" with scenarios {
+  with_four_trucks(() => {
+    write_log("a", "T1", "{first_half_minute} 40:82 50:FF 60:82")
+    overnight = records_from("04T18:00:00", "82 82") + records_from("05T08:00:00", "FF 82 82")
+    write_file("b", "vehicle T2\n{overnight}")
+    write_log("c1", "T3", "0:82 10:82 20:FE")
+    write_log("c2", "T3", "30:82 40:82")
+    expect run_preview("a b c2 c1")
+      == CommandResult { ..one_fault(0, 30, 115), stderr: dropped_out("T1, T3") }
+  })
+}
+
+test "with --since, a dropout counts if it reaches that time" with scenarios {
+  with_four_trucks(() => {
+    write_file("fleet", "T1 ann@a.test\nT2 bo@a.test\nT3 ann@a.test\n")
+    write_log("a", "T1", "0:82 10:82 20:FF 30:82")
+    write_log("b", "T2", "0:82 10:FF 20:82 30:82 40:82")
+    write_file("old", "vehicle T3\n" + records_from("01T08:00:00", "82 82"))
+    write_file("c", "vehicle T3\n" + records_from("05T09:00:00", "FF FF FF"))
+    expect run_preview("--since {time_at(30)} a b old c")
+      == CommandResult { stdout: nothing_since(time_at(30)), stderr: dropped_out("T1, T3") }
+  })
+}

@@ -17,7 +17,7 @@ Sent = collections.namedtuple("Sent", "vehicle mechanic signal first last peak l
 
 # Counts the rare cases, to show at the end that the random inputs reached each.
 reached = collections.Counter()
-RARE_CASES = 25
+RARE_CASES = 30
 
 
 def stamp(ms):
@@ -180,7 +180,39 @@ def was_checked(signal, records):
     return any(0 < late - early <= signal.gap for early, late in zip(times, times[1:]))
 
 
-def warnings_for(signals, logs):
+def dropout_ends(signal, records):
+    """Tries every pair of the frame's records, and returns the later time of each that is a dropout."""
+    own = [r for r in records if r.frame == signal.frame]
+    missing = [reading_of(signal, r.payload) is None for r in own]
+    ends = set()
+    for early in range(len(own)):
+        for late in range(early + 1, len(own)):
+            if own[late].at - own[late - 1].at > signal.gap:
+                reached["a long step among unavailable readings"] += late > early + 1
+                break
+            lasted = own[late].at - own[early].at
+            reached["a break of exactly the gap"] += late > early + 1 and lasted == signal.gap
+            if lasted > signal.gap:
+                ends.add(own[late].at)
+            if not missing[late]:
+                break
+    return ends
+
+
+def dropout_warnings(signals, trips, since):
+    warnings = ""
+    for signal in (signal for signal in signals if signal.limits):
+        ends = {vehicle: [*map(stamp, dropout_ends(signal, trips[vehicle]))] for vehicle in trips}
+        vehicles = sorted(v for v in trips if any(since is None or end >= since for end in ends[v]))
+        reached["a dropout on some vehicles only"] += 0 < len(vehicles) < len(trips)
+        reached["a vehicle with only old dropouts"] += any(ends[v] and v not in vehicles for v in trips)
+        reached["a last dropout that ends at the start time"] += any(ends[v] and max(ends[v]) == since for v in trips)
+        if vehicles:
+            warnings += f"faultmail: warning: signal {signal.name} dropped out on {', '.join(vehicles)}\n"
+    return warnings
+
+
+def warnings_for(signals, logs, since=None):
     trips = {log.vehicle: together([own for own in logs if own.vehicle == log.vehicle]) for log in logs}
     warnings = ""
     for signal in (signal for signal in signals if signal.limits):
@@ -192,7 +224,7 @@ def warnings_for(signals, logs):
         elif vehicles:
             reached["a signal that was checked on some vehicles only"] += len(vehicles) < len(trips)
             warnings += f"{start} on {', '.join(vehicles)}\n"
-    return warnings
+    return warnings + dropout_warnings(signals, trips, since)
 
 
 # Reading the program's mails
@@ -397,7 +429,7 @@ def check_sent(rng, signals, logs, mails, since=None):
                      for name in names if name.startswith("cut-"))
     stderr += f"faultmail: held back: {', '.join(sorted(held))}\n" if held else ""
     others = [log for log in logs if log.vehicle not in held]
-    stderr += warnings_for(signals, others) if others else ""
+    stderr += warnings_for(signals, others, since) if others else ""
     reached["a fault that is held back"] += any(vehicle in mail for mail in mails.values() for vehicle in held)
     kept = {mechanic: {vehicle: mail[vehicle] for vehicle in mail if vehicle not in held}
             for mechanic, mail in mails.items() if set(mail) - set(held)}
@@ -441,8 +473,13 @@ def compare(seed):
     check_sent(rng, signals, logs, mails)
 
     since = random_since(rng, mails)
-    assert previewed(*names, since=since, warnings=warnings) == recent_in(mails, since)
+    assert previewed(*names, since=since, warnings=warnings_for(signals, logs, since)) == recent_in(mails, since)
     check_sent(rng, signals, logs, mails, since)
+
+    # This start time is at or beside a log's last record of some frame.
+    last = {(log.name, r.frame): r.at for log in logs for r in log.records}
+    since = stamp(rng.choice([*last.values()] or [0]) + rng.choice([0, 0, -1, 1]))
+    assert previewed(*names, since=since, warnings=warnings_for(signals, logs, since)) == recent_in(mails, since)
 
 
 def long_trip(seconds):

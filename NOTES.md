@@ -31,8 +31,10 @@
 12. No fault is mailed or recorded for a vehicle with a refused log.
 13. A `send` that is killed at any moment leaves a usable sent file, and the next run repeats one
     mail at most. Being killed doesn't include a power cut.
-14. `--since` only leaves faults out. It never shortens one, and changes no refusal, held-back
-    vehicle or warning. Without it, no fault is left out for its age.
+14. `--since` never shortens a fault, and changes no refusal, held-back vehicle or exit code. Of the
+    warnings, only that of dropouts depends on it. Without it, no fault is left out for its age.
+15. A signal's dropout warning names exactly the vehicles on which it dropped out, at `--since` or
+    after, and that aren't held back.
 
 ## Other rules that a user would notice
 - A stretch that lasts exactly its duration is no fault.

@@ -32,13 +32,6 @@ Each fault in a mail looks like this, with times in UTC:
 For a relay elsewhere, leave out `--no-tls`, and TLS is required. If it needs a login, set
 `SMTP_LOGIN` to `user:password@HOST`, with the same host as in `SMTP`.
 
-A signal was checked on a vehicle if two successive samples have different timestamps, no more than
-its `gap` apart. `preview` and `send` print a line on standard error for each signal with a `fault`
-line that wasn't checked on some vehicles that have a log, or whose frame is in no log at all.
-Warnings change neither the mails nor the exit code.
-
-    faultmail: warning: signal coolant_temp wasn't checked on TRUCK-12, TRUCK-15
-
 | Exit code | Meaning |
 |-|-|
 | 0 | It's done, whether or not there were faults. |
@@ -47,6 +40,23 @@ Warnings change neither the mails nor the exit code.
 | 3 | With `--sent`, some vehicles were held back. It's done for all the others. |
 | 101 | Standard output couldn't be written. Some mails may have been sent. |
 | 141 | A pipe was closed, as by `head`. `send` stops there, and doesn't name the mails that are left. |
+
+## Warnings
+
+`preview` and `send` print these on standard error, in this order. They list vehicles by name, leave
+out those that are held back, and change neither the mails nor the exit code.
+
+    faultmail: warning: signal coolant_temp wasn't checked on TRUCK-12, TRUCK-15
+    faultmail: warning: signal coolant_temp dropped out on TRUCK-12
+
+- A signal was **checked** on a vehicle if two successive samples have different timestamps, no more
+  than its `gap` apart. There's a line for each signal with a `fault` line that wasn't checked on
+  some vehicles that have a log, or whose frame is in no log at all.
+- A signal **dropped out** on a vehicle if two records of its frame are more than its `gap` apart,
+  every record between them is unavailable, and no step from one to the next is longer than the
+  `gap`. So a sensor that dies or flickers drops out, and a truck that is parked overnight doesn't.
+  There's a line for each signal with a `fault` line that did. With `--since`, it only counts if the
+  later of the two records is at that time or after.
 
 ## Remembering what was mailed
 
@@ -90,8 +100,8 @@ Anything else refuses the run.
 - With `--sent`, both options apply. The file keeps its lines however old they are, and gains none
   for a fault that is left out. So a later run with an earlier time, or none, mails the old faults
   that were never mailed.
-- Every log is still read in full. Refusals, held-back vehicles, warnings and exit codes don't depend
-  on a log's age.
+- Every log is still read in full. Refusals, held-back vehicles, exit codes and whether a signal was
+  checked don't depend on a log's age.
 
 ## The files
 

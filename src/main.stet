@@ -62,7 +62,7 @@ Send is cli.Cli {
 claim before delivery.deliver(_, _, _, _) { survey.run returned _ }
 
 // The logs are judged by the definitions and the fleet that were read.
-claim before survey.run(signals, mechanics, _, _) {
+claim before survey.run(signals, mechanics, _, _, _) {
   last inputs.read_signals returned defined
     and identical(defined, signals)
     and last inputs.read_fleet returned fleet
@@ -152,7 +152,7 @@ spec fn was_since_applied(option: Text?) -> Bool {
 fn preview(logs: Logs, options: Preview) -> u8 {
   claim never uses network
   claim never uses files except [files.read]
-  claim before survey.run(_, _, surveyed, may_hold_back) {
+  claim before survey.run(_, _, surveyed, may_hold_back, _) {
     is_as_asked(surveyed, may_hold_back, logs, options.sent)
   }
 
@@ -173,7 +173,7 @@ fn preview(logs: Logs, options: Preview) -> u8 {
 }
 
 fn send(logs: Logs, options: Send) -> u8 {
-  claim before survey.run(_, _, surveyed, may_hold_back) {
+  claim before survey.run(_, _, surveyed, may_hold_back, _) {
     is_as_asked(surveyed, may_hold_back, logs, options.sent)
   }
 
@@ -306,7 +306,7 @@ fn find_news(
 ) -> Survey {
   (defined, mechanics) = (inputs.read_signals(signals), inputs.read_fleet(fleet))
   mailed = if sent is some(file) { History(inputs.read_sent(file)) } else { none }
-  var found = survey.run(defined, mechanics, logs, sent is not none)
+  var found = survey.run(defined, mechanics, logs, sent is not none, since)
   if since is some(start) { found.summaries = leave_out_old(found.summaries, start) }
 
   if mailed is some(earlier) { found.summaries = earlier.news_in(found.summaries) }

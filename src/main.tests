@@ -257,7 +257,7 @@ test "an unavailable reading doesn't start, extend or end a fault, nor is it a p
   with_tool(() => {
     write_file("signals", coolant_only + "unavailable 0xFB to 0xFF")
     write_log("a", "T1", "0:96 5:FF 15:98 20:FB 30:97 35:FF 45:FE 50:A0 60:FF 70:FF 80:FF")
-    expect run_preview("a") == one_fault(0, 30, 112)
+    expect run_preview("a") == CommandResult { ..one_fault(0, 30, 112), stderr: dropped_out("T1") }
   })
 }
 
@@ -359,9 +359,13 @@ test "a vehicle with no records, or too few, gets a warning" with scenarios {
 test "checking takes two real samples within the gap, from any of the logs" with scenarios {
   with_tool(() => {
     write_file("signals", coolant_only + "unavailable 0xFF")
-    write_log("a", "T1", each("0:80 0:80", "0:80 16:80", "0:80 8:FF 16:80", "0:FF 10:FF"))
+    write_log("a", "T1", each("0:80 0:80", "0:80 16:80", "0:FF 10:FF"))
     expect run_preview("a")
       == CommandResult { stdout: no_faults, stderr: unchecked("coolant", "T1") }
+
+    write_log("a", "T1", "0:80 8:FF 16:80")
+    expect run_preview("a")
+      == CommandResult { stdout: no_faults, stderr: unchecked("coolant", "T1") + dropped_out("T1") }
 
     write_log("a", "T1", "0:80")
     write_log("b", "T1", "15:80")
@@ -1060,8 +1064,8 @@ fn with_four_trucks(scene: fn()) {
   })
 }
 
-fn dropped_out(vehicles: Str, signal: Str = "coolant") -> Text {
-  "faultmail: warning: signal {signal} dropped out on {vehicles}\n"
+fn dropped_out(vehicles: Str) -> Text {
+  "faultmail: warning: signal coolant dropped out on {vehicles}\n"
 }
 
 test "a sensor that dies or flickers gets a warning, unless it's back within the gap"

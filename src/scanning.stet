@@ -10,12 +10,13 @@ import ./inputs { LogFile, Refusal, Refused, blames, stops }
 import ./merger { Merger, is_merge_of }
 import ./trip { is_checked, is_finding_of }
 
-// What one vehicle's logs show. `checked` has an item for each signal.
+// What one vehicle's logs show. `checked` and `last_dropouts` have an item for each signal.
 pub data Scan {
   vehicle: Text,
   findings: List<Finding>,
   frames: List<FrameId>,
   checked: List<Bool>,
+  last_dropouts: List<Moment?>,
   records: ProofOnly<List<Record>>,
 }
 
@@ -96,8 +97,14 @@ pub fn scan_vehicle(
   }
 
   trip = merger.finish()
-  checked = signals.map(signal => trip.has_checked(signal))
-  Scan { vehicle, findings: trip.findings(vehicle), frames, checked, records: trip.records }
+  Scan {
+    vehicle,
+    findings: trip.findings(vehicle),
+    frames,
+    checked: signals.map(signal => trip.has_checked(signal)),
+    last_dropouts: signals.map(signal => trip.last_dropout(signal)),
+    records: trip.records,
+  }
 }
 
 // A log may begin at the very time that the one before it ends.

@@ -8,7 +8,7 @@ import ./inputs { LogFile, Refusal, Refused, blames, stops }
 import ./messages { complain }
 import ./scanning { Scan, is_in_scan, is_true_scan, read_log, scan_vehicle, was_read_refused }
 import ./trip { is_checked }
-import ./warnings { warn_of_unchecked, was_warned_of }
+import ./warnings { warn_of_dropouts, warn_of_unchecked, was_warned_of }
 
 // `held_back` has the vehicles that were left out because a log of theirs was refused.
 pub data Survey { summaries: List<Summary>, held_back: List<Text> }
@@ -48,12 +48,13 @@ spec fn are_logs_of(vehicle: Str, own: [LogFile], all: [LogFile]) -> Bool {
 
 // Fails if any log is refused, so that the run can be repeated without mailing anyone twice. The
 // other logs are still read, so that one run names all the bad ones. With `may_hold_back`, it only
-// fails for a log whose vehicle isn't known.
+// fails for a log whose vehicle isn't known. `since` is only for the warnings.
 pub fn run(
   signals: [Signal],
   mechanics: Map<Text, Address>,
   files: [cli.File],
   may_hold_back: Bool,
+  since: Moment?,
 ) -> Survey {
   claim before inputs.skim_log(file, _) { files.get(inputs.skim_log.calls.size) == file }
   claim if succeeds { inputs.skim_log.calls.size == files.size }
@@ -127,6 +128,7 @@ pub fn run(
   held_back = hold_back(refusals, edit scans)
   if not held_back.is_empty() { name_held_back(held_back) }
   warn_of_unchecked(signals, scans)
+  warn_of_dropouts(signals, scans, since)
   Survey { summaries: summarize_scans(scans, proof_only(signals), mechanics), held_back }
 }
 

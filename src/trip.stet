@@ -1,6 +1,7 @@
 // Runs the records of one vehicle through every signal's decoder and fault limits.
 import decoding/layout { max_payload_bytes }
 import faults/detector { Detector, Sample, can_check, is_fault_of }
+import faults/dropout { Monitor, Report }
 import faults/finding { Finding }
 import formats/definitions { Signal }
 import formats/trip_log { FrameId, Record }
@@ -34,7 +35,7 @@ pub spec fn is_finding_of(finding: Finding, signals: [Signal], records: [Record]
   any signal in signals { is_about(finding, signal, records) }
 }
 
-data Watch { signal: Signal, detectors: List<Detector> }
+data Watch { signal: Signal, detectors: List<Detector>, monitor: Monitor? }
 
 // There's a detector for each limit, and each has had all of the signal's samples.
 spec fn Watch.has_seen(self, records: [Record]) -> Bool {
@@ -61,8 +62,12 @@ pub type Trip {
 pub fn Trip.new(signals: [Signal]) -> Trip {
   claim result.signals == signals and result.records.size == 0
 
-  watches =
-    signals.map(signal => Watch { signal, detectors: signal.limits.map(limit => Detector(limit)) })
+  watches = signals.map(signal => Watch {
+    signal,
+    detectors: signal.limits.map(limit => Detector(limit)),
+    monitor: signal.gap().map(gap => Monitor(gap)),
+  })
+
   Trip { by_frame: watches.group_by(watch => watch.signal.frame), signals: proof_only(signals) }
 }
 
@@ -99,6 +104,10 @@ fn Watch.add(edit self, record: Record, earlier: ProofOnly<List<Record>>) {
   claim @signal == old @signal and @has_seen(earlier + [record])
 
   reading = @signal.decoder.decode(record.payload) else panic("its size was checked")
+  if edit @monitor is some(monitor) {
+    monitor.add(Report { at: record.at, is_available: reading is :value(_) })
+  }
+
   :value(value) = reading else return
   for edit detector in @detectors { detector.add(Sample { at: record.at, value }) }
 }
@@ -114,6 +123,15 @@ pub fn Trip.has_checked(self, signal: Signal) -> Bool {
 
   watches = @by_frame.get(signal.frame) else panic("every signal is watched")
   watches.any(watch => watch.signal == signal and watch.detectors.all(each => each.has_checked))
+}
+
+// Returns when the signal's latest dropout ended, or none if it never dropped out.
+pub fn Trip.last_dropout(self, signal: Signal) -> Moment? {
+  proved require @signals.has(signal)
+
+  watches = @by_frame.get(signal.frame) else panic("every signal is watched")
+  watch = watches.first_where(watch => watch.signal == signal) else panic("every signal is watched")
+  (try watch.monitor).last_dropout
 }
 
 pub fn Trip.findings(self, vehicle: Str) -> List<Finding> {

@@ -1,4 +1,4 @@
-// Warns of the signals that couldn't be checked.
+// Warns of the vehicles that may only look healthy because something went unseen.
 import formats/definitions { Signal }
 import formats/trip_log { FrameId }
 import ./messages { complain }
@@ -52,4 +52,28 @@ fn warn(signal: Signal, vehicles: [Str], is_frame_logged: Bool) {
   }
 
   complain("warning: signal {signal.name} wasn't checked{ending}")
+}
+
+// Unavailable readings can hide a fault, or cut it into pieces that are each too short.
+pub fn warn_of_dropouts(signals: [Signal], scans: [Scan], since: Moment?) {
+  for at, signal in signals {
+    vehicles = scans.filter_map(scan => if is_recent(scan.last_dropouts[at], since) {
+      scan.vehicle
+    } else {
+      none
+    })
+
+    if not vehicles.is_empty() { name_dropouts(signal, vehicles) }
+  }
+}
+
+// Whether something happened, and not before the start time if there is one.
+fn is_recent(last: Moment?, since: Moment?) -> Bool {
+  at = last else return false
+  start = since else return true
+  at >= start
+}
+
+fn name_dropouts(signal: Signal, vehicles: [Str]) {
+  complain("warning: signal {signal.name} dropped out on {vehicles.sorted().join(", ")}")
 }

@@ -11,6 +11,9 @@ import ./trip_log { FrameId, Record }
 
 pub data Signal { name: Text, frame: FrameId, decoder: Decoder, unit: Text?, limits: List<Limit> }
 
+// Every limit has the signal's gap. A signal with no limits isn't judged, so it has none.
+pub fn Signal.gap(self) -> Duration? { @limits.first()?.max_gap }
+
 // Decodes the signal from a record of its frame, and fails if the record is too short for it.
 pub fn Signal.reading_in(self, record: Record) -> Reading fails Problem {
   claim fails == (@decoder.layout.bytes_needed() > record.payload.size)

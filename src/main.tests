@@ -1102,3 +1102,58 @@ test "with --since, a dropout counts if it reaches that time" with scenarios {
       == CommandResult { stdout: nothing_since(time_at(30)), stderr: dropped_out("T1, T3") }
   })
 }
+
+fn no_records(start: Str, vehicles: Str) -> Text {
+  "faultmail: warning: no records since {start} from {vehicles}\n"
+}
+
+test "a start time that is mistyped gets a warning for the whole fleet" with scenarios {
+  with_four_trucks(() => {
+    write_log("a", "T1", "{first_half_minute} 40:82")
+    start = "2072-01-06T00:00:00.000Z"
+    warned = CommandResult {
+      stdout: nothing_since(start),
+      stderr: no_records(start, "T1, T2, T3, T4"),
+    }
+
+    expect run_preview("--since 2072-01-06 a") == warned
+    expect run_send("--since 2072-01-06 a") == warned
+    expect run_preview("a") == one_fault(0, 30, 115)
+  })
+}
+
+test "a truck with no log or a reset clock is named, but any recent frame will do" with scenarios {
+  with_four_trucks(() => {
+    write_log("a", "T1", "{first_half_minute} 40:82")
+    write_file("b", "vehicle T2\n" + hot_from("01T00:00:00").replace("2027", "1970"))
+    write_file(
+      "c",
+      "vehicle T3\n{records_from("04T08:00:00", "82 82")}2027-01-05T00:00:00Z 200 00\n",
+    )
+
+    // The second time, T3's logs overlap.
+    expect run_preview("--since 2027-01-05 {each("a b c", "a b c c")}") == CommandResult {
+      ..one_fault(0, 30, 115),
+      stderr: no_records("2027-01-05T00:00:00.000Z", "T2, T4"),
+    }
+  })
+}
+
+test "the warnings come in order, and leave out a truck that is held back" with scenarios {
+  with_four_trucks(() => {
+    write_file("sent", "")
+    write_log("a", "T1", "{first_half_minute} 40:82 50:FF 60:82")
+    write_file("cut", "vehicle T2\n2027-01-02T08:00:00Z 100 82\n2027-01-02T08:0\n")
+    write_file("b", "vehicle T2\n" + records_from("02T09:00:00", "82 FF 82"))
+    write_log("c", "T3", "")
+    expect run_preview("--sent sent --since 2027-01-05 a b c cut") == CommandResult {
+      ..one_fault(0, 30, 115),
+      exit_code: 3,
+      stderr: cut_off_problem
+        + "faultmail: held back: T2\n"
+        + unchecked("coolant", "T3")
+        + dropped_out("T1")
+        + no_records("2027-01-05T00:00:00.000Z", "T3, T4"),
+    }
+  })
+}

@@ -17,7 +17,7 @@ Sent = collections.namedtuple("Sent", "vehicle mechanic signal first last peak l
 
 # Counts the rare cases, to show at the end that the random inputs reached each.
 reached = collections.Counter()
-RARE_CASES = 30
+RARE_CASES = 34
 
 
 def stamp(ms):
@@ -212,10 +212,24 @@ def dropout_warnings(signals, trips, since):
     return warnings
 
 
-def warnings_for(signals, logs, since=None):
+def silence_warning(fleet, trips, since):
+    if since is None:
+        return ""
+    ends = {vehicle: stamp(trips[vehicle][-1].at) for vehicle in trips if trips[vehicle]}
+    start = unstamp(since)
+    vehicles = sorted(v for v in fleet if not any(r.at >= start for r in trips.get(v, [])))
+    reached["a vehicle with no log"] += any(v not in trips for v in vehicles)
+    reached["a vehicle with only old records"] += any(v in ends for v in vehicles)
+    reached["a last record at the start time"] += since in ends.values()
+    reached["a fleet that is all recent"] += not vehicles
+    return f"faultmail: warning: no records since {since} from {', '.join(vehicles)}\n" if vehicles else ""
+
+
+def warnings_for(signals, fleet, logs, since=None):
+    """The fleet and the logs are without any vehicles that are held back."""
     trips = {log.vehicle: together([own for own in logs if own.vehicle == log.vehicle]) for log in logs}
     warnings = ""
-    for signal in (signal for signal in signals if signal.limits):
+    for signal in (signal for signal in signals if signal.limits and logs):
         start = f"faultmail: warning: signal {signal.name} wasn't checked"
         vehicles = sorted(vehicle for vehicle in trips if not was_checked(signal, trips[vehicle]))
         if not any(record.frame == signal.frame for log in logs for record in log.records):
@@ -224,7 +238,7 @@ def warnings_for(signals, logs, since=None):
         elif vehicles:
             reached["a signal that was checked on some vehicles only"] += len(vehicles) < len(trips)
             warnings += f"{start} on {', '.join(vehicles)}\n"
-    return warnings + dropout_warnings(signals, trips, since)
+    return warnings + dropout_warnings(signals, trips, since) + silence_warning(fleet, trips, since)
 
 
 # Reading the program's mails
@@ -415,7 +429,7 @@ def check_short_record(rng, signals, names, vehicle, records):
     assert re.match(rf"faultmail: short:{at + 2}: signal \S+ runs past the payload", result.stderr), result
 
 
-def check_sent(rng, signals, logs, mails, since=None):
+def check_sent(rng, signals, fleet, logs, mails, since=None):
     """With a sent file, and up to two logs that are cut off, which may be a stranger's."""
     sent = random_sent(rng, mails)
     write_sent(sent)
@@ -429,12 +443,17 @@ def check_sent(rng, signals, logs, mails, since=None):
                      for name in names if name.startswith("cut-"))
     stderr += f"faultmail: held back: {', '.join(sorted(held))}\n" if held else ""
     others = [log for log in logs if log.vehicle not in held]
-    stderr += warnings_for(signals, others, since) if others else ""
+    stderr += warnings_for(signals, set(fleet) - set(held), others, since)
     reached["a fault that is held back"] += any(vehicle in mail for mail in mails.values() for vehicle in held)
     kept = {mechanic: {vehicle: mail[vehicle] for vehicle in mail if vehicle not in held}
             for mechanic, mail in mails.items() if set(mail) - set(held)}
     news = news_in(recent_in(kept, since) if since else kept, sent)
     assert previewed("--sent", "sent", *names, since=since, warnings=stderr, exit_code=3 if held else 0) == news
+
+
+def check_since(signals, fleet, logs, mails, since):
+    warnings = warnings_for(signals, fleet, logs, since)
+    assert previewed(*(log.name for log in logs), since=since, warnings=warnings) == recent_in(mails, since)
 
 
 def compare(seed):
@@ -466,20 +485,19 @@ def compare(seed):
     write_log("trip", *driven[0])
     check_values(signals, "trip", driven[0][1])
     mails = mails_for(signals, fleet, logs)
-    warnings = warnings_for(signals, logs)
+    warnings = warnings_for(signals, fleet, logs)
     assert previewed(*names, warnings=warnings) == mails
     assert previewed(*reversed(names), warnings=warnings) == mails
     check_short_record(rng, signals, names, *driven[0])
-    check_sent(rng, signals, logs, mails)
+    check_sent(rng, signals, fleet, logs, mails)
 
     since = random_since(rng, mails)
-    assert previewed(*names, since=since, warnings=warnings_for(signals, logs, since)) == recent_in(mails, since)
-    check_sent(rng, signals, logs, mails, since)
+    check_since(signals, fleet, logs, mails, since)
+    check_sent(rng, signals, fleet, logs, mails, since)
 
     # This start time is at or beside a log's last record of some frame.
     last = {(log.name, r.frame): r.at for log in logs for r in log.records}
-    since = stamp(rng.choice([*last.values()] or [0]) + rng.choice([0, 0, -1, 1]))
-    assert previewed(*names, since=since, warnings=warnings_for(signals, logs, since)) == recent_in(mails, since)
+    check_since(signals, fleet, logs, mails, stamp(rng.choice([*last.values()] or [0]) + rng.choice([0, 0, -1, 1])))
 
 
 def long_trip(seconds):
@@ -507,7 +525,7 @@ def long_trip(seconds):
 
 
 def large_fleet(size):
-    """However many vehicles weren't checked, the warning names them all."""
+    """However many vehicles weren't checked or have no recent record, each warning names them all."""
     write("signals", ["numbering lsb0", "signal s", "frame 0x1", "start 0", "length 8", "order little",
                       "signed no", "factor 1", "offset 0", "gap 1s", "fault above 100 for 1s"])
     vehicles = [f"TRUCK-{number}" for number in range(size)]
@@ -516,6 +534,8 @@ def large_fleet(size):
         write_log(vehicle, vehicle, [Record(0, 1, b"\0")])
     warning = f"faultmail: warning: signal s wasn't checked on {', '.join(sorted(vehicles))}\n"
     assert previewed(*vehicles, warnings=warning) == {}
+    warning += f"faultmail: warning: no records since {stamp(1)} from {', '.join(sorted(vehicles))}\n"
+    assert previewed(*vehicles, since=stamp(1), warnings=warning) == {}
 
 
 for seed in range(100):

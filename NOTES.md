@@ -32,9 +32,11 @@
 13. A `send` that is killed at any moment leaves a usable sent file, and the next run repeats one
     mail at most. Being killed doesn't include a power cut.
 14. `--since` never shortens a fault, and changes no refusal, held-back vehicle or exit code. Of the
-    warnings, only that of dropouts depends on it. Without it, no fault is left out for its age.
+    warnings, only the next two depend on it. Without it, no fault is left out for its age.
 15. A signal's dropout warning names exactly the vehicles on which it dropped out, at `--since` or
     after, and that aren't held back.
+16. With `--since`, one warning names exactly the vehicles of the fleet file that have no record at
+    that time or after, and aren't held back.
 
 ## Other rules that a user would notice
 - A stretch that lasts exactly its duration is no fault.
@@ -69,8 +71,7 @@
   vehicle or period of time changes in any other way is refused.
 - Timestamps and durations are kept to the microsecond, and anything finer is dropped.
 - Records of frames that no signal uses are passed over, but still have to be whole and in order.
-- Warnings come in the order of the definition file, and list their vehicles by name. A vehicle that
-  is in the fleet file but has no log gets none.
+- Without `--since`, a vehicle that is in the fleet file but has no log gets no warning.
 - A file with a lone CR inside a line is refused, even if the line is a comment.
 - `decode` prints as it reads, so it has printed the earlier values when it refuses a line.
 - Addresses that differ only in the case of their domain are one mechanic. Addresses are ASCII.

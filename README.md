@@ -43,11 +43,13 @@ For a relay elsewhere, leave out `--no-tls`, and TLS is required. If it needs a 
 
 ## Warnings
 
-`preview` and `send` print these on standard error, in this order. They list vehicles by name, leave
-out those that are held back, and change neither the mails nor the exit code.
+`preview` and `send` print these kinds on standard error, in this order, and each kind in the order
+of the definition file. They list vehicles by name, leave out those that are held back, and change
+neither the mails nor the exit code.
 
     faultmail: warning: signal coolant_temp wasn't checked on TRUCK-12, TRUCK-15
     faultmail: warning: signal coolant_temp dropped out on TRUCK-12
+    faultmail: warning: no records since 2027-01-06T00:00:00.000Z from TRUCK-15
 
 - A signal was **checked** on a vehicle if two successive samples have different timestamps, no more
   than its `gap` apart. There's a line for each signal with a `fault` line that wasn't checked on
@@ -57,6 +59,8 @@ out those that are held back, and change neither the mails nor the exit code.
   `gap`. So a sensor that dies or flickers drops out, and a truck that is parked overnight doesn't.
   There's a line for each signal with a `fault` line that did. With `--since`, it only counts if the
   later of the two records is at that time or after.
+- With `--since`, one line names each vehicle of the fleet file that has **no record**, of any frame,
+  at that time or after, even if it has no log. Without `--since` there's no such line.
 
 ## Remembering what was mailed
 

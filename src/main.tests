@@ -920,8 +920,10 @@ test "--since leaves out old faults, and a mechanic who has no others" with scen
     write_file("b", "vehicle T2\n" + hot_from("05T09:00:00"))
     write_file("c", "vehicle T3\n" + hot_from("04T09:00:00"))
     fault = listed_from("05T14:00:10", peak: 120)
-    expect run_preview("--since 2027-01-05T12:00:00Z a b c")
-      == CommandResult { stdout: previewed("ann", "1 sustained fault on T1", "T1\n{fault}") }
+    expect run_preview("--since 2027-01-05T12:00:00Z a b c") == CommandResult {
+      stdout: previewed("ann", "1 sustained fault on T1", "T1\n{fault}"),
+      stderr: no_records("2027-01-05T12:00:00.000Z", "T2, T3"),
+    }
   })
 }
 
@@ -932,6 +934,7 @@ test "a fault that begins at the very start time is listed" with scenarios {
     expect run_preview("--since 2027-01-05T09:00:00+01:00 a b") == CommandResult {
       stdout: previewed("ann", "1 sustained fault on T1", "T1\n{listed_from("05T08:00:00")}")
         + previewed("bo", "1 sustained fault on T2", "T2\n{listed_from("05T08:30:00")}"),
+      stderr: no_records(time_at(0), "T3"),
     }
   })
 }
@@ -943,8 +946,10 @@ test "a date means the start of that day in UTC" with scenarios {
     write_file("a", "vehicle T1\n" + hot_from("05T23:59:10") + at_midnight)
     write_file("c", "vehicle T3\n" + hot_from("05T10:00:00") + longer)
     body = "T1\n{listed_from("06T00:00:00")}\nT3\n{listed_from("06T10:00:00", 40, 118)}"
-    expect run_preview("--since 2027-01-06 a c")
-      == CommandResult { stdout: previewed("ann", "2 sustained faults on 2 vehicles", body) }
+    expect run_preview("--since 2027-01-06 a c") == CommandResult {
+      stdout: previewed("ann", "2 sustained faults on 2 vehicles", body),
+      stderr: no_records("2027-01-06T00:00:00.000Z", "T2"),
+    }
   })
 }
 
@@ -955,11 +960,15 @@ fn nothing_since(start: Str, faults: Str = "sustained faults") -> Text {
 test "a fault that was still going on at the start time is listed whole" with scenarios {
   with_coolant_only(() => {
     write_log("a", "T1", "{first_half_minute} 40:82")
-    expect run_preview("--since {time_at(each(1, 15, 30))} a") == one_fault(0, 30, 115)
+    start = time_at(each(1, 15, 30))
+    expect run_preview("--since {start} a")
+      == CommandResult { ..one_fault(0, 30, 115), stderr: no_records(start, "T2, T3") }
 
     just_after = "2027-01-05T08:00:30.000001Z"
-    expect run_preview("--since {just_after} a")
-      == CommandResult { stdout: nothing_since(just_after) }
+    expect run_preview("--since {just_after} a") == CommandResult {
+      stdout: nothing_since(just_after),
+      stderr: no_records(just_after, "T2, T3"),
+    }
   })
 }
 
@@ -967,13 +976,20 @@ test "with nothing to mail, the start time is written as in a mail" with scenari
   with_coolant_only(() => {
     write_file("a", "vehicle T1\n" + hot_from("05T08:00:00"))
     day = each("2027-01-06", "9999-12-31")
-    nothing = CommandResult { stdout: nothing_since("{day}T00:00:00.000Z") }
+    start = "{day}T00:00:00.000Z"
+    nothing = CommandResult {
+      stdout: nothing_since(start),
+      stderr: no_records(start, "T1, T2, T3"),
+    }
+
     expect run_preview("--since {day} a") == nothing and run_send("--since {day} a") == nothing
 
     write_file("a", "vehicle T1\n" + hot_from("05T05:00:00") + hot_from("05T08:00:00"))
     write_file("sent", sent_line("T1", 0, 30, 115))
-    expect run_preview("--sent sent --since 2027-01-05T01:30:00-05:00 a")
-      == CommandResult { stdout: nothing_since("2027-01-05T06:30:00.000Z", "new sustained faults") }
+    expect run_preview("--sent sent --since 2027-01-05T01:30:00-05:00 a") == CommandResult {
+      stdout: nothing_since("2027-01-05T06:30:00.000Z", "new sustained faults"),
+      stderr: no_records("2027-01-05T06:30:00.000Z", "T2, T3"),
+    }
   })
 }
 
@@ -985,8 +1001,10 @@ test "--since and --sent both apply" with scenarios {
     mailed = sent_line("T1", 0, 30, 115)
     write_file("sent", mailed + mailed.replace("T08", "T09"))
     body = "T1\n{listed_from("05T09:00:00", 40, 119, " [update]")}{listed_from("05T10:00:00")}"
-    expect run_preview("--sent sent --since 2027-01-05 a")
-      == CommandResult { stdout: previewed("ann", "2 sustained faults on T1", body) }
+    expect run_preview("--sent sent --since 2027-01-05 a") == CommandResult {
+      stdout: previewed("ann", "2 sustained faults on T1", body),
+      stderr: no_records("2027-01-05T00:00:00.000Z", "T2, T3"),
+    }
   })
 }
 
@@ -998,14 +1016,18 @@ test "old faults aren't recorded, so a run with an earlier time mails them" with
     write_file("sent", ancient)
 
     since = checkpoint()
-    mailed_about_t1 = CommandResult { stdout: "Mailed ann@a.test: 1 sustained fault on T1\n" }
-    expect run_send("--sent sent --since 2027-01-05 a b") == mailed_about_t1
+    stdout = "Mailed ann@a.test: 1 sustained fault on T1\n"
+    stderr = no_records("2027-01-05T00:00:00.000Z", "T2, T3")
+    expect run_send("--sent sent --since 2027-01-05 a b") == CommandResult { stdout, stderr }
     recent = sent_line("T1", 0, 30, 115)
     expect read_file("sent") == ancient + recent
-    expect run_send("--sent sent --since 2027-01-05 a b")
-      == CommandResult { stdout: nothing_since("2027-01-05T00:00:00.000Z", "new sustained faults") }
+    expect run_send("--sent sent --since 2027-01-05 a b") == CommandResult {
+      stdout: nothing_since("2027-01-05T00:00:00.000Z", "new sustained faults"),
+      stderr,
+    }
 
-    expect run_send("--sent sent --since 2027-01-04 a b") == mailed_about_t1
+    expect run_send("--sent sent --since 2027-01-04 a b")
+      == CommandResult { stdout, stderr: no_records("2027-01-04T00:00:00.000Z", "T2, T3") }
     expect run_send("--sent sent a b") == CommandResult { stdout: mailed_bo }
     expect since.outgoing_calls("MAIL").map(mail => mail.body.lines().join("\n") + "\n") == [
       "T1\n{listed_from("05T08:00:00")}",
@@ -1023,7 +1045,9 @@ test "an old log still refuses the run, or holds back its vehicle" with scenario
     expect run_preview("--sent sent --since 2027-01-05 a cut b") == CommandResult {
       ..one_fault(0, 30, 115),
       exit_code: 3,
-      stderr: cut_off_problem + "faultmail: held back: T2\n",
+      stderr: cut_off_problem
+        + "faultmail: held back: T2\n"
+        + no_records("2027-01-05T00:00:00.000Z", "T3"),
     }
 
     result = run_preview("--since 2027-01-05 a cut b")
@@ -1031,12 +1055,12 @@ test "an old log still refuses the run, or holds back its vehicle" with scenario
   })
 }
 
-test "old samples count for the warnings as any others do" with scenarios {
+test "old samples check a signal as any others do" with scenarios {
   with_unmailed_faults(() => {
     write_log("b", "T2", "0:96")
     expect run_preview("--since 2027-01-06 a b") == CommandResult {
       stdout: nothing_since("2027-01-06T00:00:00.000Z"),
-      stderr: unchecked("coolant", "T2"),
+      stderr: unchecked("coolant", "T2") + no_records("2027-01-06T00:00:00.000Z", "T1, T2, T3"),
     }
   })
 }

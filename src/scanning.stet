@@ -15,6 +15,7 @@ pub data Scan {
   vehicle: Text,
   findings: List<Finding>,
   frames: List<FrameId>,
+  last_record: Moment?,  // Of any frame, even one that no signal uses.
   checked: List<Bool>,
   last_dropouts: List<Moment?>,
   records: ProofOnly<List<Record>>,
@@ -101,6 +102,7 @@ pub fn scan_vehicle(
     vehicle,
     findings: trip.findings(vehicle),
     frames,
+    last_record: logs.filter_map(log => log.outline.period?.latest).max(),
     checked: signals.map(signal => trip.has_checked(signal)),
     last_dropouts: signals.map(signal => trip.last_dropout(signal)),
     records: trip.records,

@@ -8,7 +8,7 @@ import ./inputs { LogFile, Refusal, Refused, blames, stops }
 import ./messages { complain }
 import ./scanning { Scan, is_in_scan, is_true_scan, read_log, scan_vehicle, was_read_refused }
 import ./trip { is_checked }
-import ./warnings { warn_of_dropouts, warn_of_unchecked, was_warned_of }
+import ./warnings { warn_of_dropouts, warn_of_silent, warn_of_unchecked, was_warned_of }
 
 // `held_back` has the vehicles that were left out because a log of theirs was refused.
 pub data Survey { summaries: List<Summary>, held_back: List<Text> }
@@ -129,6 +129,10 @@ pub fn run(
   if not held_back.is_empty() { name_held_back(held_back) }
   warn_of_unchecked(signals, scans)
   warn_of_dropouts(signals, scans, since)
+  if since is some(start) {
+    warn_of_silent(Set.of(mechanics.keys()).difference(Set.of(held_back)).keys(), scans, start)
+  }
+
   Survey { summaries: summarize_scans(scans, proof_only(signals), mechanics), held_back }
 }
 

@@ -67,6 +67,18 @@ pub fn warn_of_dropouts(signals: [Signal], scans: [Scan], since: Moment?) {
   }
 }
 
+// A mistyped start time, a clock that was reset or a vehicle that is no longer downloaded would
+// otherwise look healthy. These vehicles needn't have a scan.
+pub fn warn_of_silent(vehicles: [Text], scans: [Scan], since: Moment) {
+  var heard = Set<Text>()
+  for scan in scans {
+    if is_recent(scan.last_record, since) { _ = heard.add(scan.vehicle) }
+  }
+
+  silent = vehicles.filter(vehicle => not heard.has(vehicle))
+  if not silent.is_empty() { name_silent(silent, since) }
+}
+
 // Whether something happened, and not before the start time if there is one.
 fn is_recent(last: Moment?, since: Moment?) -> Bool {
   at = last else return false
@@ -76,4 +88,8 @@ fn is_recent(last: Moment?, since: Moment?) -> Bool {
 
 fn name_dropouts(signal: Signal, vehicles: [Str]) {
   complain("warning: signal {signal.name} dropped out on {vehicles.sorted().join(", ")}")
+}
+
+fn name_silent(vehicles: [Text], since: Moment) {
+  complain("warning: no records since {since} from {vehicles.sorted().join(", ")}")
 }

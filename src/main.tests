@@ -1181,3 +1181,55 @@ test "the warnings come in order, and leave out a truck that is held back" with 
     }
   })
 }
+
+// The problem of a file that has another log's `vehicle` line where a record should be.
+fn joined_problem(line: Int) -> Text {
+  "faultmail: joined:{line}: expected a timestamp such as 2027-01-05T08:00:00Z\n"
+}
+
+test "two logs that are joined in one file hold back both trucks" with scenarios {
+  with_unmailed_faults(() => {
+    // A log may begin with a byte-order mark, which joining leaves in the middle.
+    second = "{each("", "\u{FEFF}")}vehicle T2\n{time_at(15)} 100 82\n"
+    write_file("joined", "vehicle T1\n{records_from("05T08:00:00", "82 82")}{second}")
+    stderr = joined_problem(4) + "faultmail: held back: T1, T2\n"
+    expect run_preview("--sent sent joined b c") == CommandResult {
+      exit_code: 3,
+      stdout: previewed("ann", "1 sustained fault on T3", "T3\n{listed_from("05T08:00:00")}"),
+      stderr,
+    }
+
+    since = checkpoint()
+    expect run_command("{nightly} joined") == CommandResult {
+      exit_code: 3,
+      stdout: "Mailed ann@a.test: 1 sustained fault on T3\n",
+      stderr,
+    }
+
+    expect since.outgoing_calls("MAIL").size == 1
+    expect read_file("sent") == "# mailed\n" + sent_line("T3", 0, 30, 115)
+  })
+}
+
+test "a sound `vehicle` line counts after a damaged line, and no other does" with scenarios {
+  with_unmailed_faults(() => {
+    unsound = each("# vehicle T2", "vehicle T2 T2", "vehicle\rT2", "Vehicle T2", "82vehicle T2")
+    later = "vehicle T1\n{time_at(15)} 100 82\n{unsound}\nvehicle T4\n{time_at(0)} 100 82\n"
+    write_file("cut", "{cut_off.replace("T2", "T3")}\n{later}")
+    expect run_preview("--sent sent cut a b") == CommandResult {
+      exit_code: 3,
+      stdout: previewed("bo", "1 sustained fault on T2", "T2\n{listed_from("05T08:00:00")}"),
+      stderr: cut_off_problem + "faultmail: held back: T1, T3, T4\n",
+    }
+  })
+}
+
+test "a later `vehicle` line doesn't make up for a first that isn't sound" with scenarios {
+  with_unmailed_faults(() => {
+    write_file("joined", "{time_at(0)} 100 82\nvehicle T2\n")
+    expect run_command("{nightly} joined") == refused(
+      "joined:1: a log has to begin with `vehicle NAME`\n"
+        + "faultmail: 1 log was refused, so nothing is mailed"
+    )
+  })
+}

@@ -7,6 +7,7 @@ from decimal import Decimal
 decimal.getcontext().prec = 80
 START = datetime.datetime(2027, 1, 5)
 INFINITY = Decimal("Infinity")
+VEHICLES = ["T3", "T10", "T1", "T2", "T9"]  # The last is never in the fleet.
 
 Signal = collections.namedtuple("Signal", "name frame bits signed factor offset unit gap limits unavailable")
 Limit = collections.namedtuple("Limit", "low high duration")  # One bound may be infinite.
@@ -17,7 +18,7 @@ Sent = collections.namedtuple("Sent", "vehicle mechanic signal first last peak l
 
 # Counts the rare cases, to show at the end that the random inputs reached each.
 reached = collections.Counter()
-RARE_CASES = 34
+RARE_CASES = 35
 
 
 def stamp(ms):
@@ -34,7 +35,7 @@ def run(command, *arguments):
 
 
 def write(name, lines):
-    pathlib.Path(name).write_text("\n".join(lines) + "\n")
+    pathlib.Path(name).write_text("\n".join(lines) + "\n", encoding="utf-8")
 
 
 # The model
@@ -429,24 +430,35 @@ def check_short_record(rng, signals, names, vehicle, records):
     assert re.match(rf"faultmail: short:{at + 2}: signal \S+ runs past the payload", result.stderr), result
 
 
+def write_refused(rng, name, vehicle):
+    """Writes a log that is cut off, and may have more joined to it. Returns the vehicles that it names."""
+    sound = ["vehicle {}", " vehicle\t{} ", "vehicle {}\r", "\ufeffvehicle {}"]
+    unsound = ["# vehicle {}", "vehicle {} x", "vehicle\r{}", "vehicles {}", "00vehicle {}", "vehicle",
+               stamp(0) + " 3", "\0", ""]
+    joined = [(rng.choice(rng.choice([sound, unsound])), rng.choice(VEHICLES)) for _ in range(rng.choice([0, 1, 4]))]
+    write(name, [f"vehicle {vehicle}", stamp(0)[:12]] + [line.format(other) for line, other in joined])
+    return {vehicle} | {other for line, other in joined if line in sound}
+
+
 def check_sent(rng, signals, fleet, logs, mails, since=None):
     """With a sent file, and up to two logs that are cut off, which may be a stranger's."""
     sent = random_sent(rng, mails)
     write_sent(sent)
-    held = rng.sample(["T3", "T10", "T1", "T2", "T9"], rng.choice([0, 0, 1, 2]))
-    for vehicle in held:
-        write(f"cut-{vehicle}", [f"vehicle {vehicle}", stamp(0)[:12]])
-    names = [log.name for log in logs] + [f"cut-{vehicle}" for vehicle in held]
+    cut = rng.sample(VEHICLES, rng.choice([0, 0, 1, 2]))
+    held = set().union(*(write_refused(rng, f"cut-{vehicle}", vehicle) for vehicle in cut))
+    names = [log.name for log in logs] + [f"cut-{vehicle}" for vehicle in cut]
     rng.shuffle(names)
 
     stderr = "".join(f"faultmail: {name}:2: expected a timestamp, a frame id and a payload\n"
                      for name in names if name.startswith("cut-"))
     stderr += f"faultmail: held back: {', '.join(sorted(held))}\n" if held else ""
     others = [log for log in logs if log.vehicle not in held]
-    stderr += warnings_for(signals, set(fleet) - set(held), others, since)
+    stderr += warnings_for(signals, set(fleet) - held, others, since)
     reached["a fault that is held back"] += any(vehicle in mail for mail in mails.values() for vehicle in held)
+    reached["a fault that only a later `vehicle` line holds back"] += any(
+        vehicle in mail for mail in mails.values() for vehicle in held - set(cut))
     kept = {mechanic: {vehicle: mail[vehicle] for vehicle in mail if vehicle not in held}
-            for mechanic, mail in mails.items() if set(mail) - set(held)}
+            for mechanic, mail in mails.items() if set(mail) - held}
     news = news_in(recent_in(kept, since) if since else kept, sent)
     assert previewed("--sent", "sent", *names, since=since, warnings=stderr, exit_code=3 if held else 0) == news
 
@@ -469,7 +481,7 @@ def compare(seed):
     write("signals", lines)
 
     addresses = ["ann@a.test", "ann@A.Test", "Ann@a.test", "bo@a.test", "ann@b.test"]
-    fleet = {f"T{number}": rng.choice(addresses) for number in [3, 10, 1, 2]}
+    fleet = {vehicle: rng.choice(addresses) for vehicle in VEHICLES[:-1]}
     write("fleet", [f"{vehicle} {address}" for vehicle, address in fleet.items()])
 
     # Two vehicles may have the same trip, and one may have two trips at once.

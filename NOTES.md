@@ -5,6 +5,9 @@
   taken not to be: it's listed whole, with its real first time and peak. Otherwise a truck that is
   still overheating would be mailed to nobody. So a fault is left out only if its last time is before
   `--since`, and a mail may show a first time that is earlier.
+- **Is a `vehicle` line in the middle of a file sound if it begins with a byte-order mark?** It's
+  taken to be, since it was sound in its own log before that was joined to another. Otherwise its
+  vehicle could get the false alarm that holding it back is meant to prevent.
 
 ## Rules that must always hold
 1. A value comes from exactly the bits that its definition names, with the sign taken from its own
@@ -19,7 +22,8 @@
    left out only if the sent file covers it, its vehicle is named as held back, or it ended before
    `--since`.
 6. Nothing is mailed by a preview, or if any input was refused. The one exception is that with
-   `--sent`, a refused log whose `vehicle` line is sound holds back only that vehicle.
+   `--sent`, a refused log that begins with a sound `vehicle` line only holds back the vehicles that
+   it names.
 7. A mail that the relay didn't accept is never reported as sent.
 8. An unavailable reading is never taken for a value.
 9. Every vehicle with a log on which a signal's limits weren't checked is covered by a warning,
@@ -28,7 +32,8 @@
     the next. A fault that wasn't mailed is never recorded. The sent file's other lines and comments
     stay, however old they are, and `preview` never writes.
 11. After a `send --sent` that exits with 0, the same run again mails nothing.
-12. No fault is mailed or recorded for a vehicle with a refused log.
+12. No fault is mailed or recorded for a vehicle that a refused log names, in any sound `vehicle`
+    line.
 13. A `send` that is killed at any moment leaves a usable sent file, and the next run repeats one
     mail at most. Being killed doesn't include a power cut.
 14. `--since` never shortens a fault, and changes no refusal, held-back vehicle or exit code. Of the
@@ -53,7 +58,8 @@
   the future is accepted.
 - A limit in the sent file is damaged if a definition file would refuse it, as `outside 9 to 1` is.
 - A log that can't be opened names no vehicle, so it refuses the whole run, even with `--sent`. So
-  does one whose `vehicle` line changes during the run.
+  does one whose first `vehicle` line changes during the run. Otherwise a refused log holds back the
+  vehicles that it named when it was first read, as far as it could be read.
 - A run in which every vehicle is held back says that there is nothing to mail, and exits with 3.
 - The line that names the vehicles that are held back comes before any warnings.
 - A mail that was accepted but couldn't be recorded is still reported as mailed.

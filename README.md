@@ -89,9 +89,11 @@ after its first.
 - Being killed doesn't include a power cut. On some disks, a cut during a write can leave a damaged
   last line, and runs are refused until it's deleted.
 
-With `--sent`, a refused log whose `vehicle` line is sound holds back only that vehicle, even one
-that isn't in the fleet file. The run goes on as if none of its logs had been named. Standard error
-has each log's problem, and then `faultmail: held back: T2, T3`.
+With `--sent`, a refused log holds back every vehicle that a sound `vehicle` line in it names, even
+after a damaged line, and even one that isn't in the fleet file. So two logs that were joined in one
+file hold back both. The run goes on as if none of their logs had been named. Standard error has
+each log's problem, and then `faultmail: held back: T2, T3`. A log that doesn't begin with a sound
+`vehicle` line refuses the whole run.
 
 ## Leaving out old history
 

@@ -11,12 +11,17 @@ import formats/trip_log { Overview, Parser }
 
 pub data Refused { message: Text }
 
-// Why the log at this position on the command line was refused. It has a vehicle if the log's
-// `vehicle` line is sound.
-pub data Refusal { position: Int, message: Text, vehicle: Text? }
+// Why the log at this position on the command line was refused. `vehicles` has all that its sound
+// `vehicle` lines name, and is empty if it doesn't begin with one.
+pub data Refusal { position: Int, message: Text, vehicles: List<Text> }
+
+// The refused log names this vehicle. With none, there's no telling whose log it is.
+pub spec fn Refusal.is_about(self, vehicle: Text?) -> Bool {
+  if vehicle is some(name) { @vehicles.has(name) } else { @vehicles.size == 0 }
+}
 
 pub spec fn blames(refusals: [Refusal], vehicle: Text?) -> Bool {
-  any refusal in refusals { refusal.vehicle == vehicle }
+  any refusal in refusals { refusal.is_about(vehicle) }
 }
 
 // The vehicle has to be held back, or else the whole run refused.
@@ -80,7 +85,7 @@ pub fn skim_log(file: cli.File, position: Int) -> LogFile {
     content: Content = if size is some(bytes) { :on_disk(bytes) } else { :kept(Frozen.of(lines)) }
     LogFile { file, position, outline: skimmer.finish(), content }
   }) catch refused {
-    fail Refusal { position, message: refused.message, vehicle: skimmer.vehicle() }
+    fail Refusal { position, message: refused.message, vehicles: skimmer.vehicles() }
   }
 }
 

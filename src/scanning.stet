@@ -56,7 +56,7 @@ spec fn are_apart(logs: [LogFile]) -> Bool {
 }
 
 pub spec fn was_read_refused(vehicle: Text?) -> Bool {
-  any read_log(_, _, _) failed refusal { refusal.vehicle == vehicle }
+  any read_log(_, _, _) failed refusal { refusal.is_about(vehicle) }
 }
 
 pub fn scan_vehicle(
@@ -160,8 +160,10 @@ pub fn read_log(log: LogFile, mechanics: Map<Text, Address>, edit merger: Merger
       }
   }
 
-  // A refusal is never blamed on another vehicle.
-  claim if fails Refusal { vehicle: some(vehicle), .. } { vehicle == log.outline.vehicle }
+  // A refusal is blamed on every vehicle that the log names and no other, or else on the whole run.
+  claim if fails Refusal { vehicles, .. } {
+    vehicles.size == 0 or vehicles == log.outline.vehicles()
+  }
 
   claim merger.signals == old merger.signals and merger.is_holding == old merger.is_holding
   claim every record in merger.records {
@@ -198,7 +200,7 @@ pub fn read_log(log: LogFile, mechanics: Map<Text, Address>, edit merger: Merger
     overview
   } catch refused {
     // If its `vehicle` line has changed, there's no telling whose log it is.
-    vehicle = if parser.vehicle == log.outline.vehicle { parser.vehicle } else { none }
-    fail Refusal { position: log.position, message: refused.message, vehicle }
+    vehicles = if parser.vehicle == log.outline.vehicle { log.outline.vehicles() } else { [] }
+    fail Refusal { position: log.position, message: refused.message, vehicles }
   }
 }

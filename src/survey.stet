@@ -10,7 +10,7 @@ import ./scanning { Scan, is_in_scan, is_true_scan, read_log, scan_vehicle, was_
 import ./trip { is_checked }
 import ./warnings { warn_of_dropouts, warn_of_silent, warn_of_unchecked, was_warned_of }
 
-// `held_back` has the vehicles that were left out because a log of theirs was refused.
+// `held_back` has the vehicles that were left out because a refused log names them.
 pub data Survey { summaries: List<Summary>, held_back: List<Text> }
 
 spec fn lists_just_faults(summaries: [Summary], signals: [Signal], scans: [Scan]) -> Bool {
@@ -24,10 +24,10 @@ spec fn logs_skimmed() -> [LogFile] { inputs.skim_log.calls.filter_map(call => c
 spec fn scans_made() -> [Scan] { scan_vehicle.calls.filter_map(call => call.result) }
 
 spec fn was_skim_refused(vehicle: Text?) -> Bool {
-  any inputs.skim_log(_, _) failed refusal { refusal.vehicle == vehicle }
+  any inputs.skim_log(_, _) failed refusal { refusal.is_about(vehicle) }
 }
 
-// A log of this vehicle was refused. With none, it's a log whose vehicle isn't known.
+// A log that names this vehicle was refused. With none, it's a log whose vehicle isn't known.
 spec fn was_refused(vehicle: Text?) -> Bool {
   was_skim_refused(vehicle) or was_read_refused(vehicle)
 }
@@ -65,7 +65,7 @@ pub fn run(
   claim if fails { inputs.skim_log failed _ or read_log failed _ }
   claim if may_hold_back { fails == was_refused(none) }
 
-  // Just the vehicles with a refused log are held back, and they are named.
+  // Just the vehicles that a refused log names are held back, and they are named.
   claim if succeeds {
     every vehicle: Text { result.held_back.has(vehicle) == was_refused(vehicle) }
   }
@@ -119,7 +119,7 @@ pub fn run(
   logs = skim_logs(files, edit refusals)
   var scans = scan_fleet(logs, signals, mechanics, edit refusals)
   for refusal in refusals.sorted_by(refusal => refusal.position) { complain(refusal.message) }
-  if refusals.any(refusal => not may_hold_back or refusal.vehicle is none) {
+  if refusals.any(refusal => not may_hold_back or refusal.vehicles.is_empty()) {
     fail Refused {
       message: "{refusals.size.with_noun("log was", "logs were")} refused, so nothing is mailed",
     }
@@ -136,14 +136,14 @@ pub fn run(
   Survey { summaries: summarize_scans(scans, proof_only(signals), mechanics), held_back }
 }
 
-// Drops the scans of the vehicles that have a refused log, and returns those vehicles by name.
+// Drops the scans of the vehicles that a refused log names, and returns those vehicles by name.
 fn hold_back(refusals: [Refusal], edit scans: List<Scan>) -> List<Text> {
   claim every vehicle: Text { result.has(vehicle) == blames(refusals, vehicle) }
   claim scans == (old scans).filter(scan => not result.has(scan.vehicle))
 
-  vehicles = Set.of(refusals.filter_map(refusal => refusal.vehicle)).keys().sorted()
+  vehicles = Set.of(refusals.flat_map(refusal => refusal.vehicles))
   scans.retain(scan => not vehicles.has(scan.vehicle))
-  vehicles
+  vehicles.keys().sorted()
 }
 
 fn name_held_back(vehicles: [Text]) { complain("held back: {vehicles.join(", ")}") }

@@ -4,12 +4,15 @@ pub module
 
 import time
 import ./lines { Problem }
-import ./trip_log { Parser, Record }
+import ./trip_log { Parser, Record, vehicle_named_by }
 
 pub data Period { earliest: Moment, latest: Moment } where earliest <= latest
 
-// A log with no records has no period.
-pub data Outline { vehicle: Text, period: Period? }
+// `others` has the vehicles of any later `vehicle` lines, as in logs that were joined. A log with
+// no records has no period.
+pub data Outline { vehicle: Text, others: List<Text> = [], period: Period? }
+
+pub fn Outline.vehicles(self) -> List<Text> { [@vehicle] + @others }
 
 // The period is just long enough for these records.
 pub spec fn is_period_of(period: Period?, records: [Record]) -> Bool {
@@ -24,7 +27,7 @@ pub fn including(period: Period?, at: Moment) -> Period {
   Period { earliest: min(so_far.earliest, at), latest: max(so_far.latest, at) }
 }
 
-pub type Skimmer { heading: Parser = Parser(), period: Period? = none }
+pub type Skimmer { heading: Parser = Parser(), others: List<Text> = [], period: Period? = none }
 
 pub fn Skimmer.new() -> Skimmer { Skimmer {} }
 
@@ -33,14 +36,19 @@ pub fn Skimmer.read_line(edit self, line: [u8]) fails Problem {
     _ = @heading.read_line(line)
   } else if line.words().first() is some(word) and time.parse(word) is some(at) {
     @period = including(@period, at)
+  } else if vehicle_named_by(line) is some(other) {
+    @others.push(other)
   }
 }
 
-// Returns none until a sound `vehicle` line has been read.
-pub fn Skimmer.vehicle(self) -> Text? { @heading.vehicle }
+// Returns the vehicles that the log has named so far. There are none unless it began with one.
+pub fn Skimmer.vehicles(self) -> List<Text> {
+  outline = @finish() catch _ { return [] }
+  outline.vehicles()
+}
 
 pub fn Skimmer.finish(self) -> Outline fails Problem {
-  Outline { vehicle: @heading.finish().vehicle, period: @period }
+  Outline { vehicle: @heading.finish().vehicle, others: @others, period: @period }
 }
 
 fn skim(text: Str) -> Outline fails Problem {

@@ -105,8 +105,17 @@ fn Parser.parse_record(self, line: [u8]) -> Record fails Problem {
   Record { line_number: @line_number, at, frame, payload }
 }
 
+// Returns the vehicle of a line that a log could begin with. Joining logs leaves the byte-order
+// mark of each later one in place.
+internal fn vehicle_named_by(line: [u8]) -> Text? {
+  var parser = Parser()
+  _ = parser.read_line(line.strip_prefix("\u{FEFF}") else line) catch _ { return none }
+  parser.vehicle
+}
+
 fn parse_vehicle(line: [u8]) -> Text? {
-  ["vehicle", name] = (try line.utf8()).words().list() else return none
+  var words = (try line.utf8()).words()
+  (some("vehicle"), some(name), none) = (words.next(), words.next(), words.next()) else return none
   name
 }
 

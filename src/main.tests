@@ -5,7 +5,7 @@ import time
 import server/scenarios {
   Behavior, CommandResult, PeerResponse, kill, set_disk_fault, start_command, wait, checkpoint,
   mail_relay_address, read_file, run_command, set_certificate_problem, set_peer, set_peer_behavior,
-  write_file,
+  write_file, listen_at, write,
 }
 
 const signals = """
@@ -1231,5 +1231,22 @@ test "a later `vehicle` line doesn't make up for a first that isn't sound" with 
       "joined:1: a log has to begin with `vehicle NAME`\n"
         + "faultmail: 1 log was refused, so nothing is mailed"
     )
+  })
+}
+
+test "a relay that never answers MAIL FROM is waited for once" with scenarios {
+  scenarios.run(main, autostart: false, settings: ["SMTP=127.0.0.1:2525"], () => {
+    for (name, text) in files() { write_file(name, text) }
+    listen_at("relay", 2525)
+    running =
+      start_command("send --signals signals --fleet fleet --from depot@a.test --no-tls hot drained")
+    for answer in ["220 ready\r\n", "250 hello\r\n"] { _ = write("relay", answer, 1s) }
+
+    expect running.wait_for_exit(310s) == 1
+    expect running.stderr() == """
+      faultmail: ann@a.test wasn't mailed about T1: the exchange with the relay failed at the sender step
+      faultmail: bo@a.test wasn't mailed about T2: the exchange with the relay failed at the sender step
+
+      """
   })
 }

@@ -7,6 +7,7 @@ import server/scenarios {
   mail_relay_address, read_file, run_command, set_certificate_problem, set_peer, set_peer_behavior,
   write_file, listen_at, write,
 }
+import ./unsteady_relay { Mishap, Step, relay_port }
 
 const signals = """
   numbering lsb0
@@ -1249,4 +1250,63 @@ test "a relay that never answers MAIL FROM is waited for once" with scenarios {
 
       """
   })
+}
+
+// Sends a mail each to Ann, Bo and Cy, and returns those who got theirs. Nobody is left unreported
+// or wrongly recorded, and the relay is waited for once at most.
+fn mailed_despite(step: Step, mishap: Mishap, turns: [Int]) -> List<Text> {
+  var mailed = List<Text>()
+  scenarios.run(
+    main,
+    autostart: false,
+    settings: ["SMTP=127.0.0.1:{relay_port}"],
+    beside: () => unsteady_relay.serve(step, mishap, turns),
+    () => {
+      write_file("signals", coolant_only)
+      write_file("fleet", "T1 ann@a.test\nT2 bo@a.test\nT3 cy@a.test\n")
+      write_file("sent", "")
+      for (name, vehicle) in [("a", "T1"), ("b", "T2"), ("c", "T3")] {
+        write_log(name, vehicle, first_half_minute)
+      }
+
+      running = start_command("{nightly} --no-tls")
+      exit_code = running.wait_for_exit(if step is :end_of_data { 610s } else { 310s })
+      for name in ["ann", "bo", "cy"] {
+        is_mailed = running.stdout().contains("Mailed {name}@")
+        expect running.stderr().contains("faultmail: {name}@") == not is_mailed
+        expect read_file("sent") is some(sent) and sent.contains(" {name}@") == is_mailed
+        if is_mailed { mailed.push(name) }
+      }
+
+      expect exit_code == if mailed.size == 3 { 0 } else { 1 }
+    },
+  )
+
+  mailed
+}
+
+test "a relay that gives out in place of accepting the sender is tried no more" with scenarios {
+  mishap: Mishap = each(:silence, :hang_up, :closing)
+  expect mailed_despite(:sender, mishap, [1]).is_empty()
+}
+
+test "a relay that gives out for good after a mail is tried no more" with scenarios {
+  mishap: Mishap = each(:silence, :hang_up, :closing)
+  expect mailed_despite(:sender, mishap, [2, 3]) == ["ann"]
+}
+
+test "a relay that takes one mail per connection gets them all" with scenarios {
+  mishap: Mishap = each(:hang_up, :closing)
+  (step, turns): (Step, List<Int>) = each((:reset, [1, 2]), (:sender, [2, 4]))
+  expect mailed_despite(step, mishap, turns) == ["ann", "bo", "cy"]
+}
+
+test "any other answer to the sender doesn't stop the next mail" with scenarios {
+  mishap: Mishap = each(:deferral, :refusal, :nonsense)
+  expect mailed_despite(:sender, mishap, [1]) == ["bo", "cy"]
+}
+
+test "no failure at a recipient or later stops the next mail" with scenarios {
+  step: Step = each(:recipient, :data, :end_of_data)
+  expect mailed_despite(step, each(Mishap.all), [2]) == ["ann", "cy"]
 }

@@ -83,3 +83,6 @@
 - Addresses that differ only in the case of their domain are one mechanic. Addresses are ASCII.
 - Each mail is tried once. A refused mail doesn't hold up the rest, but once the relay itself fails,
   as when it's down or refuses the login, the rest are reported as not mailed without being tried.
+- A relay that goes silent, hangs up or answers 421 in place of accepting the sender has itself
+  failed. Any other answer to the sender, even nonsense, only fails that mail, as does a failure at a
+  recipient or later. A relay that closes the connection after each mail gets them all.

@@ -45,7 +45,7 @@ pub spec fn is_mail_of(message: Mail, summary: Summary) -> Bool {
 
 spec fn has_relay_failed() -> Bool {
   any Session.send(_, _) returned sent {
-    sent is :rejected(receipt) | :retry(receipt) and receipt.is_server_fault
+    sent is :rejected(receipt) | :retry(receipt) and is_relay_failure(receipt)
   }
 }
 
@@ -87,7 +87,7 @@ pub fn deliver(
       :partly_accepted(_) => panic("a mail has one recipient")
       :rejected(receipt) | :retry(receipt) => {
         // If the relay is at fault, more attempts would only wait again or lock the login out.
-        if receipt.is_server_fault { reason_to_stop = explain(receipt) }
+        if is_relay_failure(receipt) { reason_to_stop = explain(receipt) }
         :not_sent(explain(receipt))
       }
     }
@@ -96,6 +96,14 @@ pub fn deliver(
   }
 
   session.close()
+}
+
+// The library doesn't blame the relay once it has been given the sender, but at that step it has
+// seen nothing of the mail. If a used connection was closed, the library has already tried a new
+// one.
+fn is_relay_failure(receipt: Receipt) -> Bool {
+  is_unanswered = receipt.code == 0 and receipt.message.is_empty()
+  receipt.is_server_fault or (receipt.stage is :sender and (is_unanswered or receipt.code == 421))
 }
 
 // A claim can't name a callback's calls, but it can name this function's.

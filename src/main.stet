@@ -141,6 +141,14 @@ spec fn is_as_asked(
   }
 }
 
+// There's a start time just if `--since` was given, and it's the one that was named.
+spec fn is_named_by(option: Text?, since: Moment?) -> Bool {
+  match option {
+    some(text) => since is not none and start_time.parse(text) == since
+    none => since is none
+  }
+}
+
 // Old faults were left out by the time that `--since` names, and only if it was given.
 spec fn was_since_applied(option: Text?) -> Bool {
   match option {
@@ -152,8 +160,8 @@ spec fn was_since_applied(option: Text?) -> Bool {
 fn preview(logs: Logs, options: Preview) -> u8 {
   claim never uses network
   claim never uses files except [files.read]
-  claim before survey.run(_, _, surveyed, may_hold_back, _) {
-    is_as_asked(surveyed, may_hold_back, logs, options.sent)
+  claim before survey.run(_, _, surveyed, may_hold_back, since) {
+    is_as_asked(surveyed, may_hold_back, logs, options.sent) and is_named_by(options.since, since)
   }
 
   claim if succeeds { was_since_applied(options.since) }
@@ -173,8 +181,8 @@ fn preview(logs: Logs, options: Preview) -> u8 {
 }
 
 fn send(logs: Logs, options: Send) -> u8 {
-  claim before survey.run(_, _, surveyed, may_hold_back, _) {
-    is_as_asked(surveyed, may_hold_back, logs, options.sent)
+  claim before survey.run(_, _, surveyed, may_hold_back, since) {
+    is_as_asked(surveyed, may_hold_back, logs, options.sent) and is_named_by(options.since, since)
   }
 
   claim before mail_all(_, _, _, _) { was_since_applied(options.since) }

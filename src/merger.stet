@@ -1,7 +1,7 @@
 // Takes the records of a vehicle's logs, one log after another, and makes one trip of them.
 import formats/definitions { Signal }
 import formats/trip_log { FrameId, Record }
-import ./trip { Trip, is_too_short, samples_of }
+import ./trip { Trip, is_too_short, reports_of, samples_of }
 
 spec fn of_frame(frame: FrameId, records: [Record]) -> [Record] {
   records.filter(record => record.frame == frame)
@@ -20,10 +20,12 @@ pub spec fn is_merge_of(merged: [Record], records: [Record], signals: [Signal]) 
   }
 }
 
-// Any two merges give a signal the same samples, so it doesn't matter whether records were held.
+// Any two merges give a signal the same samples and reports, so it doesn't matter whether records
+// were held.
 pub proof fn merges_agree(a: [Record], b: [Record], records: [Record], signal: Signal) {
   require is_merge_of(a, records, [signal]) and is_merge_of(b, records, [signal])
   claim samples_of(signal, a) == samples_of(signal, b)
+  claim reports_of(signal, a) == reports_of(signal, b)
 
   frame = signal.frame
   stable_sorts_agree(
@@ -34,8 +36,8 @@ pub proof fn merges_agree(a: [Record], b: [Record], records: [Record], signal: S
   )
 
   // Each merge's samples come from the signal's own frame alone.
-  other_frames_give_no_samples(signal, a)
-  other_frames_give_no_samples(signal, b)
+  other_frames_give_nothing(signal, a)
+  other_frames_give_nothing(signal, b)
 }
 
 spec fn is_each_frame_in_order(records: [Record]) -> Bool {
@@ -162,6 +164,7 @@ proof fn ordered_frame_is_by_time(frame: FrameId, records: [Record]) {
   keeps_ties_by_indexes(own, own, range_list(0, own.size), (a, b) => a.at < b.at)
 }
 
-proof fn other_frames_give_no_samples(signal: Signal, records: [Record]) {
+proof fn other_frames_give_nothing(signal: Signal, records: [Record]) {
   claim samples_of(signal, records) == samples_of(signal, of_frame(signal.frame, records))
+  claim reports_of(signal, records) == reports_of(signal, of_frame(signal.frame, records))
 }

@@ -8,7 +8,7 @@ import formats/outline { Period, including, is_period_of }
 import formats/trip_log { FrameId, Overview, Parser, Record }
 import ./inputs { LogFile, Refusal, Refused, blames, stops }
 import ./merger { Merger, is_merge_of }
-import ./trip { is_checked, is_finding_of }
+import ./trip { is_checked, is_finding_of, is_last_dropout }
 
 // What one vehicle's logs show. `checked` and `last_dropouts` have an item for each signal.
 pub data Scan {
@@ -32,7 +32,11 @@ pub spec fn is_true_scan(scan: Scan, signals: [Signal]) -> Bool {
     scan.findings.has(finding) == is_in_scan(finding, signals, scan)
   })
     and scan.checked.size == signals.size
-    and every at, signal in signals { scan.checked[at] == is_checked(signal, scan.records) }
+    and scan.last_dropouts.size == signals.size
+    and every at, signal in signals {
+      scan.checked[at] == is_checked(signal, scan.records)
+        and is_last_dropout(scan.last_dropouts[at], signal, scan.records)
+    }
 }
 
 // The records of the logs that have been read, one log after another.

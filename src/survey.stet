@@ -8,7 +8,10 @@ import ./inputs { LogFile, Refusal, Refused, blames, stops }
 import ./messages { complain }
 import ./scanning { Scan, is_in_scan, is_true_scan, read_log, scan_vehicle, was_read_refused }
 import ./trip { is_checked }
-import ./warnings { warn_of_dropouts, warn_of_silent, warn_of_unchecked, was_warned_of }
+import ./warnings {
+  warn_of_dropouts, warn_of_silent, warn_of_unchecked, was_warned_of, was_dropout_named,
+  has_dropout_on,
+}
 
 // `held_back` has the vehicles that were left out because a refused log names them.
 pub data Survey { summaries: List<Summary>, held_back: List<Text> }
@@ -22,6 +25,10 @@ spec fn lists_just_faults(summaries: [Summary], signals: [Signal], scans: [Scan]
 spec fn logs_skimmed() -> [LogFile] { inputs.skim_log.calls.filter_map(call => call.result) }
 
 spec fn scans_made() -> [Scan] { scan_vehicle.calls.filter_map(call => call.result) }
+
+spec fn scans_kept(held_back: [Text]) -> [Scan] {
+  scans_made().filter(scan => not held_back.has(scan.vehicle))
+}
 
 spec fn was_skim_refused(vehicle: Text?) -> Bool {
   any inputs.skim_log(_, _) failed refusal { refusal.is_about(vehicle) }
@@ -97,11 +104,7 @@ pub fn run(
   // Every fault of every vehicle that isn't held back goes to its mechanic, and nothing else does.
   claim if succeeds { is_routed(result.summaries, mechanics) }
   claim if succeeds {
-    lists_just_faults(
-      result.summaries,
-      signals,
-      scans_made().filter(scan => not result.held_back.has(scan.vehicle)),
-    )
+    lists_just_faults(result.summaries, signals, scans_kept(result.held_back))
   }
 
   // No vehicle looks healthy just because a signal couldn't be checked on it.
@@ -115,9 +118,25 @@ pub fn run(
     }
   }
 
+  // A signal's dropouts are named on just the vehicles that had one, and aren't held back.
+  claim if succeeds {
+    every signal in signals {
+      every vehicle: Text {
+        was_dropout_named(signal, vehicle)
+          == has_dropout_on(vehicle, signal, scans_kept(result.held_back), since)
+      }
+    }
+  }
+
   var refusals = List<Refusal>()
   logs = skim_logs(files, edit refusals)
   var scans = scan_fleet(logs, signals, mechanics, edit refusals)
+
+  // Every refusal blames someone, so there are refusals just if a log failed.
+  prove every refusal in refusals { blames(refusals, refusal.vehicles.first()) }
+  prove every inputs.skim_log(_, _) failed refusal { was_skim_refused(refusal.vehicles.first()) }
+  prove every read_log(_, _, _) failed refusal { was_read_refused(refusal.vehicles.first()) }
+
   for refusal in refusals.sorted_by(refusal => refusal.position) { complain(refusal.message) }
   if refusals.any(refusal => not may_hold_back or refusal.vehicles.is_empty()) {
     fail Refused {
@@ -143,7 +162,11 @@ fn hold_back(refusals: [Refusal], edit scans: List<Scan>) -> List<Text> {
 
   vehicles = Set.of(refusals.flat_map(refusal => refusal.vehicles))
   scans.retain(scan => not vehicles.has(scan.vehicle))
-  vehicles.keys().sorted()
+  ordered = vehicles.keys().sorted()
+  prove every vehicle: Text { ordered.has(vehicle) == vehicles.has(vehicle) }
+  prove (old scans).filter(scan => not ordered.has(scan.vehicle))
+    == (old scans).filter(scan => not vehicles.has(scan.vehicle))
+  ordered
 }
 
 fn name_held_back(vehicles: [Text]) { complain("held back: {vehicles.join(", ")}") }

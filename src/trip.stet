@@ -1,7 +1,7 @@
 // Runs the records of one vehicle through every signal's decoder and fault limits.
 import decoding/layout { max_payload_bytes }
 import faults/detector { Detector, Sample, can_check, is_fault_of }
-import faults/dropout { Monitor, Report }
+import faults/dropout { Monitor, Report, has_dropout_ending }
 import faults/finding { Finding }
 import formats/definitions { Signal }
 import formats/trip_log { FrameId, Record }
@@ -21,6 +21,19 @@ pub spec fn samples_of(signal: Signal, records: [Record]) -> [Sample] {
   }
 }
 
+// A signal has one report for each record of its frame.
+pub spec fn reports_of(signal: Signal, records: [Record]) -> [Report] {
+  claim every report in result {
+    any record in records { record.frame == signal.frame and record.at == report.at }
+  }
+
+  record = records.last() else return []
+  earlier = reports_of(signal, records[..records.size - 1])
+  if record.frame != signal.frame { return earlier }
+  is_available = signal.decoder.decode(record.payload) is some(:value(_))
+  earlier + [Report { at: record.at, is_available }]
+}
+
 // The finding names this signal and one of its limits, and the records have that very fault.
 spec fn is_about(finding: Finding, signal: Signal, records: [Record]) -> Bool {
   opaque
@@ -37,11 +50,15 @@ pub spec fn is_finding_of(finding: Finding, signals: [Signal], records: [Record]
 
 data Watch { signal: Signal, detectors: List<Detector>, monitor: Monitor? }
 
-// There's a detector for each limit, and each has had all of the signal's samples.
+// There's a detector for each limit, and each has had all of the signal's samples. If there's any
+// limit, a monitor has had all of its reports.
 spec fn Watch.has_seen(self, records: [Record]) -> Bool {
-  @detectors.size == @signal.limits.size and every at, detector in @detectors {
-    detector.limit == @signal.limits[at] and detector.samples == samples_of(@signal, records)
-  }
+  @detectors.size == @signal.limits.size
+    and (every at, detector in @detectors {
+      detector.limit == @signal.limits[at] and detector.samples == samples_of(@signal, records)
+    })
+    and @monitor?.gap == @signal.gap()
+    and if @monitor is some(monitor) { monitor.reports == reports_of(@signal, records) }
 }
 
 pub type Trip {
@@ -125,9 +142,22 @@ pub fn Trip.has_checked(self, signal: Signal) -> Bool {
   watches.any(watch => watch.signal == signal and watch.detectors.all(each => each.has_checked))
 }
 
+// A signal with no limits never drops out.
+pub spec fn drops_out_until(end: Moment, signal: Signal, records: [Record]) -> Bool {
+  opaque
+  signal.gap() is some(gap) and has_dropout_ending(end, gap, reports_of(signal, records))
+}
+
+pub spec fn is_last_dropout(last: Moment?, signal: Signal, records: [Record]) -> Bool {
+  (if last is some(end) { drops_out_until(end, signal, records) }) and every end: Moment {
+    if drops_out_until(end, signal, records) { last is some(latest) and end <= latest }
+  }
+}
+
 // Returns when the signal's latest dropout ended, or none if it never dropped out.
 pub fn Trip.last_dropout(self, signal: Signal) -> Moment? {
   proved require @signals.has(signal)
+  claim is_last_dropout(result, signal, @records)
 
   watches = @by_frame.get(signal.frame) else panic("every signal is watched")
   watch = watches.first_where(watch => watch.signal == signal) else panic("every signal is watched")

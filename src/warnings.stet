@@ -3,7 +3,7 @@ import formats/definitions { Signal }
 import formats/trip_log { FrameId }
 import ./messages { complain }
 import ./scanning { Scan, is_true_scan }
-import ./trip { is_checked }
+import ./trip { drops_out_until, is_checked }
 
 pub spec fn was_warned_of(signal: Signal, vehicle: Str) -> Bool {
   any warn(warned, vehicles, _) returned _ { warned == signal and vehicles.has(vehicle) }
@@ -54,9 +54,42 @@ fn warn(signal: Signal, vehicles: [Str], is_frame_logged: Bool) {
   complain("warning: signal {signal.name} wasn't checked{ending}")
 }
 
+// The signal dropped out on the vehicle, and the dropout didn't end before any start time.
+spec fn has_dropped_out(signal: Signal, scan: Scan, since: Moment?) -> Bool {
+  any end: Moment {
+    drops_out_until(end, signal, scan.records) and if since is some(start) { start <= end }
+  }
+}
+
+pub spec fn has_dropout_on(vehicle: Str, signal: Signal, scans: [Scan], since: Moment?) -> Bool {
+  any scan in scans {
+    scan.vehicle == vehicle and has_dropped_out(signal, scan, since)
+  }
+}
+
+pub spec fn was_dropout_named(signal: Signal, vehicle: Str) -> Bool {
+  any name_dropouts(named, vehicles) returned _ { named == signal and vehicles.has(vehicle) }
+}
+
 // Unavailable readings can hide a fault, or cut it into pieces that are each too short.
 pub fn warn_of_dropouts(signals: [Signal], scans: [Scan], since: Moment?) {
+  proved require every scan in scans { is_true_scan(scan, signals) }
+  claim every signal in signals {
+    every vehicle: Text {
+      was_dropout_named(signal, vehicle) == has_dropout_on(vehicle, signal, scans, since)
+    }
+  }
+
+  claim before name_dropouts(signal, vehicles) { signals.has(signal) and vehicles.size > 0 }
+
   for at, signal in signals {
+    invariant every other: Signal {
+      every vehicle: Text {
+        was_dropout_named(other, vehicle)
+          == (signals[..at].has(other) and has_dropout_on(vehicle, other, scans, since))
+      }
+    }
+
     vehicles = scans.filter_map(scan => if is_recent(scan.last_dropouts[at], since) {
       scan.vehicle
     } else {
@@ -87,6 +120,8 @@ fn is_recent(last: Moment?, since: Moment?) -> Bool {
 }
 
 fn name_dropouts(signal: Signal, vehicles: [Str]) {
+  claim complain.calls.size == 1
+
   complain("warning: signal {signal.name} dropped out on {vehicles.sorted().join(", ")}")
 }
 

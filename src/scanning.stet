@@ -44,6 +44,11 @@ spec fn records_read() -> [Record] {
   read_log.calls.flat_map(call => if call.result is some(overview) { overview.records } else { [] })
 }
 
+spec fn is_last_of(last: Moment?, records: [Record]) -> Bool {
+  at = last else return records.size == 0
+  (every record in records { record.at <= at }) and any record in records { record.at == at }
+}
+
 spec fn is_within(record: Record, log: LogFile) -> Bool {
   log.outline.period is some(period) and period.earliest <= record.at <= period.latest
 }
@@ -81,6 +86,7 @@ pub fn scan_vehicle(
 
   // The vehicle is judged on all the records of those logs together, and on nothing else.
   claim if read_log never failed { is_merge_of(result.records, records_read(), signals) }
+  claim if read_log never failed { is_last_of(result.last_record, records_read()) }
   claim result.vehicle == vehicle and is_true_scan(result, signals)
   claim every log in logs {
     mechanics.has(log.outline.vehicle) or stops(refusals, log.outline.vehicle)
@@ -89,6 +95,14 @@ pub fn scan_vehicle(
   var merger = Merger(signals, do_overlap(logs)), frames = List<FrameId>()
   for at, log in logs {
     invariant if read_log never failed { merger.records == records_read() }
+    invariant if read_log never failed {
+      every earlier in 0..at {
+        if logs[earlier].outline.period is some(period) {
+          any record in merger.records { record.at == period.latest }
+        }
+      }
+    }
+
     invariant every record in merger.records {
       any earlier in 0..at { is_within(record, logs[earlier]) }
     }

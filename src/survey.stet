@@ -10,7 +10,7 @@ import ./scanning { Scan, is_in_scan, is_true_scan, read_log, scan_vehicle, was_
 import ./trip { is_checked }
 import ./warnings {
   warn_of_dropouts, warn_of_silent, warn_of_unchecked, was_warned_of, was_dropout_named,
-  has_dropout_on,
+  has_dropout_on, was_silence_named, has_record_since,
 }
 
 // `held_back` has the vehicles that were left out because a refused log names them.
@@ -125,6 +125,17 @@ pub fn run(
         was_dropout_named(signal, vehicle)
           == has_dropout_on(vehicle, signal, scans_kept(result.held_back), since)
       }
+    }
+  }
+
+  // With a start time, just the fleet's vehicles that have no record since then are named for that.
+  claim if succeeds {
+    every vehicle: Text {
+      was_silence_named(vehicle)
+        == (since is some(start)
+          and mechanics.has(vehicle)
+          and not result.held_back.has(vehicle)
+          and not has_record_since(start, vehicle, scans_kept(result.held_back)))
     }
   }
 

@@ -100,11 +100,34 @@ pub fn warn_of_dropouts(signals: [Signal], scans: [Scan], since: Moment?) {
   }
 }
 
+pub spec fn has_record_since(since: Moment, vehicle: Str, scans: [Scan]) -> Bool {
+  any scan in scans {
+    scan.vehicle == vehicle and scan.last_record is some(at) and since <= at
+  }
+}
+
+pub spec fn was_silence_named(vehicle: Text) -> Bool {
+  any name_silent(vehicles, _) returned _ { vehicles.has(vehicle) }
+}
+
 // A mistyped start time, a clock that was reset or a vehicle that is no longer downloaded would
 // otherwise look healthy. These vehicles needn't have a scan.
 pub fn warn_of_silent(vehicles: [Text], scans: [Scan], since: Moment) {
+  claim every vehicle: Text {
+    was_silence_named(vehicle)
+      == (vehicles.has(vehicle) and not has_record_since(since, vehicle, scans))
+  }
+
+  claim before name_silent(named, start) {
+    not name_silent called and named.size > 0 and start == since
+  }
+
   var heard = Set<Text>()
-  for scan in scans {
+  for at, scan in scans {
+    invariant every vehicle: Text {
+      heard.has(vehicle) == has_record_since(since, vehicle, scans[..at])
+    }
+
     if is_recent(scan.last_record, since) { _ = heard.add(scan.vehicle) }
   }
 
@@ -126,5 +149,7 @@ fn name_dropouts(signal: Signal, vehicles: [Str]) {
 }
 
 fn name_silent(vehicles: [Text], since: Moment) {
+  claim complain.calls.size == 1
+
   complain("warning: no records since {since} from {vehicles.sorted().join(", ")}")
 }

@@ -29,6 +29,12 @@ pub spec fn stops(refusals: [Refusal], vehicle: Text) -> Bool {
   blames(refusals, vehicle) or blames(refusals, none)
 }
 
+pub spec fn stops_all(refusals: [Refusal], outline: Outline) -> Bool {
+  every vehicle: Text {
+    if outline.names(vehicle) { stops(refusals, vehicle) }
+  }
+}
+
 // A log that has been skimmed. `position` is its place among the logs on the command line.
 pub data LogFile { file: cli.File, position: Int, outline: Outline, content: Content }
 

@@ -6,7 +6,7 @@ import formats/definitions { Signal }
 import formats/lines { Problem }
 import formats/outline { Period, including, is_period_of }
 import formats/trip_log { FrameId, Overview, Parser, Record }
-import ./inputs { LogFile, Refusal, Refused, blames, stops }
+import ./inputs { LogFile, Refusal, Refused, blames, stops, stops_all }
 import ./merger { Merger, is_merge_of }
 import ./trip { is_checked, is_finding_of, is_last_dropout }
 
@@ -82,7 +82,7 @@ pub fn scan_vehicle(
     blames(refusals, owner) == (blames(old refusals, owner) or was_read_refused(owner))
   }
 
-  claim every read_log(log, _, _) failed _ { stops(refusals, log.outline.vehicle) }
+  claim every read_log(log, _, _) failed _ { stops_all(refusals, log.outline) }
 
   // The vehicle is judged on all the records of those logs together, and on nothing else.
   claim if read_log never failed { is_merge_of(result.records, records_read(), signals) }
@@ -180,7 +180,8 @@ pub fn read_log(log: LogFile, mechanics: Map<Text, Address>, edit merger: Merger
 
   // A refusal is blamed on every vehicle that the log names and no other, or else on the whole run.
   claim if fails Refusal { vehicles, .. } {
-    vehicles.size == 0 or vehicles == log.outline.vehicles()
+    vehicles.size == 0
+      or every vehicle: Text { vehicles.has(vehicle) == log.outline.names(vehicle) }
   }
 
   claim merger.signals == old merger.signals and merger.is_holding == old merger.is_holding

@@ -4,7 +4,7 @@ import smtp { Address }
 import faults/finding { Finding }
 import formats/definitions { Signal }
 import mailing/summary { Summary, is_listed, is_routed, summarize }
-import ./inputs { LogFile, Refusal, Refused, blames, stops }
+import ./inputs { LogFile, Refusal, Refused, blames, stops, stops_all }
 import ./messages { complain }
 import ./scanning { Scan, is_in_scan, is_true_scan, read_log, scan_vehicle, was_read_refused }
 import ./trip { is_checked }
@@ -79,11 +79,11 @@ pub fn run(
 
   claim if succeeds and result.held_back.size > 0 { name_held_back(result.held_back) called }
 
-  // No fault is mailed for a vehicle with a refused log.
+  // No fault is mailed for a vehicle that a refused log names.
   claim if succeeds {
     every read_log(log, _, _) failed _ {
       every finding: Finding {
-        if is_listed(finding, result.summaries) { finding.vehicle != log.outline.vehicle }
+        if is_listed(finding, result.summaries) { not log.outline.names(finding.vehicle) }
       }
     }
   }
@@ -235,7 +235,7 @@ fn scan_fleet(
     blames(refusals, owner) == (blames(old refusals, owner) or was_read_refused(owner))
   }
 
-  claim every read_log(log, _, _) failed _ { stops(refusals, log.outline.vehicle) }
+  claim every read_log(log, _, _) failed _ { stops_all(refusals, log.outline) }
   claim every scan in result { mechanics.has(scan.vehicle) or stops(refusals, scan.vehicle) }
 
   logs_of = by_vehicle(logs)

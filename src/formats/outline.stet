@@ -12,7 +12,15 @@ pub data Period { earliest: Moment, latest: Moment } where earliest <= latest
 // no records has no period.
 pub data Outline { vehicle: Text, others: List<Text> = [], period: Period? }
 
-pub fn Outline.vehicles(self) -> List<Text> { [@vehicle] + @others }
+pub spec fn Outline.names(self, vehicle: Text) -> Bool {
+  vehicle == @vehicle or @others.has(vehicle)
+}
+
+pub fn Outline.vehicles(self) -> List<Text> {
+  claim every vehicle: Text { result.has(vehicle) == @names(vehicle) }
+
+  [@vehicle] + @others
+}
 
 // The period is just long enough for these records.
 pub spec fn is_period_of(period: Period?, records: [Record]) -> Bool {

@@ -537,17 +537,25 @@ def long_trip(seconds):
 
 
 def large_fleet(size):
-    """However many vehicles weren't checked or have no recent record, each warning names them all."""
+    """However many vehicles a warning or a refused log is about, one line names them all."""
     write("signals", ["numbering lsb0", "signal s", "frame 0x1", "start 0", "length 8", "order little",
-                      "signed no", "factor 1", "offset 0", "gap 1s", "fault above 100 for 1s"])
+                      "signed no", "factor 1", "offset 0", "gap 1s", "fault above 100 for 1s", "unavailable 1"])
     vehicles = [f"TRUCK-{number}" for number in range(size)]
     write("fleet", [f"{vehicle} ann@example.com" for vehicle in vehicles])
     for vehicle in vehicles:
-        write_log(vehicle, vehicle, [Record(0, 1, b"\0")])
-    warning = f"faultmail: warning: signal s wasn't checked on {', '.join(sorted(vehicles))}\n"
+        write_log(vehicle, vehicle, [Record(-2000, 1, b"\1"), Record(-1000, 1, b"\1"), Record(0, 1, b"\0")])
+    everyone = ", ".join(sorted(vehicles))
+    unchecked = f"faultmail: warning: signal s wasn't checked on {everyone}\n"
+    warning = f"{unchecked}faultmail: warning: signal s dropped out on {everyone}\n"
     assert previewed(*vehicles, warnings=warning) == {}
-    warning += f"faultmail: warning: no records since {stamp(1)} from {', '.join(sorted(vehicles))}\n"
+    warning = f"{unchecked}faultmail: warning: no records since {stamp(1)} from {everyone}\n"
     assert previewed(*vehicles, since=stamp(1), warnings=warning) == {}
+
+    write_sent([])
+    write("joined", [pathlib.Path(vehicle).read_text() for vehicle in vehicles])
+    stderr = "faultmail: joined:6: expected a timestamp such as 2027-01-05T08:00:00Z\n"
+    stderr += f"faultmail: held back: {everyone}\n"
+    assert previewed("--sent", "sent", "joined", *vehicles, warnings=stderr, exit_code=3) == {}
 
 
 for seed in range(100):

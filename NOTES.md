@@ -1,10 +1,6 @@
 # Notes
 
 ## Open questions about the spec
-- **Is a fault that began before `--since`, and was still going on at that time, left out?** It's
-  taken not to be: it's listed whole, with its real first time and peak. Otherwise a truck that is
-  still overheating would be mailed to nobody. So a fault is left out only if its last time is before
-  `--since`, and a mail may show a first time that is earlier.
 - **Is a `vehicle` line in the middle of a file sound if it begins with a byte-order mark?** It's
   taken to be, since it was sound in its own log before that was joined to another. Otherwise its
   vehicle could get the false alarm that holding it back is meant to prevent.
@@ -50,8 +46,6 @@
   a last line that was cut short.
 - A closed output, as after `| head`, stops `send`. The remaining mechanics are neither mailed nor
   named.
-- A leap second is read as the next day's first second. So a log that runs through one is refused
-  as out of order if a frame has several records a second.
 - A mechanic whose vehicles had no faults gets no mail.
 - Without `--sent` nothing is remembered, so sending the same logs again mails the same faults again.
 - `--since` is refused if it has a space in place of the `T`, since a log can't have that. A time in
@@ -77,7 +71,6 @@
   vehicle or period of time changes in any other way is refused.
 - Timestamps and durations are kept to the microsecond, and anything finer is dropped.
 - Records of frames that no signal uses are passed over, but still have to be whole and in order.
-- Without `--since`, a vehicle that is in the fleet file but has no log gets no warning.
 - A file with a lone CR inside a line is refused, even if the line is a comment.
 - `decode` prints as it reads, so it has printed the earlier values when it refuses a line.
 - Addresses that differ only in the case of their domain are one mechanic. Addresses are ASCII.

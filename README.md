@@ -182,11 +182,29 @@ vehicle's records are held at a time. Overlap costs most when there's just one s
 
 With 400 signals, six logs of 36 million records in all (1.8 GB) took 7 to 9 seconds and 13 MB. With
 an early download beside them they took 10 to 14 seconds and 1.6 GB, and through a pipe, 10 seconds
-and 1.8 GB.
+and 1.8 GB. That was without watching for dropouts, which adds up to 15%.
 
 With a sent file of 200,000 lines and as many faults, `preview` took 1 to 3 seconds and 340 MB.
 `send` took 2 seconds for one mail, 3 for 500 and 15 for 5,000, since it syncs the file twice for
 each.
+
+## Limits
+
+- A fault that was still going on at `--since` is listed whole, so a mail may show an earlier time.
+- Without `--since`, a vehicle that has no log gets no warning. With it, one record of any frame is
+  enough to avoid the warning, even one that a wrong clock put in the future.
+- With `--sent`, a damaged log holds back its vehicles however old it is, until it's mended or left
+  out. An empty log refuses the whole run.
+- If a log with no final line ending is joined to another, the second's `vehicle` line is run into
+  the line before. It's then not sound, so that vehicle isn't held back.
+- One overlap has all of a vehicle's records held in memory, whatever `--since` says.
+- A leap second is read as the next day's first second. So a log that runs through one is refused as
+  out of order if a frame has several records a second.
+- A vehicle's trips with the same timestamps, as after a clock reset, are merged. So a healthy trip
+  can hide another's fault.
+- A mail is never split. One that is too large for the relay is refused whole, and again on each run
+  until that is narrowed, as by `--since`.
+- Changing a limit, or its duration, mails its old faults again, unless `--since` leaves them out.
 
 ## What's proved, and what's tested
 
@@ -206,16 +224,22 @@ These rules are proved for every input, apart from the parts that are marked as 
 - In those samples, every stretch that stays out of range for longer than a limit's duration, with
   no gap, is found under its own signal and limit, with its first and last time and its peak.
   Nothing else is. Of two values that are equally far out of range, the earlier is the peak.
-- If a signal wasn't checked on a vehicle that has a log, there's a warning, unless the run is
-  refused or the vehicle is held back. There's none for a vehicle on which it was checked. That
-  warnings leave out the vehicles that are held back is only tested.
+
+**Warnings,** in a run that isn't refused
+- If a signal wasn't checked on a vehicle that has a log, there's a warning, unless the vehicle is
+  held back. There's none for a vehicle on which it was checked. That this warning leaves out the
+  vehicles that are held back is only tested.
+- A signal's dropout warning is for exactly the vehicles on which it dropped out, at `--since` or
+  after, and that aren't held back. A sensor that always has a reading never drops out.
+- The warning of no records is for exactly the vehicles of the fleet file that have none at `--since`
+  or after, and aren't held back. Without `--since` it's for nobody.
 
 **Refusals**
 - A log is refused if a record is older than an earlier one of the same frame in that log, or is too
   short for a signal of its frame. Without `--sent`, a refused log refuses the run.
-- With `--sent`, a refused log holds back its own vehicle and no other, and none of that vehicle's
-  faults is mailed or recorded. If the log's vehicle isn't known, it refuses the run. Telling
-  whether a `vehicle` line is sound is only tested.
+- With `--sent`, a refused log holds back the vehicles whose `vehicle` lines were found in it and no
+  others, and none of their faults is mailed or recorded. If the log's vehicle isn't known, it
+  refuses the run. Finding those lines and telling whether each is sound is only tested.
 - `send` only mails once every input has been accepted or held back. A run that is refused exits
   with 2, and has mailed nobody.
 
@@ -230,8 +254,8 @@ These rules are proved for every input, apart from the parts that are marked as 
 
 **Mailing and recording**
 - `send` tries each summary's mail at most once, addressed to its mechanic alone. It tries no more
-  once the relay itself fails or a mail can't be recorded. That it otherwise goes on to the next
-  mechanic, as after a refused address, is only tested.
+  once a mail can't be recorded, or it has judged that the relay itself failed. That judgment is only
+  tested, as is that it otherwise goes on to the next mechanic, as after a refused address.
 - Each summary is reported once, with the mail library's answer, or as not mailed if it wasn't
   tried. So a mail that wasn't accepted is never reported as sent. A run that is killed, or whose
   output pipe is closed, stops without trying or reporting the rest.
@@ -249,13 +273,14 @@ are only tested:
 - That sound input is never refused, and that holding a vehicle back doesn't stop the others' mail.
 - Turning a summary into text, and so that a mail's text has all of its summary's faults, in order.
   The same goes for what `decode` and `preview` print, and the wording of messages and warnings,
-  including which vehicles they name.
+  including that they list the vehicles that they're for.
 - Locking and writing the sent file. A simulation kills `send` at each file operation, fails the
   disk, and starts several at once.
-- The exchange with the relay, and that the library's answer matches the relay's.
+- The exchange with the relay, and that the library's answer matches the relay's. A simulated relay
+  goes silent, hangs up or refuses at each step from the sender on.
 
 test/model.py compares the built program's values, whole mails and warnings with a separate model,
-on random fleets, definitions, sent files, start times and logs, named in two orders. test/relay.py
-has it mail a real SMTP listener, with and without TLS, that accepts, defers, refuses or hangs up on
-each mail. test/nightly.py kills it as it records, limits the file's size, and runs 200,000 lines
-and faults.
+on random fleets, definitions, sent files, start times and logs, named in two orders, and some of
+them cut off or joined. test/relay.py has it mail a real SMTP listener, with and without TLS, that
+accepts, defers, refuses or hangs up on each mail. test/nightly.py kills it as it records, limits the
+file's size, and runs 200,000 lines and faults.

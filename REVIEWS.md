@@ -1,5 +1,7 @@
 # Reviews
 
+The bug and the eleven questions below are settled. README.md has the rules and limits that hold now.
+
 ## 2027-01-07, at 8288743
 
 **No bug was found.**

@@ -34,23 +34,45 @@ const signals = """
     fault outside -50 to 50 for 5s
   """
 
-// Returns a log with these payloads of frame 0x100, ten seconds apart.
-fn log_of(vehicle: Str, payloads: [Str]) -> Text {
-  var log = "vehicle {vehicle}\n"
-  for index, payload in payloads { log.add("2027-01-05T08:00:{index}0Z 100 {payload}\n") }
+const morning = "2027-01-05T08:00:00Z"
+
+// The time is written as the program writes it.
+fn time_at(second: Int, from: Str = morning) -> Text {
+  start = time.parse(from) else panic("that's a timestamp")
+  "{start + second * 1s}"
+}
+
+// Returns a log with a record of frame 0x100 for each reading. They are written as in "0:96 10:98",
+// each with its second and its payload. The seconds count from `morning`, or from the latest
+// timestamp among the words, as in "2027-01-04T18:00:00Z 0:96 10:98".
+fn log_of(vehicle: Str, readings: Str) -> Text {
+  var log = "vehicle {vehicle}\n", from = Text(morning)
+  for word in readings.words() {
+    if word.ends_with("Z") {
+      from = word
+    } else {
+      (second, some(payload)) = word.cut(':') else panic("a reading has a colon")
+      log.add("{time_at(second.to_int() else panic("that's a number"), from)} 100 {payload}\n")
+    }
+  }
+
   log
 }
 
+// These are 110, 115, 112 and 111 °C, and then 90 °C once it has cooled.
+const hot = "0:96 10:9B 20:98 30:97"
+const hot_then_cool = "{hot} 40:82"
+
 // These are 106, 112 and 107 °C with no current, and then 90 °C.
-const overheating: [Str] = ["920000", "980000", "930000", "820000"]
+const overheating = "0:920000 10:980000 20:930000 30:820000"
 
 fn files() -> List<(Text, Text)> {
   [
     ("signals", signals),
     ("fleet", "T1 ann@a.test\nT2 bo@a.test\nT3 ann@a.test\n"),
     ("hot", log_of("T1", overheating)),
-    ("drained", log_of("T2", ["820C4A", "820BFF"])),
-    ("healthy", log_of("T3", ["820000", "980000", "980000", "820000"])),
+    ("drained", log_of("T2", "0:820C4A 10:820BFF")),
+    ("healthy", log_of("T3", "0:820000 10:980000 20:980000 30:820000")),
   ]
 }
 
@@ -95,7 +117,7 @@ fn refused(message: Str) -> CommandResult {
 
 test "decode prints every signal, and passes over other frames" with scenarios {
   with_tool(() => {
-    write_file("log", log_of("T1", ["82FFFF", "00F123"]) + "2027-01-05T08:00:11Z 200 00")
+    write_file("log", log_of("T1", "0:82FFFF 10:00F123") + "2027-01-05T08:00:11Z 200 00")
     expect run_command("decode --signals signals log") == CommandResult {
       stdout: """
         2027-01-05T08:00:00.000Z coolant 90 °C
@@ -110,7 +132,7 @@ test "decode prints every signal, and passes over other frames" with scenarios {
 
 test "a refused file is named, with its line" with scenarios {
   with_tool(() => {
-    write_file("short", log_of("T1", [""]))
+    write_file("short", log_of("T1", "0:"))
     expect run_command("decode --signals signals short") == refused(
       "short:2: signal coolant runs past the payload: it needs 1 byte, and this record has 0"
     )
@@ -135,8 +157,8 @@ test "preview prints a mail for each mechanic with faults" with scenarios {
 
 test "a fault doesn't carry over from one vehicle to another" with scenarios {
   with_tool(() => {
-    write_file("a", log_of("T1", overheating[..2]))
-    write_file("b", "vehicle T2\n2027-01-05T08:00:20Z 100 930000")
+    write_file("a", log_of("T1", "0:920000 10:980000"))
+    write_file("b", log_of("T2", "20:930000").trim_end())
     expect run_preview("a b") == CommandResult {
       stdout: no_faults,
       stderr: unchecked("coolant", "T2") + unchecked("current", "T2"),
@@ -167,21 +189,6 @@ fn with_coolant_only(scene: fn()) {
   })
 }
 
-fn time_at(second: Int) -> Text {
-  "2027-01-05T08:{(second / 60).zero_pad(2)}:{(second % 60).zero_pad(2)}.000Z"
-}
-
-// The readings are written as in "0:96 10:98", each with its second and its payload.
-fn write_log(name: Str, vehicle: Str, readings: Str) {
-  var log = "vehicle {vehicle}\n"
-  for reading in readings.words() {
-    (second, some(payload)) = reading.cut(':') else panic("a reading has a colon")
-    log.add("{time_at(second.to_int() else panic("that's a number"))} 100 {payload}\n")
-  }
-
-  write_file(name, log)
-}
-
 // What `preview` prints if T1's coolant has this fault, and there's no other.
 fn one_fault(first: Int, last: Int, peak: Int) -> CommandResult {
   CommandResult {
@@ -202,33 +209,33 @@ fn one_fault(first: Int, last: Int, peak: Int) -> CommandResult {
 
 test "a fault carries on from one of a vehicle's logs into the next" with scenarios {
   with_coolant_only(() => {
-    write_log("a", "T1", "0:96 10:98 20:97")
-    write_log("b", "T1", "30:9B 40:A0 50:96")
+    write_file("a", log_of("T1", "0:96 10:98 20:97"))
+    write_file("b", log_of("T1", "30:9B 40:A0 50:96"))
     expect run_preview(each("a b", "b a")) == one_fault(0, 50, 120)
   })
 }
 
 test "an early download beside the full one gives one fault" with scenarios {
   with_coolant_only(() => {
-    write_log("early", "T1", "0:96 10:98 20:97 30:9B")
-    write_log("full", "T1", "0:96 10:98 20:97 30:9B 40:A0 50:96")
+    write_file("early", log_of("T1", "0:96 10:98 20:97 30:9B"))
+    write_file("full", log_of("T1", "0:96 10:98 20:97 30:9B 40:A0 50:96"))
     expect run_preview(each("full early", "early full")) == one_fault(0, 50, 120)
   })
 }
 
 test "an in-range sample in another log ends a fault" with scenarios {
   with_coolant_only(() => {
-    write_log("a", "T1", "0:96 10:98 20:97 30:9B 40:A0 50:96")
-    write_log("b", "T1", "15:80")
-    write_log("c", "T2", "60:B0 70:B0")
+    write_file("a", log_of("T1", "0:96 10:98 20:97 30:9B 40:A0 50:96"))
+    write_file("b", log_of("T1", "15:80"))
+    write_file("c", log_of("T2", "60:B0 70:B0"))
     expect run_preview("a b c") == one_fault(20, 50, 120)
   })
 }
 
 test "one log fills a hole in another, and a gap in both still ends a fault" with scenarios {
   with_coolant_only(() => {
-    write_log("a", "T1", "0:96 10:97 40:98 50:96 66:A0 76:A0")
-    write_log("b", "T1", "20:9B 30:96")
+    write_file("a", log_of("T1", "0:96 10:97 40:98 50:96 66:A0 76:A0"))
+    write_file("b", log_of("T1", "20:9B 30:96"))
     expect run_preview("a b") == one_fault(0, 50, 115)
   })
 }
@@ -237,18 +244,18 @@ test "equal timestamps go in order of each log's latest one, and then its name" 
   with_coolant_only(() => {
     // The fault begins at 10 if the in-range sample comes first, and otherwise at 20.
     logs = each("a b", "b a")
-    write_log("a", "T1", "10:96 20:96 30:96 40:96 50:96")
-    write_log("b", "T1", "10:80")
+    write_file("a", log_of("T1", "10:96 20:96 30:96 40:96 50:96"))
+    write_file("b", log_of("T1", "10:80"))
     expect run_preview(logs) == one_fault(10, 50, 110)
 
-    write_log("b", "T1", "10:80 50:96")
+    write_file("b", log_of("T1", "10:80 50:96"))
     expect run_preview(logs) == one_fault(20, 50, 110)
 
     // A record of any frame counts as the latest.
     write_file("b", "vehicle T1\n{time_at(51)} 7FF\n{time_at(10)} 100 80")
     expect run_preview(logs) == one_fault(20, 50, 110)
 
-    write_log("b", "T1", "10:96 10:80 10:96")
+    write_file("b", log_of("T1", "10:96 10:80 10:96"))
     expect run_preview(logs) == one_fault(10, 50, 110)
   })
 }
@@ -257,7 +264,7 @@ test "an unavailable reading doesn't start, extend or end a fault, nor is it a p
     with scenarios {
   with_tool(() => {
     write_file("signals", coolant_only + "unavailable 0xFB to 0xFF")
-    write_log("a", "T1", "0:96 5:FF 15:98 20:FB 30:97 35:FF 45:FE 50:A0 60:FF 70:FF 80:FF")
+    write_file("a", log_of("T1", "0:96 5:FF 15:98 20:FB 30:97 35:FF 45:FE 50:A0 60:FF 70:FF 80:FF"))
     expect run_preview("a") == CommandResult { ..one_fault(0, 30, 112), stderr: dropped_out("T1") }
   })
 }
@@ -267,7 +274,7 @@ test "decode says which readings aren't available, by their unsigned bits" with 
     current = "signal current\nframe 0x100\nstart 8\nlength 8\norder little\nsigned yes\n"
       + "factor 0.5\noffset 0\nunit A\nunavailable 0x80"
     write_file("signals", coolant_only + "unavailable 255\n" + current)
-    write_log("a", "T1", "0:FFFF 10:FE80")
+    write_file("a", log_of("T1", "0:FFFF 10:FE80"))
     expect run_command("decode --signals signals a") == CommandResult {
       stdout: """
         2027-01-05T08:00:00.000Z coolant not available
@@ -287,8 +294,8 @@ test "decode says which readings aren't available, by their unsigned bits" with 
 
 test "every refused log is named" with scenarios {
   with_tool(() => {
-    write_file("stranger", log_of("T9", []))
-    write_file("cut", log_of("T1", ["920000", "92"]))
+    write_file("stranger", log_of("T9", ""))
+    write_file("cut", log_of("T1", "0:920000 10:92"))
     write_file("empty", "")
     expect run_preview("stranger hot cut empty") == CommandResult {
       exit_code: 2,
@@ -305,9 +312,9 @@ test "every refused log is named" with scenarios {
 
 test "each of a vehicle's logs is accepted or refused by itself" with scenarios {
   with_coolant_only(() => {
-    write_log("late", "T1", "30:96 20:96")
-    write_log("good", "T1", each("0:96 10:96", "0:96 50:96"))
-    write_log("short", "T1", "11:96 12: 5:96")
+    write_file("late", log_of("T1", "30:96 20:96"))
+    write_file("good", log_of("T1", each("0:96 10:96", "0:96 50:96")))
+    write_file("short", log_of("T1", "11:96 12: 5:96"))
     expect run_preview("late good short") == CommandResult {
       exit_code: 2,
       stderr: """
@@ -348,9 +355,9 @@ fn unchecked(signal: Str, vehicles: Str) -> Text {
 
 test "a vehicle with no records, or too few, gets a warning" with scenarios {
   with_coolant_only(() => {
-    write_log("a", "T1", "0:80 10:80")
-    write_log("b", "T2", "0:A0 20:A0 40:A0")
-    write_log("c", "T3", "")
+    write_file("a", log_of("T1", "0:80 10:80"))
+    write_file("b", log_of("T2", "0:A0 20:A0 40:A0"))
+    write_file("c", log_of("T3", ""))
     warned = CommandResult { stdout: no_faults, stderr: unchecked("coolant", "T2, T3") }
     expect run_preview("c b a") == warned
     expect run_send("c b a") == warned
@@ -360,23 +367,23 @@ test "a vehicle with no records, or too few, gets a warning" with scenarios {
 test "checking takes two real samples within the gap, from any of the logs" with scenarios {
   with_tool(() => {
     write_file("signals", coolant_only + "unavailable 0xFF")
-    write_log("a", "T1", each("0:80 0:80", "0:80 16:80", "0:FF 10:FF"))
+    write_file("a", log_of("T1", each("0:80 0:80", "0:80 16:80", "0:FF 10:FF")))
     expect run_preview("a")
       == CommandResult { stdout: no_faults, stderr: unchecked("coolant", "T1") }
 
-    write_log("a", "T1", "0:80 8:FF 16:80")
+    write_file("a", log_of("T1", "0:80 8:FF 16:80"))
     expect run_preview("a")
       == CommandResult { stdout: no_faults, stderr: unchecked("coolant", "T1") + dropped_out("T1") }
 
-    write_log("a", "T1", "0:80")
-    write_log("b", "T1", "15:80")
+    write_file("a", log_of("T1", "0:80"))
+    write_file("b", log_of("T1", "15:80"))
     expect run_preview("a b") == CommandResult { stdout: no_faults }
   })
 }
 
 test "a warning changes neither the mails nor the exit code" with scenarios {
   with_tool(() => {
-    write_log("idle", "T2", "")
+    write_file("idle", log_of("T2", ""))
     since = checkpoint()
     expect run_send("idle hot") == CommandResult {
       stdout: "Mailed ann@a.test: 1 sustained fault on T1\n",
@@ -512,9 +519,6 @@ test "any login that can't be used is named, and its password isn't shown" with 
 
 const no_new_faults = "No new sustained faults, so there is nothing to mail.\n"
 
-// These are 110, 115, 112 and 111 °C.
-const first_half_minute = "0:96 10:9B 20:98 30:97"
-
 const too_hot = "above 105 for 25s"
 
 // A line of the sent file, for the vehicle's own mechanic.
@@ -534,8 +538,8 @@ fn previewed(mechanic: Str, subject: Str, body: Str) -> Text {
 
 test "a fault that was mailed is left out, as is a mechanic with no others" with scenarios {
   with_coolant_only(() => {
-    write_log("a", "T1", "{first_half_minute} 40:82 100:96 110:9B 120:98 130:97")
-    write_log("b", "T2", first_half_minute)
+    write_file("a", log_of("T1", "{hot_then_cool} 100:96 110:9B 120:98 130:97"))
+    write_file("b", log_of("T2", hot))
     sent = "# mailed on Tuesday\n\n" + sent_line("T1", 0, 30, 115) + sent_line("T2", 0, 30, 115)
     write_file("sent", sent)
     expect run_preview("--sent sent a b") == one_fault(100, 130, 115)
@@ -548,8 +552,8 @@ test "a fault that was mailed is left out, as is a mechanic with no others" with
 
 test "a line covers a fault however it's spelled, and may be longer and worse" with scenarios {
   with_coolant_only(() => {
-    write_log("a", "T1", first_half_minute)
-    write_log("b", "T2", "20:96 30:9B 40:98 50:97")
+    write_file("a", log_of("T1", hot))
+    write_file("b", log_of("T2", "20:96 30:9B 40:98 50:97"))
     respelled = "T1 ann@A.TEST coolant 2027-01-05T09:00:00+01:00 2027-01-05T08:00:30Z 115.0 "
       + "above 105.0 for 25000ms\r\n"
     unknown = "T9 cy@a.test oil 2026-01-01T00:00:00Z 2026-01-01T00:01:00Z -3 below 1.5 for 2s"
@@ -560,10 +564,10 @@ test "a line covers a fault however it's spelled, and may be longer and worse" w
 
 test "a fault that has grown longer or worse is listed whole, as an update" with scenarios {
   with_coolant_only(() => {
-    write_log("a", "T1", first_half_minute)
-    write_log("a2", "T1", "40:99 50:94")
-    write_log("c", "T3", first_half_minute)
-    write_log("c2", "T3", "15:A5")
+    write_file("a", log_of("T1", hot))
+    write_file("a2", log_of("T1", "40:99 50:94"))
+    write_file("c", log_of("T3", hot))
+    write_file("c2", log_of("T3", "15:A5"))
     write_file("sent", sent_line("T1", 0, 30, 115) + sent_line("T3", 0, 30, 115))
     longer = listed("above 105 C for 50s (25s allowed) [update]", 0, 50, 115)
     worse = listed("above 105 C for 30s (25s allowed) [update]", 0, 30, 125)
@@ -575,7 +579,7 @@ test "a fault that has grown longer or worse is listed whole, as an update" with
 
 test "a line only matches its own vehicle, mechanic, signal and limit" with scenarios {
   with_coolant_only(() => {
-    write_log("a", "T1", first_half_minute)
+    write_file("a", log_of("T1", hot))
     (from, to) = each(
       ("T1", "T3"),
       ("ann", "Ann"),
@@ -593,8 +597,8 @@ test "a line only matches its own vehicle, mechanic, signal and limit" with scen
 test "each limit is remembered apart, and a line that only touches is no update" with scenarios {
   with_tool(() => {
     write_file("signals", coolant_only + "fault above 105 for 5s")
-    write_log("a", "T1", first_half_minute)
-    write_log("b", "T2", "30:96 40:9B 50:98 60:97")
+    write_file("a", log_of("T1", hot))
+    write_file("b", log_of("T2", "30:96 40:9B 50:98 60:97"))
     write_file(
       "sent",
       sent_line("T1", 0, 30, 115)
@@ -614,12 +618,9 @@ test "each limit is remembered apart, and a line that only touches is no update"
 test "peaks compare by distance from the range, and two lines don't add up" with scenarios {
   with_tool(() => {
     write_file("signals", coolant_only.replace("above 105", "outside 60 to 105"))
-    write_log(
-      "a",
-      "T1",
-      "0:5F 10:5A 20:5F 30:5F 40:82 100:5F 110:59 120:5F 130:5F 140:82 "
-        + "200:96 210:9B 220:98 230:97 240:96 250:96",
-    )
+    readings = "0:5F 10:5A 20:5F 30:5F 40:82 100:5F 110:59 120:5F 130:5F 140:82 "
+      + "200:96 210:9B 220:98 230:97 240:96 250:96"
+    write_file("a", log_of("T1", readings))
     lines =
       [0, 100, 200, 220].map(at => sent_line("T1", at, at + 30, 115, "outside 60 to 105 for 25s"))
     write_file("sent", lines.join(""))
@@ -650,7 +651,7 @@ test "a sent file that is missing or damaged refuses the run" with scenarios {
 fn with_unmailed_faults(scene: fn()) {
   with_coolant_only(() => {
     for (name, vehicle) in [("a", "T1"), ("b", "T2"), ("c", "T3")] {
-      write_log(name, vehicle, first_half_minute)
+      write_file(name, log_of(vehicle, hot))
     }
 
     write_file("sent", "# mailed\n")
@@ -675,7 +676,7 @@ test "send records what it mails, and then mails only what is new" with scenario
     expect run_command(nightly) == CommandResult { stdout: no_new_faults }
     expect since.outgoing_calls("MAIL").size == 2 and read_file("sent") == recorded
 
-    write_log("b", "T2", "{first_half_minute} 40:96")
+    write_file("b", log_of("T2", "{hot} 40:96"))
     expect run_command(nightly) == CommandResult { stdout: mailed_bo }
     expect since.outgoing_calls("MAIL")[2].body.lines()
       == "T2\n{listed("above 105 C for 40s (25s allowed) [update]", 0, 40, 115)}".lines()
@@ -828,7 +829,7 @@ const cut_off_problem = "faultmail: cut:3: expected a timestamp, a frame id and 
 
 test "with --sent, a bad log holds back only its vehicle, even an unknown one" with scenarios {
   with_unmailed_faults(() => {
-    write_log("x", "T9", first_half_minute)
+    write_file("x", log_of("T9", hot))
     write_file("cut", cut_off)
     expect run_preview("--sent sent x a b cut cut") == CommandResult {
       ..one_fault(0, 30, 115),
@@ -851,7 +852,7 @@ test "a vehicle that is held back is neither mailed nor recorded until it's mend
     expect since.outgoing_calls("MAIL").size == 1
     expect read_file("sent") == "# mailed\n" + lines_for_ann()
 
-    write_log("cut", "T2", "40:82")
+    write_file("cut", log_of("T2", "40:82"))
     expect run_command("{nightly} cut") == CommandResult { stdout: mailed_bo }
   })
 }
@@ -859,7 +860,7 @@ test "a vehicle that is held back is neither mailed nor recorded until it's mend
 test "warnings are as if the logs of a vehicle that is held back weren't named" with scenarios {
   with_unmailed_faults(() => {
     write_file("cut", cut_off)
-    write_log("idle", "T1", "")
+    write_file("idle", log_of("T1", ""))
     expect run_preview("--sent sent idle b cut").stderr
       == cut_off_problem
         + "faultmail: held back: T2\n"
@@ -890,36 +891,19 @@ test "a log with no sound `vehicle` line still refuses the whole run" with scena
   })
 }
 
-// Returns records of frame 0x100, ten seconds apart, from a time such as "05T08:00:00".
-fn records_from(start: Str, payloads: Str) -> Text {
-  var records = ""
-  for index, payload in payloads.words().list() {
-    records.add("{in_january(start) + index * 10s} 100 {payload}\n")
-  }
-
-  records
-}
-
-fn in_january(day_and_time: Str) -> Moment {
-  time.parse("2027-01-{day_and_time}Z") else panic("that's a time")
-}
-
-// The records of a fault of 30 seconds, with a peak of 115 C, and then one that is in range.
-fn hot_from(start: Str) -> Text { records_from(start, "96 9B 98 97 82") }
-
 // A fault of the coolant in a mail.
 fn listed_from(start: Str, seconds: Int = 30, peak: Int = 115, mark: Str = "") -> Text {
-  first = in_january(start)
+  first = time.parse("2027-01-{start}Z") else panic("that's a time")
   "- coolant was above 105 C for {seconds}s (25s allowed){mark}\n"
     + "    first: {first}\n    last:  {first + seconds * 1s}\n    peak:  {peak} C\n"
 }
 
 test "--since leaves out old faults, and a mechanic who has no others" with scenarios {
   with_coolant_only(() => {
-    later = records_from("05T14:00:00", "82 94 A0 95 93 82")
-    write_file("a", "vehicle T1\n" + hot_from("05T08:00:00") + later)
-    write_file("b", "vehicle T2\n" + hot_from("05T09:00:00"))
-    write_file("c", "vehicle T3\n" + hot_from("04T09:00:00"))
+    later = "2027-01-05T14:00:00Z 0:82 10:94 20:A0 30:95 40:93 50:82"
+    write_file("a", log_of("T1", "{hot_then_cool} {later}"))
+    write_file("b", log_of("T2", "2027-01-05T09:00:00Z {hot_then_cool}"))
+    write_file("c", log_of("T3", "2027-01-04T09:00:00Z {hot_then_cool}"))
     fault = listed_from("05T14:00:10", peak: 120)
     expect run_preview("--since 2027-01-05T12:00:00Z a b c") == CommandResult {
       stdout: previewed("ann", "1 sustained fault on T1", "T1\n{fault}"),
@@ -930,8 +914,8 @@ test "--since leaves out old faults, and a mechanic who has no others" with scen
 
 test "a fault that begins at the very start time is listed" with scenarios {
   with_coolant_only(() => {
-    write_file("a", "vehicle T1\n" + hot_from("05T07:00:00") + hot_from("05T08:00:00"))
-    write_file("b", "vehicle T2\n" + records_from("05T08:30:00", "96 9B 98 97"))
+    write_file("a", log_of("T1", "2027-01-05T07:00:00Z {hot_then_cool} {morning} {hot_then_cool}"))
+    write_file("b", log_of("T2", "2027-01-05T08:30:00Z {hot}"))
     expect run_preview("--since 2027-01-05T09:00:00+01:00 a b") == CommandResult {
       stdout: previewed("ann", "1 sustained fault on T1", "T1\n{listed_from("05T08:00:00")}")
         + previewed("bo", "1 sustained fault on T2", "T2\n{listed_from("05T08:30:00")}"),
@@ -942,10 +926,10 @@ test "a fault that begins at the very start time is listed" with scenarios {
 
 test "a date means the start of that day in UTC" with scenarios {
   with_coolant_only(() => {
-    (at_midnight, longer) =
-      (records_from("06T00:00:00", "96 9B 98 97"), records_from("06T10:00:00", "96 9B 98 97 9E 82"))
-    write_file("a", "vehicle T1\n" + hot_from("05T23:59:10") + at_midnight)
-    write_file("c", "vehicle T3\n" + hot_from("05T10:00:00") + longer)
+    at_midnight = "2027-01-06T00:00:00Z {hot}"
+    longer = "2027-01-06T10:00:00Z {hot} 40:9E 50:82"
+    write_file("a", log_of("T1", "2027-01-05T23:59:10Z {hot_then_cool} {at_midnight}"))
+    write_file("c", log_of("T3", "2027-01-05T10:00:00Z {hot_then_cool} {longer}"))
     body = "T1\n{listed_from("06T00:00:00")}\nT3\n{listed_from("06T10:00:00", 40, 118)}"
     expect run_preview("--since 2027-01-06 a c") == CommandResult {
       stdout: previewed("ann", "2 sustained faults on 2 vehicles", body),
@@ -960,7 +944,7 @@ fn nothing_since(start: Str, faults: Str = "sustained faults") -> Text {
 
 test "a fault that was still going on at the start time is listed whole" with scenarios {
   with_coolant_only(() => {
-    write_log("a", "T1", "{first_half_minute} 40:82")
+    write_file("a", log_of("T1", hot_then_cool))
     start = time_at(each(1, 15, 30))
     expect run_preview("--since {start} a")
       == CommandResult { ..one_fault(0, 30, 115), stderr: no_records(start, "T2, T3") }
@@ -975,7 +959,7 @@ test "a fault that was still going on at the start time is listed whole" with sc
 
 test "with nothing to mail, the start time is written as in a mail" with scenarios {
   with_coolant_only(() => {
-    write_file("a", "vehicle T1\n" + hot_from("05T08:00:00"))
+    write_file("a", log_of("T1", hot_then_cool))
     day = each("2027-01-06", "9999-12-31")
     start = "{day}T00:00:00.000Z"
     nothing = CommandResult {
@@ -985,7 +969,7 @@ test "with nothing to mail, the start time is written as in a mail" with scenari
 
     expect run_preview("--since {day} a") == nothing and run_send("--since {day} a") == nothing
 
-    write_file("a", "vehicle T1\n" + hot_from("05T05:00:00") + hot_from("05T08:00:00"))
+    write_file("a", log_of("T1", "2027-01-05T05:00:00Z {hot_then_cool} {morning} {hot_then_cool}"))
     write_file("sent", sent_line("T1", 0, 30, 115))
     expect run_preview("--sent sent --since 2027-01-05T01:30:00-05:00 a") == CommandResult {
       stdout: nothing_since("2027-01-05T06:30:00.000Z", "new sustained faults"),
@@ -996,9 +980,13 @@ test "with nothing to mail, the start time is written as in a mail" with scenari
 
 test "--since and --sent both apply" with scenarios {
   with_coolant_only(() => {
-    grown = records_from("05T09:00:00", "96 9B 98 97 9F 82")
-    records = [hot_from("04T08:00:00"), hot_from("05T08:00:00"), grown, hot_from("05T10:00:00")]
-    write_file("a", "vehicle T1\n" + records.join(""))
+    readings = """
+      2027-01-04T08:00:00Z {hot_then_cool}
+      2027-01-05T08:00:00Z {hot_then_cool}
+      2027-01-05T09:00:00Z {hot} 40:9F 50:82
+      2027-01-05T10:00:00Z {hot_then_cool}
+      """
+    write_file("a", log_of("T1", readings))
     mailed = sent_line("T1", 0, 30, 115)
     write_file("sent", mailed + mailed.replace("T08", "T09"))
     body = "T1\n{listed_from("05T09:00:00", 40, 119, " [update]")}{listed_from("05T10:00:00")}"
@@ -1011,8 +999,8 @@ test "--since and --sent both apply" with scenarios {
 
 test "old faults aren't recorded, so a run with an earlier time mails them" with scenarios {
   with_coolant_only(() => {
-    write_file("a", "vehicle T1\n" + hot_from("04T08:00:00") + hot_from("05T08:00:00"))
-    write_file("b", "vehicle T2\n" + hot_from("03T08:00:00"))
+    write_file("a", log_of("T1", "2027-01-04T08:00:00Z {hot_then_cool} {morning} {hot_then_cool}"))
+    write_file("b", log_of("T2", "2027-01-03T08:00:00Z {hot_then_cool}"))
     ancient = sent_line("T3", 0, 30, 115).replace("2027", "2020")
     write_file("sent", ancient)
 
@@ -1042,7 +1030,7 @@ test "old faults aren't recorded, so a run with an earlier time mails them" with
 
 test "an old log still refuses the run, or holds back its vehicle" with scenarios {
   with_unmailed_faults(() => {
-    write_file("cut", "vehicle T2\n2027-01-02T08:00:00Z 100 82\n2027-01-02T08:0\n")
+    write_file("cut", log_of("T2", "2027-01-02T08:00:00Z 0:82") + "2027-01-02T08:0\n")
     expect run_preview("--sent sent --since 2027-01-05 a cut b") == CommandResult {
       ..one_fault(0, 30, 115),
       exit_code: 3,
@@ -1058,7 +1046,7 @@ test "an old log still refuses the run, or holds back its vehicle" with scenario
 
 test "old samples check a signal as any others do" with scenarios {
   with_unmailed_faults(() => {
-    write_log("b", "T2", "0:96")
+    write_file("b", log_of("T2", "0:96"))
     expect run_preview("--since 2027-01-06 a b") == CommandResult {
       stdout: nothing_since("2027-01-06T00:00:00.000Z"),
       stderr: unchecked("coolant", "T2") + no_records("2027-01-06T00:00:00.000Z", "T1, T2, T3"),
@@ -1096,9 +1084,9 @@ fn dropped_out(vehicles: Str) -> Text {
 test "a sensor that dies or flickers gets a warning, unless it's back within the gap"
     with scenarios {
   with_four_trucks(() => {
-    write_log("a", "T1", "0:82 10:82 20:FF 30:FF 40:FF")
-    write_log("b", "T2", "0:82 5:82 10:FF 15:FF 20:82")
-    write_log("c", "T3", "0:B4 10:B4 20:B4 30:FF 40:B4 50:B4 60:B4 70:FF 80:B4")
+    write_file("a", log_of("T1", "0:82 10:82 20:FF 30:FF 40:FF"))
+    write_file("b", log_of("T2", "0:82 5:82 10:FF 15:FF 20:82"))
+    write_file("c", log_of("T3", "0:B4 10:B4 20:B4 30:FF 40:B4 50:B4 60:B4 70:FF 80:B4"))
     warned = CommandResult { stdout: no_faults, stderr: dropped_out("T1, T3") }
     expect run_preview("c b a") == warned and run_send("c b a") == warned
   })
@@ -1106,11 +1094,10 @@ test "a sensor that dies or flickers gets a warning, unless it's back within the
 
 test "a dropout may span two logs, but a night with no records isn't one" with scenarios {
   with_four_trucks(() => {
-    write_log("a", "T1", "{first_half_minute} 40:82 50:FF 60:82")
-    overnight = records_from("04T18:00:00", "82 82") + records_from("05T08:00:00", "FF 82 82")
-    write_file("b", "vehicle T2\n{overnight}")
-    write_log("c1", "T3", "0:82 10:82 20:FE")
-    write_log("c2", "T3", "30:82 40:82")
+    write_file("a", log_of("T1", "{hot_then_cool} 50:FF 60:82"))
+    write_file("b", log_of("T2", "2027-01-04T18:00:00Z 0:82 10:82 {morning} 0:FF 10:82 20:82"))
+    write_file("c1", log_of("T3", "0:82 10:82 20:FE"))
+    write_file("c2", log_of("T3", "30:82 40:82"))
     expect run_preview("a b c2 c1")
       == CommandResult { ..one_fault(0, 30, 115), stderr: dropped_out("T1, T3") }
   })
@@ -1119,10 +1106,10 @@ test "a dropout may span two logs, but a night with no records isn't one" with s
 test "with --since, a dropout counts if it reaches that time" with scenarios {
   with_four_trucks(() => {
     write_file("fleet", "T1 ann@a.test\nT2 bo@a.test\nT3 ann@a.test\n")
-    write_log("a", "T1", "0:82 10:82 20:FF 30:82")
-    write_log("b", "T2", "0:82 10:FF 20:82 30:82 40:82")
-    write_file("old", "vehicle T3\n" + records_from("01T08:00:00", "82 82"))
-    write_file("c", "vehicle T3\n" + records_from("05T09:00:00", "FF FF FF"))
+    write_file("a", log_of("T1", "0:82 10:82 20:FF 30:82"))
+    write_file("b", log_of("T2", "0:82 10:FF 20:82 30:82 40:82"))
+    write_file("old", log_of("T3", "2027-01-01T08:00:00Z 0:82 10:82"))
+    write_file("c", log_of("T3", "2027-01-05T09:00:00Z 0:FF 10:FF 20:FF"))
     expect run_preview("--since {time_at(30)} a b old c")
       == CommandResult { stdout: nothing_since(time_at(30)), stderr: dropped_out("T1, T3") }
   })
@@ -1134,7 +1121,7 @@ fn no_records(start: Str, vehicles: Str) -> Text {
 
 test "a start time that is mistyped gets a warning for the whole fleet" with scenarios {
   with_four_trucks(() => {
-    write_log("a", "T1", "{first_half_minute} 40:82")
+    write_file("a", log_of("T1", hot_then_cool))
     start = "2072-01-06T00:00:00.000Z"
     warned = CommandResult {
       stdout: nothing_since(start),
@@ -1149,12 +1136,10 @@ test "a start time that is mistyped gets a warning for the whole fleet" with sce
 
 test "a truck with no log or a reset clock is named, but any recent frame will do" with scenarios {
   with_four_trucks(() => {
-    write_log("a", "T1", "{first_half_minute} 40:82")
-    write_file("b", "vehicle T2\n" + hot_from("01T00:00:00").replace("2027", "1970"))
-    write_file(
-      "c",
-      "vehicle T3\n{records_from("04T08:00:00", "82 82")}2027-01-05T00:00:00Z 200 00\n",
-    )
+    write_file("a", log_of("T1", hot_then_cool))
+    write_file("b", log_of("T2", "1970-01-01T00:00:00Z {hot_then_cool}"))
+    other_frame = "2027-01-05T00:00:00Z 200 00\n"
+    write_file("c", log_of("T3", "2027-01-04T08:00:00Z 0:82 10:82") + other_frame)
 
     // The second time, T3's logs overlap.
     expect run_preview("--since 2027-01-05 {each("a b c", "a b c c")}") == CommandResult {
@@ -1167,10 +1152,10 @@ test "a truck with no log or a reset clock is named, but any recent frame will d
 test "the warnings come in order, and leave out a truck that is held back" with scenarios {
   with_four_trucks(() => {
     write_file("sent", "")
-    write_log("a", "T1", "{first_half_minute} 40:82 50:FF 60:82")
-    write_file("cut", "vehicle T2\n2027-01-02T08:00:00Z 100 82\n2027-01-02T08:0\n")
-    write_file("b", "vehicle T2\n" + records_from("02T09:00:00", "82 FF 82"))
-    write_log("c", "T3", "")
+    write_file("a", log_of("T1", "{hot_then_cool} 50:FF 60:82"))
+    write_file("cut", log_of("T2", "2027-01-02T08:00:00Z 0:82") + "2027-01-02T08:0\n")
+    write_file("b", log_of("T2", "2027-01-02T09:00:00Z 0:82 10:FF 20:82"))
+    write_file("c", log_of("T3", ""))
     expect run_preview("--sent sent --since 2027-01-05 a b c cut") == CommandResult {
       ..one_fault(0, 30, 115),
       exit_code: 3,
@@ -1191,8 +1176,7 @@ fn joined_problem(line: Int) -> Text {
 test "two logs that are joined in one file hold back both trucks" with scenarios {
   with_unmailed_faults(() => {
     // A log may begin with a byte-order mark, which joining leaves in the middle.
-    second = "{each("", "\u{FEFF}")}vehicle T2\n{time_at(15)} 100 82\n"
-    write_file("joined", "vehicle T1\n{records_from("05T08:00:00", "82 82")}{second}")
+    write_file("joined", log_of("T1", "0:82 10:82") + each("", "\u{FEFF}") + log_of("T2", "15:82"))
     stderr = joined_problem(4) + "faultmail: held back: T1, T2\n"
     expect run_preview("--sent sent joined b c") == CommandResult {
       exit_code: 3,
@@ -1215,7 +1199,7 @@ test "two logs that are joined in one file hold back both trucks" with scenarios
 test "a sound `vehicle` line counts after a damaged line, and no other does" with scenarios {
   with_unmailed_faults(() => {
     unsound = each("# vehicle T2", "vehicle T2 T2", "vehicle\rT2", "Vehicle T2", "82vehicle T2")
-    later = "vehicle T1\n{time_at(15)} 100 82\n{unsound}\nvehicle T4\n{time_at(0)} 100 82\n"
+    later = log_of("T1", "15:82") + "{unsound}\n" + log_of("T4", "0:82")
     write_file("cut", "{cut_off.replace("T2", "T3")}\n{later}")
     expect run_preview("--sent sent cut a b") == CommandResult {
       exit_code: 3,
@@ -1266,7 +1250,7 @@ fn mailed_despite(step: Step, mishap: Mishap, turns: [Int]) -> List<Text> {
       write_file("fleet", "T1 ann@a.test\nT2 bo@a.test\nT3 cy@a.test\n")
       write_file("sent", "")
       for (name, vehicle) in [("a", "T1"), ("b", "T2"), ("c", "T3")] {
-        write_log(name, vehicle, first_half_minute)
+        write_file(name, log_of(vehicle, hot))
       }
 
       running = start_command("{nightly} --no-tls")

@@ -84,23 +84,95 @@ fn run_send(logs: Str) -> CommandResult {
   run_command("send --signals signals --fleet fleet --from depot@a.test {logs}")
 }
 
-const hot_body = """
-  T1
-  - coolant was above 105 °C for 20s (15s allowed)
-      first: 2027-01-05T08:00:00.000Z
-      last:  2027-01-05T08:00:20.000Z
-      peak:  112 °C
+// A `fault` line of a definition file. The defaults are those of `coolant_only`.
+data Limit {
+  signal: Text = "coolant",
+  condition: Text = "above 105",
+  unit: Text? = "C",
+  duration: Text = "25s",
+}
 
+// `first` and `last` are seconds after `from`.
+data Fault {
+  vehicle: Text,
+  first: Int,
+  last: Int,
+  peak: F64,
+  from: Text,
+  limit: Limit,
+  is_update: Bool,
+}
+
+fn Fault.new(
+  vehicle: Str,
+  first: Int,
+  last: Int,
+  peak: F64,
+  from: Str = morning,
+  limit: Limit = Limit {},
+  is_update: Bool = false,
+) -> Fault {
+  Fault { vehicle, first, last, peak, from, limit, is_update }
+}
+
+fn Fault.mechanic(self) -> Text {
+  if @vehicle == "T2" { "bo@a.test" } else { "ann@a.test" }
+}
+
+fn Fault.in_mail(self) -> Text {
+  Limit { signal, condition, unit, duration } = @limit
+  suffix = if unit is some(name) { " {name}" } else { "" }
+  mark = if @is_update { " [update]" } else { "" }
   """
+    - {signal} was {condition}{suffix} for {@last - @first}s ({duration} allowed){mark}
+        first: {time_at(@first, @from)}
+        last:  {time_at(@last, @from)}
+        peak:  {@peak}{suffix}
 
-const drained_body = """
-  T2
-  - current was outside -50 to 50 for 10s (5s allowed)
-      first: 2027-01-05T08:00:00.000Z
-      last:  2027-01-05T08:00:10.000Z
-      peak:  -102.5
+    """
+}
 
-  """
+// The lines of a sent file that has these faults.
+fn sent_lines(faults: [Fault]) -> Text {
+  var lines = ""
+  for fault in faults {
+    Fault { vehicle, first, last, peak, from, limit, .. } = fault
+    lines.add("{vehicle} {fault.mechanic()} {limit.signal} {time_at(first, from)} ")
+    lines.add("{time_at(last, from)} {peak} {limit.condition} for {limit.duration}\n")
+  }
+
+  lines
+}
+
+// The text of one mail that has these faults, in this order.
+fn body_of(faults: [Fault]) -> Text {
+  faults
+    .group_by(fault => fault.vehicle)
+    .map((vehicle, own) => "{vehicle}\n{own.map(fault => fault.in_mail()).join("")}")
+    .join("\n")
+}
+
+// What `preview` prints if there are just these faults, in this order.
+fn preview_of(faults: [Fault]) -> CommandResult {
+  var stdout = ""
+  for mechanic, own in faults.group_by(fault => fault.mechanic()) {
+    vehicles = Set.of(own.map(fault => fault.vehicle)).keys()
+    which = if vehicles is [only] { only } else { "{vehicles.size} vehicles" }
+    subject = "{own.size} sustained {if own.size == 1 { "fault" } else { "faults" }} on {which}"
+    stdout.add("To: {mechanic}\nSubject: {subject}\n\n{body_of(own)}\n")
+  }
+
+  CommandResult { stdout }
+}
+
+const overheated_fault = Fault("T1", 0, 20, 112, limit: Limit { unit: "°C", duration: "15s" })
+
+const drained_fault = Fault("T2", 0, 10, -102.5, limit: Limit {
+  signal: "current",
+  condition: "outside -50 to 50",
+  unit: none,
+  duration: "5s",
+})
 
 const no_faults = "No sustained faults, so there is nothing to mail.\n"
 
@@ -145,11 +217,7 @@ test "a refused file is named, with its line" with scenarios {
 
 test "preview prints a mail for each mechanic with faults" with scenarios {
   with_tool(() => {
-    expect run_preview("drained healthy hot hot") == CommandResult {
-      stdout: "To: ann@a.test\nSubject: 1 sustained fault on T1\n\n{hot_body}\n"
-        + "To: bo@a.test\nSubject: 1 sustained fault on T2\n\n{drained_body}\n",
-    }
-
+    expect run_preview("drained healthy hot hot") == preview_of([overheated_fault, drained_fault])
     expect run_preview("healthy") == CommandResult { stdout: no_faults }
     expect run_preview("").exit_code == 2
   })
@@ -189,29 +257,11 @@ fn with_coolant_only(scene: fn()) {
   })
 }
 
-// What `preview` prints if T1's coolant has this fault, and there's no other.
-fn one_fault(first: Int, last: Int, peak: Int) -> CommandResult {
-  CommandResult {
-    stdout: """
-      To: ann@a.test
-      Subject: 1 sustained fault on T1
-
-      T1
-      - coolant was above 105 C for {last - first}s (25s allowed)
-          first: {time_at(first)}
-          last:  {time_at(last)}
-          peak:  {peak} C
-
-
-      """,
-  }
-}
-
 test "a fault carries on from one of a vehicle's logs into the next" with scenarios {
   with_coolant_only(() => {
     write_file("a", log_of("T1", "0:96 10:98 20:97"))
     write_file("b", log_of("T1", "30:9B 40:A0 50:96"))
-    expect run_preview(each("a b", "b a")) == one_fault(0, 50, 120)
+    expect run_preview(each("a b", "b a")) == preview_of([Fault("T1", 0, 50, 120)])
   })
 }
 
@@ -219,7 +269,7 @@ test "an early download beside the full one gives one fault" with scenarios {
   with_coolant_only(() => {
     write_file("early", log_of("T1", "0:96 10:98 20:97 30:9B"))
     write_file("full", log_of("T1", "0:96 10:98 20:97 30:9B 40:A0 50:96"))
-    expect run_preview(each("full early", "early full")) == one_fault(0, 50, 120)
+    expect run_preview(each("full early", "early full")) == preview_of([Fault("T1", 0, 50, 120)])
   })
 }
 
@@ -228,7 +278,7 @@ test "an in-range sample in another log ends a fault" with scenarios {
     write_file("a", log_of("T1", "0:96 10:98 20:97 30:9B 40:A0 50:96"))
     write_file("b", log_of("T1", "15:80"))
     write_file("c", log_of("T2", "60:B0 70:B0"))
-    expect run_preview("a b c") == one_fault(20, 50, 120)
+    expect run_preview("a b c") == preview_of([Fault("T1", 20, 50, 120)])
   })
 }
 
@@ -236,7 +286,7 @@ test "one log fills a hole in another, and a gap in both still ends a fault" wit
   with_coolant_only(() => {
     write_file("a", log_of("T1", "0:96 10:97 40:98 50:96 66:A0 76:A0"))
     write_file("b", log_of("T1", "20:9B 30:96"))
-    expect run_preview("a b") == one_fault(0, 50, 115)
+    expect run_preview("a b") == preview_of([Fault("T1", 0, 50, 115)])
   })
 }
 
@@ -246,17 +296,17 @@ test "equal timestamps go in order of each log's latest one, and then its name" 
     logs = each("a b", "b a")
     write_file("a", log_of("T1", "10:96 20:96 30:96 40:96 50:96"))
     write_file("b", log_of("T1", "10:80"))
-    expect run_preview(logs) == one_fault(10, 50, 110)
+    expect run_preview(logs) == preview_of([Fault("T1", 10, 50, 110)])
 
     write_file("b", log_of("T1", "10:80 50:96"))
-    expect run_preview(logs) == one_fault(20, 50, 110)
+    expect run_preview(logs) == preview_of([Fault("T1", 20, 50, 110)])
 
     // A record of any frame counts as the latest.
     write_file("b", "vehicle T1\n{time_at(51)} 7FF\n{time_at(10)} 100 80")
-    expect run_preview(logs) == one_fault(20, 50, 110)
+    expect run_preview(logs) == preview_of([Fault("T1", 20, 50, 110)])
 
     write_file("b", log_of("T1", "10:96 10:80 10:96"))
-    expect run_preview(logs) == one_fault(10, 50, 110)
+    expect run_preview(logs) == preview_of([Fault("T1", 10, 50, 110)])
   })
 }
 
@@ -265,7 +315,8 @@ test "an unavailable reading doesn't start, extend or end a fault, nor is it a p
   with_tool(() => {
     write_file("signals", coolant_only + "unavailable 0xFB to 0xFF")
     write_file("a", log_of("T1", "0:96 5:FF 15:98 20:FB 30:97 35:FF 45:FE 50:A0 60:FF 70:FF 80:FF"))
-    expect run_preview("a") == CommandResult { ..one_fault(0, 30, 112), stderr: dropped_out("T1") }
+    expect run_preview("a")
+      == CommandResult { ..preview_of([Fault("T1", 0, 30, 112)]), stderr: dropped_out("T1") }
   })
 }
 
@@ -418,8 +469,10 @@ test "send mails each mechanic their own faults, once" with scenarios {
     to_ann = since.outgoing_calls("MAIL ann@a.test")[0]
     expect to_ann.header("from") == "depot@a.test"
     expect to_ann.header("subject") == "2 sustained faults on 2 vehicles"
-    expect to_ann.body.lines() == "{hot_body}\n{hot_body.replace("T1", "T3")}".lines()
-    expect since.outgoing_calls("MAIL bo@a.test")[0].body.lines() == drained_body.lines()
+    expect to_ann.body.lines()
+      == body_of([overheated_fault, Fault { ..overheated_fault, vehicle: "T3" }]).lines()
+    expect since.outgoing_calls("MAIL bo@a.test")[0].body.lines()
+      == body_of([drained_fault]).lines()
   })
 }
 
@@ -519,30 +572,14 @@ test "any login that can't be used is named, and its password isn't shown" with 
 
 const no_new_faults = "No new sustained faults, so there is nothing to mail.\n"
 
-const too_hot = "above 105 for 25s"
-
-// A line of the sent file, for the vehicle's own mechanic.
-fn sent_line(vehicle: Str, first: Int, last: Int, peak: Int, limit: Str = too_hot) -> Text {
-  mechanic = if vehicle == "T2" { "bo@a.test" } else { "ann@a.test" }
-  "{vehicle} {mechanic} coolant {time_at(first)} {time_at(last)} {peak} {limit}\n"
-}
-
-// A fault in a mail, whose first line ends in `how`.
-fn listed(how: Str, first: Int, last: Int, peak: Int) -> Text {
-  "- coolant was {how}\n    first: {time_at(first)}\n    last:  {time_at(last)}\n    peak:  {peak} C\n"
-}
-
-fn previewed(mechanic: Str, subject: Str, body: Str) -> Text {
-  "To: {mechanic}@a.test\nSubject: {subject}\n\n{body}\n"
-}
-
 test "a fault that was mailed is left out, as is a mechanic with no others" with scenarios {
   with_coolant_only(() => {
     write_file("a", log_of("T1", "{hot_then_cool} 100:96 110:9B 120:98 130:97"))
     write_file("b", log_of("T2", hot))
-    sent = "# mailed on Tuesday\n\n" + sent_line("T1", 0, 30, 115) + sent_line("T2", 0, 30, 115)
+    sent =
+      "# mailed on Tuesday\n\n" + sent_lines([Fault("T1", 0, 30, 115), Fault("T2", 0, 30, 115)])
     write_file("sent", sent)
-    expect run_preview("--sent sent a b") == one_fault(100, 130, 115)
+    expect run_preview("--sent sent a b") == preview_of([Fault("T1", 100, 130, 115)])
     expect read_file("sent") == sent
 
     write_file("sent", "")
@@ -557,7 +594,7 @@ test "a line covers a fault however it's spelled, and may be longer and worse" w
     respelled = "T1 ann@A.TEST coolant 2027-01-05T09:00:00+01:00 2027-01-05T08:00:30Z 115.0 "
       + "above 105.0 for 25000ms\r\n"
     unknown = "T9 cy@a.test oil 2026-01-01T00:00:00Z 2026-01-01T00:01:00Z -3 below 1.5 for 2s"
-    write_file("sent", "\u{FEFF}" + respelled + sent_line("T2", 0, 50, 120) + unknown)
+    write_file("sent", "\u{FEFF}" + respelled + sent_lines([Fault("T2", 0, 50, 120)]) + unknown)
     expect run_preview("--sent sent a b") == CommandResult { stdout: no_new_faults }
   })
 }
@@ -568,12 +605,10 @@ test "a fault that has grown longer or worse is listed whole, as an update" with
     write_file("a2", log_of("T1", "40:99 50:94"))
     write_file("c", log_of("T3", hot))
     write_file("c2", log_of("T3", "15:A5"))
-    write_file("sent", sent_line("T1", 0, 30, 115) + sent_line("T3", 0, 30, 115))
-    longer = listed("above 105 C for 50s (25s allowed) [update]", 0, 50, 115)
-    worse = listed("above 105 C for 30s (25s allowed) [update]", 0, 30, 125)
-    expect run_preview("--sent sent a a2 c c2") == CommandResult {
-      stdout: previewed("ann", "2 sustained faults on 2 vehicles", "T1\n{longer}\nT3\n{worse}"),
-    }
+    write_file("sent", sent_lines([Fault("T1", 0, 30, 115), Fault("T3", 0, 30, 115)]))
+    longer = Fault("T1", 0, 50, 115, is_update: true)
+    worse = Fault("T3", 0, 30, 125, is_update: true)
+    expect run_preview("--sent sent a a2 c c2") == preview_of([longer, worse])
   })
 }
 
@@ -589,8 +624,8 @@ test "a line only matches its own vehicle, mechanic, signal and limit" with scen
       ("25s", "24s"),
     )
 
-    write_file("sent", sent_line("T1", 0, 30, 115).replace(from, to))
-    expect run_preview("--sent sent a") == one_fault(0, 30, 115)
+    write_file("sent", sent_lines([Fault("T1", 0, 30, 115)]).replace(from, to))
+    expect run_preview("--sent sent a") == preview_of([Fault("T1", 0, 30, 115)])
   })
 }
 
@@ -599,19 +634,15 @@ test "each limit is remembered apart, and a line that only touches is no update"
     write_file("signals", coolant_only + "fault above 105 for 5s")
     write_file("a", log_of("T1", hot))
     write_file("b", log_of("T2", "30:96 40:9B 50:98 60:97"))
+    shorter = Limit { duration: "5s" }
     write_file(
       "sent",
-      sent_line("T1", 0, 30, 115)
-        + sent_line("T2", 30, 60, 115).replace("bo@", "ann@")
-        + sent_line("T2", 0, 30, 115)
-        + sent_line("T2", 30, 60, 115, "above 105 for 5s"),
+      sent_lines([Fault("T1", 0, 30, 115)])
+        + sent_lines([Fault("T2", 30, 60, 115)]).replace("bo@", "ann@")
+        + sent_lines([Fault("T2", 0, 30, 115), Fault("T2", 30, 60, 115, limit: shorter)]),
     )
-    shorter = listed("above 105 C for 30s (5s allowed)", 0, 30, 115)
-    touching = listed("above 105 C for 30s (25s allowed)", 30, 60, 115)
-    expect run_preview("--sent sent a b") == CommandResult {
-      stdout: previewed("ann", "1 sustained fault on T1", "T1\n{shorter}")
-        + previewed("bo", "1 sustained fault on T2", "T2\n{touching}"),
-    }
+    expect run_preview("--sent sent a b")
+      == preview_of([Fault("T1", 0, 30, 115, limit: shorter), Fault("T2", 30, 60, 115)])
   })
 }
 
@@ -621,14 +652,12 @@ test "peaks compare by distance from the range, and two lines don't add up" with
     readings = "0:5F 10:5A 20:5F 30:5F 40:82 100:5F 110:59 120:5F 130:5F 140:82 "
       + "200:96 210:9B 220:98 230:97 240:96 250:96"
     write_file("a", log_of("T1", readings))
-    lines =
-      [0, 100, 200, 220].map(at => sent_line("T1", at, at + 30, 115, "outside 60 to 105 for 25s"))
-    write_file("sent", lines.join(""))
-    lower = listed("outside 60 to 105 C for 30s (25s allowed) [update]", 100, 130, 49)
-    longer = listed("outside 60 to 105 C for 50s (25s allowed) [update]", 200, 250, 115)
-    expect run_preview("--sent sent a") == CommandResult {
-      stdout: previewed("ann", "2 sustained faults on T1", "T1\n{lower}{longer}"),
-    }
+    limit = Limit { condition: "outside 60 to 105" }
+    mailed = [0, 100, 200, 220].map(at => Fault("T1", at, at + 30, 115, limit: limit))
+    write_file("sent", sent_lines(mailed))
+    lower = Fault("T1", 100, 130, 49, limit: limit, is_update: true)
+    longer = Fault("T1", 200, 250, 115, limit: limit, is_update: true)
+    expect run_preview("--sent sent a") == preview_of([lower, longer])
   })
 }
 
@@ -637,11 +666,11 @@ test "a sent file that is missing or damaged refuses the run" with scenarios {
     expect run_preview("--sent sent hot") == refused("sent: no such file or folder")
     expect read_file("sent") is none
 
-    write_file("sent", "# mailed\n" + sent_line("T2", 30, 30, 115))
+    write_file("sent", "# mailed\n" + sent_lines([Fault("T2", 30, 30, 115)]))
     expect run_preview("--sent sent hot")
       == refused("sent:2: the last time has to be after the first")
 
-    write_file("sent", "\n\n" + sent_line("T2", 0, 30, 115).first_bytes(40))
+    write_file("sent", "\n\n" + sent_lines([Fault("T2", 0, 30, 115)]).first_bytes(40))
     expect run_preview("--sent sent hot")
       == refused("sent:3: expected a vehicle, a mechanic, a signal, two times, a peak and a limit")
   })
@@ -663,8 +692,11 @@ const nightly = "send --signals signals --fleet fleet --from depot@a.test --sent
 const mailed_ann = "Mailed ann@a.test: 2 sustained faults on 2 vehicles\n"
 const mailed_bo = "Mailed bo@a.test: 1 sustained fault on T2\n"
 
-fn lines_for_ann() -> Text { sent_line("T1", 0, 30, 115) + sent_line("T3", 0, 30, 115) }
-fn lines_for_bo() -> Text { sent_line("T2", 0, 30, 115) }
+fn lines_for_ann() -> Text {
+  sent_lines([Fault("T1", 0, 30, 115), Fault("T3", 0, 30, 115)])
+}
+
+fn lines_for_bo() -> Text { sent_lines([Fault("T2", 0, 30, 115)]) }
 
 test "send records what it mails, and then mails only what is new" with scenarios {
   with_unmailed_faults(() => {
@@ -679,8 +711,8 @@ test "send records what it mails, and then mails only what is new" with scenario
     write_file("b", log_of("T2", "{hot} 40:96"))
     expect run_command(nightly) == CommandResult { stdout: mailed_bo }
     expect since.outgoing_calls("MAIL")[2].body.lines()
-      == "T2\n{listed("above 105 C for 40s (25s allowed) [update]", 0, 40, 115)}".lines()
-    expect read_file("sent") == recorded + sent_line("T2", 0, 40, 115)
+      == body_of([Fault("T2", 0, 40, 115, is_update: true)]).lines()
+    expect read_file("sent") == recorded + sent_lines([Fault("T2", 0, 40, 115)])
   })
 }
 
@@ -832,7 +864,7 @@ test "with --sent, a bad log holds back only its vehicle, even an unknown one" w
     write_file("x", log_of("T9", hot))
     write_file("cut", cut_off)
     expect run_preview("--sent sent x a b cut cut") == CommandResult {
-      ..one_fault(0, 30, 115),
+      ..preview_of([Fault("T1", 0, 30, 115)]),
       exit_code: 3,
       stderr: "faultmail: x: vehicle T9 isn't in the fleet file\n{cut_off_problem.repeat(2)}"
         + "faultmail: held back: T2, T9\n",
@@ -891,22 +923,14 @@ test "a log with no sound `vehicle` line still refuses the whole run" with scena
   })
 }
 
-// A fault of the coolant in a mail.
-fn listed_from(start: Str, seconds: Int = 30, peak: Int = 115, mark: Str = "") -> Text {
-  first = time.parse("2027-01-{start}Z") else panic("that's a time")
-  "- coolant was above 105 C for {seconds}s (25s allowed){mark}\n"
-    + "    first: {first}\n    last:  {first + seconds * 1s}\n    peak:  {peak} C\n"
-}
-
 test "--since leaves out old faults, and a mechanic who has no others" with scenarios {
   with_coolant_only(() => {
     later = "2027-01-05T14:00:00Z 0:82 10:94 20:A0 30:95 40:93 50:82"
     write_file("a", log_of("T1", "{hot_then_cool} {later}"))
     write_file("b", log_of("T2", "2027-01-05T09:00:00Z {hot_then_cool}"))
     write_file("c", log_of("T3", "2027-01-04T09:00:00Z {hot_then_cool}"))
-    fault = listed_from("05T14:00:10", peak: 120)
     expect run_preview("--since 2027-01-05T12:00:00Z a b c") == CommandResult {
-      stdout: previewed("ann", "1 sustained fault on T1", "T1\n{fault}"),
+      ..preview_of([Fault("T1", 10, 40, 120, from: "2027-01-05T14:00:00Z")]),
       stderr: no_records("2027-01-05T12:00:00.000Z", "T2, T3"),
     }
   })
@@ -917,8 +941,10 @@ test "a fault that begins at the very start time is listed" with scenarios {
     write_file("a", log_of("T1", "2027-01-05T07:00:00Z {hot_then_cool} {morning} {hot_then_cool}"))
     write_file("b", log_of("T2", "2027-01-05T08:30:00Z {hot}"))
     expect run_preview("--since 2027-01-05T09:00:00+01:00 a b") == CommandResult {
-      stdout: previewed("ann", "1 sustained fault on T1", "T1\n{listed_from("05T08:00:00")}")
-        + previewed("bo", "1 sustained fault on T2", "T2\n{listed_from("05T08:30:00")}"),
+      ..preview_of([
+        Fault("T1", 0, 30, 115),
+        Fault("T2", 0, 30, 115, from: "2027-01-05T08:30:00Z"),
+      ]),
       stderr: no_records(time_at(0), "T3"),
     }
   })
@@ -926,13 +952,11 @@ test "a fault that begins at the very start time is listed" with scenarios {
 
 test "a date means the start of that day in UTC" with scenarios {
   with_coolant_only(() => {
-    at_midnight = "2027-01-06T00:00:00Z {hot}"
-    longer = "2027-01-06T10:00:00Z {hot} 40:9E 50:82"
-    write_file("a", log_of("T1", "2027-01-05T23:59:10Z {hot_then_cool} {at_midnight}"))
-    write_file("c", log_of("T3", "2027-01-05T10:00:00Z {hot_then_cool} {longer}"))
-    body = "T1\n{listed_from("06T00:00:00")}\nT3\n{listed_from("06T10:00:00", 40, 118)}"
+    (midnight, later) = ("2027-01-06T00:00:00Z", "2027-01-06T10:00:00Z")
+    write_file("a", log_of("T1", "2027-01-05T23:59:10Z {hot_then_cool} {midnight} {hot}"))
+    write_file("c", log_of("T3", "2027-01-05T10:00:00Z {hot_then_cool} {later} {hot} 40:9E 50:82"))
     expect run_preview("--since 2027-01-06 a c") == CommandResult {
-      stdout: previewed("ann", "2 sustained faults on 2 vehicles", body),
+      ..preview_of([Fault("T1", 0, 30, 115, from: midnight), Fault("T3", 0, 40, 118, from: later)]),
       stderr: no_records("2027-01-06T00:00:00.000Z", "T2"),
     }
   })
@@ -946,8 +970,10 @@ test "a fault that was still going on at the start time is listed whole" with sc
   with_coolant_only(() => {
     write_file("a", log_of("T1", hot_then_cool))
     start = time_at(each(1, 15, 30))
-    expect run_preview("--since {start} a")
-      == CommandResult { ..one_fault(0, 30, 115), stderr: no_records(start, "T2, T3") }
+    expect run_preview("--since {start} a") == CommandResult {
+      ..preview_of([Fault("T1", 0, 30, 115)]),
+      stderr: no_records(start, "T2, T3"),
+    }
 
     just_after = "2027-01-05T08:00:30.000001Z"
     expect run_preview("--since {just_after} a") == CommandResult {
@@ -970,7 +996,7 @@ test "with nothing to mail, the start time is written as in a mail" with scenari
     expect run_preview("--since {day} a") == nothing and run_send("--since {day} a") == nothing
 
     write_file("a", log_of("T1", "2027-01-05T05:00:00Z {hot_then_cool} {morning} {hot_then_cool}"))
-    write_file("sent", sent_line("T1", 0, 30, 115))
+    write_file("sent", sent_lines([Fault("T1", 0, 30, 115)]))
     expect run_preview("--sent sent --since 2027-01-05T01:30:00-05:00 a") == CommandResult {
       stdout: nothing_since("2027-01-05T06:30:00.000Z", "new sustained faults"),
       stderr: no_records("2027-01-05T06:30:00.000Z", "T2, T3"),
@@ -980,18 +1006,18 @@ test "with nothing to mail, the start time is written as in a mail" with scenari
 
 test "--since and --sent both apply" with scenarios {
   with_coolant_only(() => {
+    (nine, ten) = ("2027-01-05T09:00:00Z", "2027-01-05T10:00:00Z")
     readings = """
       2027-01-04T08:00:00Z {hot_then_cool}
-      2027-01-05T08:00:00Z {hot_then_cool}
-      2027-01-05T09:00:00Z {hot} 40:9F 50:82
-      2027-01-05T10:00:00Z {hot_then_cool}
+      {morning} {hot_then_cool}
+      {nine} {hot} 40:9F 50:82
+      {ten} {hot_then_cool}
       """
     write_file("a", log_of("T1", readings))
-    mailed = sent_line("T1", 0, 30, 115)
-    write_file("sent", mailed + mailed.replace("T08", "T09"))
-    body = "T1\n{listed_from("05T09:00:00", 40, 119, " [update]")}{listed_from("05T10:00:00")}"
+    write_file("sent", sent_lines([Fault("T1", 0, 30, 115), Fault("T1", 0, 30, 115, from: nine)]))
+    grown = Fault("T1", 0, 40, 119, from: nine, is_update: true)
     expect run_preview("--sent sent --since 2027-01-05 a") == CommandResult {
-      stdout: previewed("ann", "2 sustained faults on T1", body),
+      ..preview_of([grown, Fault("T1", 0, 30, 115, from: ten)]),
       stderr: no_records("2027-01-05T00:00:00.000Z", "T2, T3"),
     }
   })
@@ -999,17 +1025,19 @@ test "--since and --sent both apply" with scenarios {
 
 test "old faults aren't recorded, so a run with an earlier time mails them" with scenarios {
   with_coolant_only(() => {
-    write_file("a", log_of("T1", "2027-01-04T08:00:00Z {hot_then_cool} {morning} {hot_then_cool}"))
-    write_file("b", log_of("T2", "2027-01-03T08:00:00Z {hot_then_cool}"))
-    ancient = sent_line("T3", 0, 30, 115).replace("2027", "2020")
-    write_file("sent", ancient)
+    recent = Fault("T1", 0, 30, 115)
+    older = Fault("T1", 0, 30, 115, from: "2027-01-04T08:00:00Z")
+    oldest = Fault("T2", 0, 30, 115, from: "2027-01-03T08:00:00Z")
+    write_file("a", log_of("T1", "{older.from} {hot_then_cool} {recent.from} {hot_then_cool}"))
+    write_file("b", log_of("T2", "{oldest.from} {hot_then_cool}"))
+    mailed_long_ago = Fault("T3", 0, 30, 115, from: "2020-01-05T08:00:00Z")
+    write_file("sent", sent_lines([mailed_long_ago]))
 
     since = checkpoint()
     stdout = "Mailed ann@a.test: 1 sustained fault on T1\n"
     stderr = no_records("2027-01-05T00:00:00.000Z", "T2, T3")
     expect run_send("--sent sent --since 2027-01-05 a b") == CommandResult { stdout, stderr }
-    recent = sent_line("T1", 0, 30, 115)
-    expect read_file("sent") == ancient + recent
+    expect read_file("sent") == sent_lines([mailed_long_ago, recent])
     expect run_send("--sent sent --since 2027-01-05 a b") == CommandResult {
       stdout: nothing_since("2027-01-05T00:00:00.000Z", "new sustained faults"),
       stderr,
@@ -1018,13 +1046,9 @@ test "old faults aren't recorded, so a run with an earlier time mails them" with
     expect run_send("--sent sent --since 2027-01-04 a b")
       == CommandResult { stdout, stderr: no_records("2027-01-04T00:00:00.000Z", "T2, T3") }
     expect run_send("--sent sent a b") == CommandResult { stdout: mailed_bo }
-    expect since.outgoing_calls("MAIL").map(mail => mail.body.lines().join("\n") + "\n") == [
-      "T1\n{listed_from("05T08:00:00")}",
-      "T1\n{listed_from("04T08:00:00")}",
-      "T2\n{listed_from("03T08:00:00")}",
-    ]
-    expect read_file("sent")
-      == ancient + recent + recent.replace("-05T", "-04T") + lines_for_bo().replace("-05T", "-03T")
+    expect since.outgoing_calls("MAIL").map(mail => mail.body.lines().join("\n") + "\n")
+      == [recent, older, oldest].map(fault => body_of([fault]))
+    expect read_file("sent") == sent_lines([mailed_long_ago, recent, older, oldest])
   })
 }
 
@@ -1032,7 +1056,7 @@ test "an old log still refuses the run, or holds back its vehicle" with scenario
   with_unmailed_faults(() => {
     write_file("cut", log_of("T2", "2027-01-02T08:00:00Z 0:82") + "2027-01-02T08:0\n")
     expect run_preview("--sent sent --since 2027-01-05 a cut b") == CommandResult {
-      ..one_fault(0, 30, 115),
+      ..preview_of([Fault("T1", 0, 30, 115)]),
       exit_code: 3,
       stderr: cut_off_problem
         + "faultmail: held back: T2\n"
@@ -1099,7 +1123,7 @@ test "a dropout may span two logs, but a night with no records isn't one" with s
     write_file("c1", log_of("T3", "0:82 10:82 20:FE"))
     write_file("c2", log_of("T3", "30:82 40:82"))
     expect run_preview("a b c2 c1")
-      == CommandResult { ..one_fault(0, 30, 115), stderr: dropped_out("T1, T3") }
+      == CommandResult { ..preview_of([Fault("T1", 0, 30, 115)]), stderr: dropped_out("T1, T3") }
   })
 }
 
@@ -1130,7 +1154,7 @@ test "a start time that is mistyped gets a warning for the whole fleet" with sce
 
     expect run_preview("--since 2072-01-06 a") == warned
     expect run_send("--since 2072-01-06 a") == warned
-    expect run_preview("a") == one_fault(0, 30, 115)
+    expect run_preview("a") == preview_of([Fault("T1", 0, 30, 115)])
   })
 }
 
@@ -1143,7 +1167,7 @@ test "a truck with no log or a reset clock is named, but any recent frame will d
 
     // The second time, T3's logs overlap.
     expect run_preview("--since 2027-01-05 {each("a b c", "a b c c")}") == CommandResult {
-      ..one_fault(0, 30, 115),
+      ..preview_of([Fault("T1", 0, 30, 115)]),
       stderr: no_records("2027-01-05T00:00:00.000Z", "T2, T4"),
     }
   })
@@ -1157,7 +1181,7 @@ test "the warnings come in order, and leave out a truck that is held back" with 
     write_file("b", log_of("T2", "2027-01-02T09:00:00Z 0:82 10:FF 20:82"))
     write_file("c", log_of("T3", ""))
     expect run_preview("--sent sent --since 2027-01-05 a b c cut") == CommandResult {
-      ..one_fault(0, 30, 115),
+      ..preview_of([Fault("T1", 0, 30, 115)]),
       exit_code: 3,
       stderr: cut_off_problem
         + "faultmail: held back: T2\n"
@@ -1178,11 +1202,8 @@ test "two logs that are joined in one file hold back both trucks" with scenarios
     // A log may begin with a byte-order mark, which joining leaves in the middle.
     write_file("joined", log_of("T1", "0:82 10:82") + each("", "\u{FEFF}") + log_of("T2", "15:82"))
     stderr = joined_problem(4) + "faultmail: held back: T1, T2\n"
-    expect run_preview("--sent sent joined b c") == CommandResult {
-      exit_code: 3,
-      stdout: previewed("ann", "1 sustained fault on T3", "T3\n{listed_from("05T08:00:00")}"),
-      stderr,
-    }
+    expect run_preview("--sent sent joined b c")
+      == CommandResult { ..preview_of([Fault("T3", 0, 30, 115)]), exit_code: 3, stderr }
 
     since = checkpoint()
     expect run_command("{nightly} joined") == CommandResult {
@@ -1192,7 +1213,7 @@ test "two logs that are joined in one file hold back both trucks" with scenarios
     }
 
     expect since.outgoing_calls("MAIL").size == 1
-    expect read_file("sent") == "# mailed\n" + sent_line("T3", 0, 30, 115)
+    expect read_file("sent") == "# mailed\n" + sent_lines([Fault("T3", 0, 30, 115)])
   })
 }
 
@@ -1202,8 +1223,8 @@ test "a sound `vehicle` line counts after a damaged line, and no other does" wit
     later = log_of("T1", "15:82") + "{unsound}\n" + log_of("T4", "0:82")
     write_file("cut", "{cut_off.replace("T2", "T3")}\n{later}")
     expect run_preview("--sent sent cut a b") == CommandResult {
+      ..preview_of([Fault("T2", 0, 30, 115)]),
       exit_code: 3,
-      stdout: previewed("bo", "1 sustained fault on T2", "T2\n{listed_from("05T08:00:00")}"),
       stderr: cut_off_problem + "faultmail: held back: T1, T3, T4\n",
     }
   })

@@ -9,7 +9,25 @@ import server/scenarios {
 }
 import ./unsteady_relay { Mishap, Step, relay_port }
 
-const signals = """
+const coolant_only = """
+  numbering lsb0
+  signal coolant
+    frame 0x100
+    start 0
+    length 8
+    order little
+    signed no
+    factor 1
+    offset -40
+    unit C
+    gap 15s
+    fault above 105 for 25s
+
+  """
+
+const coolant_with_unavailable = coolant_only + "unavailable 0xFB to 0xFF"
+
+const coolant_and_current = """
   numbering lsb0
   signal coolant
     frame 0x100
@@ -63,26 +81,59 @@ fn log_of(vehicle: Str, readings: Str) -> Text {
 const hot = "0:96 10:9B 20:98 30:97"
 const hot_then_cool = "{hot} 40:82"
 
+// What the simulated machine has when a test begins.
+data Depot {
+  signals: Text = coolant_only,
+  fleet: Text = "T1 ann@a.test\nT2 bo@a.test\nT3 ann@a.test\n",
+  files: List<(Text, Text)> = [],  // Any others, each with its name.
+  settings: List<Text>? = none,    // With none, mail goes to the simulated peer "relay".
+}
+
+fn Depot.run(self, beside: concurrent fn() = no_service, scene: fn()) {
+  settings = @settings else ["SMTP={mail_relay_address("relay")}"]
+  scenarios.run(main, autostart: false, settings: settings, beside: beside, () => {
+    write_file("signals", @signals)
+    write_file("fleet", @fleet)
+    for (name, text) in @files { write_file(name, text) }
+    scene()
+  })
+}
+
+fn no_service() {}
+
 // These are 106, 112 and 107 °C with no current, and then 90 °C.
 const overheating = "0:920000 10:980000 20:930000 30:820000"
 
-fn files() -> List<(Text, Text)> {
-  [
-    ("signals", signals),
-    ("fleet", "T1 ann@a.test\nT2 bo@a.test\nT3 ann@a.test\n"),
-    ("hot", log_of("T1", overheating)),
-    ("drained", log_of("T2", "0:820C4A 10:820BFF")),
-    ("healthy", log_of("T3", "0:820000 10:980000 20:980000 30:820000")),
-  ]
+// T1 has a fault of its coolant, T2 has one of its current, and T3 has none.
+fn mixed_depot() -> Depot {
+  Depot {
+    signals: coolant_and_current,
+    files: [
+      ("overheated", log_of("T1", overheating)),
+      ("drained", log_of("T2", "0:820C4A 10:820BFF")),
+      ("healthy", log_of("T3", "0:820000 10:980000 20:980000 30:820000")),
+    ],
+  }
 }
 
-fn run_preview(logs: Str) -> CommandResult {
-  run_command("preview --signals signals --fleet fleet {logs}")
+// Nothing has been mailed yet, and `nightly` has to tell Ann of T1 and T3, and then Bo of T2.
+fn nightly_depot() -> Depot {
+  Depot {
+    files: [
+      ("a", log_of("T1", hot)),
+      ("b", log_of("T2", hot)),
+      ("c", log_of("T3", hot)),
+      ("sent", "# mailed\n"),
+    ],
+  }
 }
 
-fn run_send(logs: Str) -> CommandResult {
-  run_command("send --signals signals --fleet fleet --from depot@a.test {logs}")
-}
+const preview_command = "preview --signals signals --fleet fleet"
+const send_command = "send --signals signals --fleet fleet --from depot@a.test"
+const nightly = "{send_command} --sent sent a b c"
+
+fn run_preview(arguments: Str) -> CommandResult { run_command("{preview_command} {arguments}") }
+fn run_send(arguments: Str) -> CommandResult { run_command("{send_command} {arguments}") }
 
 // A `fault` line of a definition file. The defaults are those of `coolant_only`.
 data Limit {
@@ -176,19 +227,12 @@ const drained_fault = Fault("T2", 0, 10, -102.5, limit: Limit {
 
 const no_faults = "No sustained faults, so there is nothing to mail.\n"
 
-fn with_tool(scene: fn()) {
-  scenarios.run(main, autostart: false, settings: ["SMTP={mail_relay_address("relay")}"], () => {
-    for (name, text) in files() { write_file(name, text) }
-    scene()
-  })
-}
-
 fn refused(message: Str) -> CommandResult {
   CommandResult { exit_code: 2, stderr: "faultmail: {message}\n" }
 }
 
 test "decode prints every signal, and passes over other frames" with scenarios {
-  with_tool(() => {
+  mixed_depot().run(() => {
     write_file("log", log_of("T1", "0:82FFFF 10:00F123") + "2027-01-05T08:00:11Z 200 00")
     expect run_command("decode --signals signals log") == CommandResult {
       stdout: """
@@ -203,7 +247,7 @@ test "decode prints every signal, and passes over other frames" with scenarios {
 }
 
 test "a refused file is named, with its line" with scenarios {
-  with_tool(() => {
+  mixed_depot().run(() => {
     write_file("short", log_of("T1", "0:"))
     expect run_command("decode --signals signals short") == refused(
       "short:2: signal coolant runs past the payload: it needs 1 byte, and this record has 0"
@@ -216,15 +260,16 @@ test "a refused file is named, with its line" with scenarios {
 }
 
 test "preview prints a mail for each mechanic with faults" with scenarios {
-  with_tool(() => {
-    expect run_preview("drained healthy hot hot") == preview_of([overheated_fault, drained_fault])
+  mixed_depot().run(() => {
+    expect run_preview("drained healthy overheated overheated")
+      == preview_of([overheated_fault, drained_fault])
     expect run_preview("healthy") == CommandResult { stdout: no_faults }
     expect run_preview("").exit_code == 2
   })
 }
 
 test "a fault doesn't carry over from one vehicle to another" with scenarios {
-  with_tool(() => {
+  mixed_depot().run(() => {
     write_file("a", log_of("T1", "0:920000 10:980000"))
     write_file("b", log_of("T2", "20:930000").trim_end())
     expect run_preview("a b") == CommandResult {
@@ -234,31 +279,8 @@ test "a fault doesn't carry over from one vehicle to another" with scenarios {
   })
 }
 
-const coolant_only = """
-  numbering lsb0
-  signal coolant
-    frame 0x100
-    start 0
-    length 8
-    order little
-    signed no
-    factor 1
-    offset -40
-    unit C
-    gap 15s
-    fault above 105 for 25s
-
-  """
-
-fn with_coolant_only(scene: fn()) {
-  with_tool(() => {
-    write_file("signals", coolant_only)
-    scene()
-  })
-}
-
 test "a fault carries on from one of a vehicle's logs into the next" with scenarios {
-  with_coolant_only(() => {
+  Depot {}.run(() => {
     write_file("a", log_of("T1", "0:96 10:98 20:97"))
     write_file("b", log_of("T1", "30:9B 40:A0 50:96"))
     expect run_preview(each("a b", "b a")) == preview_of([Fault("T1", 0, 50, 120)])
@@ -266,7 +288,7 @@ test "a fault carries on from one of a vehicle's logs into the next" with scenar
 }
 
 test "an early download beside the full one gives one fault" with scenarios {
-  with_coolant_only(() => {
+  Depot {}.run(() => {
     write_file("early", log_of("T1", "0:96 10:98 20:97 30:9B"))
     write_file("full", log_of("T1", "0:96 10:98 20:97 30:9B 40:A0 50:96"))
     expect run_preview(each("full early", "early full")) == preview_of([Fault("T1", 0, 50, 120)])
@@ -274,7 +296,7 @@ test "an early download beside the full one gives one fault" with scenarios {
 }
 
 test "an in-range sample in another log ends a fault" with scenarios {
-  with_coolant_only(() => {
+  Depot {}.run(() => {
     write_file("a", log_of("T1", "0:96 10:98 20:97 30:9B 40:A0 50:96"))
     write_file("b", log_of("T1", "15:80"))
     write_file("c", log_of("T2", "60:B0 70:B0"))
@@ -283,7 +305,7 @@ test "an in-range sample in another log ends a fault" with scenarios {
 }
 
 test "one log fills a hole in another, and a gap in both still ends a fault" with scenarios {
-  with_coolant_only(() => {
+  Depot {}.run(() => {
     write_file("a", log_of("T1", "0:96 10:97 40:98 50:96 66:A0 76:A0"))
     write_file("b", log_of("T1", "20:9B 30:96"))
     expect run_preview("a b") == preview_of([Fault("T1", 0, 50, 115)])
@@ -291,7 +313,7 @@ test "one log fills a hole in another, and a gap in both still ends a fault" wit
 }
 
 test "equal timestamps go in order of each log's latest one, and then its name" with scenarios {
-  with_coolant_only(() => {
+  Depot {}.run(() => {
     // The fault begins at 10 if the in-range sample comes first, and otherwise at 20.
     logs = each("a b", "b a")
     write_file("a", log_of("T1", "10:96 20:96 30:96 40:96 50:96"))
@@ -312,8 +334,7 @@ test "equal timestamps go in order of each log's latest one, and then its name" 
 
 test "an unavailable reading doesn't start, extend or end a fault, nor is it a peak"
     with scenarios {
-  with_tool(() => {
-    write_file("signals", coolant_only + "unavailable 0xFB to 0xFF")
+  Depot { signals: coolant_with_unavailable }.run(() => {
     write_file("a", log_of("T1", "0:96 5:FF 15:98 20:FB 30:97 35:FF 45:FE 50:A0 60:FF 70:FF 80:FF"))
     expect run_preview("a")
       == CommandResult { ..preview_of([Fault("T1", 0, 30, 112)]), stderr: dropped_out("T1") }
@@ -321,10 +342,9 @@ test "an unavailable reading doesn't start, extend or end a fault, nor is it a p
 }
 
 test "decode says which readings aren't available, by their unsigned bits" with scenarios {
-  with_tool(() => {
-    current = "signal current\nframe 0x100\nstart 8\nlength 8\norder little\nsigned yes\n"
-      + "factor 0.5\noffset 0\nunit A\nunavailable 0x80"
-    write_file("signals", coolant_only + "unavailable 255\n" + current)
+  current = "signal current\nframe 0x100\nstart 8\nlength 8\norder little\nsigned yes\n"
+    + "factor 0.5\noffset 0\nunit A\nunavailable 0x80"
+  Depot { signals: coolant_only + "unavailable 255\n" + current }.run(() => {
     write_file("a", log_of("T1", "0:FFFF 10:FE80"))
     expect run_command("decode --signals signals a") == CommandResult {
       stdout: """
@@ -344,11 +364,11 @@ test "decode says which readings aren't available, by their unsigned bits" with 
 }
 
 test "every refused log is named" with scenarios {
-  with_tool(() => {
+  mixed_depot().run(() => {
     write_file("stranger", log_of("T9", ""))
     write_file("cut", log_of("T1", "0:920000 10:92"))
     write_file("empty", "")
-    expect run_preview("stranger hot cut empty") == CommandResult {
+    expect run_preview("stranger overheated cut empty") == CommandResult {
       exit_code: 2,
       stderr: """
         faultmail: stranger: vehicle T9 isn't in the fleet file
@@ -362,7 +382,7 @@ test "every refused log is named" with scenarios {
 }
 
 test "each of a vehicle's logs is accepted or refused by itself" with scenarios {
-  with_coolant_only(() => {
+  Depot {}.run(() => {
     write_file("late", log_of("T1", "30:96 20:96"))
     write_file("good", log_of("T1", each("0:96 10:96", "0:96 50:96")))
     write_file("short", log_of("T1", "11:96 12: 5:96"))
@@ -379,21 +399,24 @@ test "each of a vehicle's logs is accepted or refused by itself" with scenarios 
 }
 
 test "a comment that ends in a lone CR doesn't hide the lines after it" with scenarios {
-  with_tool(() => {
+  mixed_depot().run(() => {
     complaint = "a line has to end in LF or CR LF, and not in a lone CR"
     write_file("serial", log_of("T1", overheating).replace("\n", "\r").replace("T1", "T1\n# v2.1"))
     expect run_preview("healthy serial")
       == refused("serial:2: {complaint}\nfaultmail: 1 log was refused, so nothing is mailed")
 
-    write_file("signals", signals.replace("fault above", "# from the manual\rfault above"))
-    expect run_preview("hot") == refused("signals:12: {complaint}")
+    write_file(
+      "signals",
+      coolant_and_current.replace("fault above", "# from the manual\rfault above"),
+    )
+    expect run_preview("overheated") == refused("signals:12: {complaint}")
   })
 }
 
 test "a signal that no log has gets a warning" with scenarios {
-  with_tool(() => {
-    write_file("signals", signals.replace("0x100\n  start 0", "0x101\n  start 0"))
-    expect run_preview("hot") == CommandResult {
+  signals = coolant_and_current.replace("0x100\n  start 0", "0x101\n  start 0")
+  Depot { ..mixed_depot(), signals }.run(() => {
+    expect run_preview("overheated") == CommandResult {
       stdout: no_faults,
       stderr: "faultmail: warning: signal coolant wasn't checked, since no log has its frame\n",
     }
@@ -405,7 +428,7 @@ fn unchecked(signal: Str, vehicles: Str) -> Text {
 }
 
 test "a vehicle with no records, or too few, gets a warning" with scenarios {
-  with_coolant_only(() => {
+  Depot {}.run(() => {
     write_file("a", log_of("T1", "0:80 10:80"))
     write_file("b", log_of("T2", "0:A0 20:A0 40:A0"))
     write_file("c", log_of("T3", ""))
@@ -416,8 +439,7 @@ test "a vehicle with no records, or too few, gets a warning" with scenarios {
 }
 
 test "checking takes two real samples within the gap, from any of the logs" with scenarios {
-  with_tool(() => {
-    write_file("signals", coolant_only + "unavailable 0xFF")
+  Depot { signals: coolant_only + "unavailable 0xFF" }.run(() => {
     write_file("a", log_of("T1", each("0:80 0:80", "0:80 16:80", "0:FF 10:FF")))
     expect run_preview("a")
       == CommandResult { stdout: no_faults, stderr: unchecked("coolant", "T1") }
@@ -433,10 +455,10 @@ test "checking takes two real samples within the gap, from any of the logs" with
 }
 
 test "a warning changes neither the mails nor the exit code" with scenarios {
-  with_tool(() => {
+  mixed_depot().run(() => {
     write_file("idle", log_of("T2", ""))
     since = checkpoint()
-    expect run_send("idle hot") == CommandResult {
+    expect run_send("idle overheated") == CommandResult {
       stdout: "Mailed ann@a.test: 1 sustained fault on T1\n",
       stderr: unchecked("coolant", "T2") + unchecked("current", "T2"),
     }
@@ -446,22 +468,23 @@ test "a warning changes neither the mails nor the exit code" with scenarios {
 }
 
 test "an option that is given twice is refused, so that neither is passed over" with scenarios {
-  with_tool(() => {
-    write_file("lenient", signals.replace("above 105", "above 200"))
-    expect run_preview("--signals lenient hot") == refused("--signals was given twice (see --help)")
+  mixed_depot().run(() => {
+    write_file("lenient", coolant_and_current.replace("above 105", "above 200"))
+    expect run_preview("--signals lenient overheated")
+      == refused("--signals was given twice (see --help)")
 
     write_file("swapped", "T1 bo@a.test\n")
     since = checkpoint()
-    expect run_send("--fleet swapped hot") == refused("--fleet was given twice (see --help)")
+    expect run_send("--fleet swapped overheated") == refused("--fleet was given twice (see --help)")
     expect since.outgoing_calls("MAIL").is_empty()
   })
 }
 
 test "send mails each mechanic their own faults, once" with scenarios {
-  with_tool(() => {
-    write_file("hot3", log_of("T3", overheating))
+  mixed_depot().run(() => {
+    write_file("overheated3", log_of("T3", overheating))
     since = checkpoint()
-    expect run_send("hot3 drained hot") == CommandResult {
+    expect run_send("overheated3 drained overheated") == CommandResult {
       stdout: "Mailed ann@a.test: 2 sustained faults on 2 vehicles\nMailed bo@a.test: 1 sustained fault on T2\n",
     }
 
@@ -477,24 +500,24 @@ test "send mails each mechanic their own faults, once" with scenarios {
 }
 
 test "nothing is mailed by a preview, without faults, or if any input is refused" with scenarios {
-  with_tool(() => {
+  mixed_depot().run(() => {
     since = checkpoint()
-    expect run_preview("hot").exit_code == 0
+    expect run_preview("overheated").exit_code == 0
     expect run_send("healthy") == CommandResult { stdout: no_faults }
-    expect run_send("hot missing").exit_code == 2
-    expect run_command("send --signals signals --fleet fleet --from depot hot")
+    expect run_send("overheated missing").exit_code == 2
+    expect run_command("send --signals signals --fleet fleet --from depot overheated")
       == refused("--from isn't an email address")
     expect since.outgoing_calls("MAIL").is_empty()
 
-    expect run_send("hot").exit_code == 0
+    expect run_send("overheated").exit_code == 0
     expect since.outgoing_calls("MAIL").size == 1
   })
 }
 
 test "one refused address doesn't hold up the other mechanics" with scenarios {
-  with_tool(() => {
+  mixed_depot().run(() => {
     set_peer_behavior("relay", Behavior { response: :status(550), path: "ann@a.test" })
-    result = run_send("hot drained")
+    result = run_send("overheated drained")
     expect result.exit_code == 1 and result.stdout == "Mailed bo@a.test: 1 sustained fault on T2\n"
     expect result.stderr.starts_with(
       "faultmail: ann@a.test wasn't mailed about T1: the relay answered 550"
@@ -503,9 +526,9 @@ test "one refused address doesn't hold up the other mechanics" with scenarios {
 }
 
 test "a relay that is down leaves every mechanic named as not mailed" with scenarios {
-  with_tool(() => {
+  mixed_depot().run(() => {
     set_peer("relay", :down)
-    expect run_send("hot drained") == CommandResult {
+    expect run_send("overheated drained") == CommandResult {
       exit_code: 1,
       stderr: "faultmail: ann@a.test wasn't mailed about T1: connection refused\n"
         + "faultmail: bo@a.test wasn't mailed about T2: connection refused\n",
@@ -514,10 +537,10 @@ test "a relay that is down leaves every mechanic named as not mailed" with scena
 }
 
 test "a relay with a bad certificate gets no mail" with scenarios {
-  with_tool(() => {
+  mixed_depot().run(() => {
     set_certificate_problem("relay", :wrong_host)
     since = checkpoint()
-    expect run_send("hot") == CommandResult {
+    expect run_send("overheated") == CommandResult {
       exit_code: 1,
       stderr: "faultmail: ann@a.test wasn't mailed about T1: "
         + "the peer's certificate doesn't have this host among its alternative names\n",
@@ -528,34 +551,37 @@ test "a relay with a bad certificate gets no mail" with scenarios {
 }
 
 test "a mail that the relay doesn't confirm isn't called sent" with scenarios {
-  with_tool(() => {
+  mixed_depot().run(() => {
     set_peer("relay", :drop)
-    expect run_send("hot") == CommandResult {
+    expect run_send("overheated") == CommandResult {
       exit_code: 1,
       stderr: "faultmail: ann@a.test may not have been mailed about T1: the relay didn't confirm it\n",
     }
   })
 }
 
+// Its files would be refused too, which shows that the settings are checked before they are read.
+fn depot_with_settings(settings: List<Text>) -> Depot { Depot { signals: "", fleet: "", settings } }
+
 test "the relay has to be a host and a port" with scenarios {
-  settings: List<Str> = each([], ["SMTP=log"], ["SMTP=nowhere"])
-  scenarios.run(main, autostart: false, settings: settings, () => {
-    result = run_send("hot")
+  settings: List<Text> = each([], ["SMTP=log"], ["SMTP=nowhere"])
+  depot_with_settings(settings).run(() => {
+    result = run_send("overheated")
     expect result.exit_code == 2 and result.stderr.starts_with("faultmail: SMTP")
   })
 }
 
 test "a relay without TLS has to be on this machine" with scenarios {
-  scenarios.run(main, autostart: false, settings: ["SMTP=mail.a.test:25"], () => {
-    expect run_send("--no-tls hot")
+  depot_with_settings(["SMTP=mail.a.test:25"]).run(() => {
+    expect run_send("--no-tls overheated")
       == refused("SMTP: a relay without TLS has to be on this machine")
   })
 }
 
 test "a login is refused for a relay without TLS" with scenarios {
-  settings = ["SMTP=localhost:25", "SMTP_LOGIN=depot:hunter2@localhost"]
-  scenarios.run(main, autostart: false, settings: settings, () => {
-    expect run_send("--no-tls hot")
+  settings: List<Text> = ["SMTP=localhost:25", "SMTP_LOGIN=depot:hunter2@localhost"]
+  depot_with_settings(settings).run(() => {
+    expect run_send("--no-tls overheated")
       == refused("SMTP_LOGIN: a login needs TLS, so unset it or leave out --no-tls")
   })
 }
@@ -563,8 +589,8 @@ test "a login is refused for a relay without TLS" with scenarios {
 test "any login that can't be used is named, and its password isn't shown" with scenarios {
   login = each("hunter2", "depot:hunter2", "depot:@localhost", "depot:hunter2@elsewhere.test")
   settings: List<Text> = ["SMTP=localhost:25", "SMTP_LOGIN={login}"]
-  scenarios.run(main, autostart: false, settings: settings, () => {
-    result = run_send(each("hot", "--no-tls hot"))
+  depot_with_settings(settings).run(() => {
+    result = run_send(each("overheated", "--no-tls overheated"))
     expect result.exit_code == 2 and result.stderr.starts_with("faultmail: SMTP_LOGIN: ")
     expect not result.stderr.contains("hunter2")
   })
@@ -573,7 +599,7 @@ test "any login that can't be used is named, and its password isn't shown" with 
 const no_new_faults = "No new sustained faults, so there is nothing to mail.\n"
 
 test "a fault that was mailed is left out, as is a mechanic with no others" with scenarios {
-  with_coolant_only(() => {
+  Depot {}.run(() => {
     write_file("a", log_of("T1", "{hot_then_cool} 100:96 110:9B 120:98 130:97"))
     write_file("b", log_of("T2", hot))
     sent =
@@ -588,7 +614,7 @@ test "a fault that was mailed is left out, as is a mechanic with no others" with
 }
 
 test "a line covers a fault however it's spelled, and may be longer and worse" with scenarios {
-  with_coolant_only(() => {
+  Depot {}.run(() => {
     write_file("a", log_of("T1", hot))
     write_file("b", log_of("T2", "20:96 30:9B 40:98 50:97"))
     respelled = "T1 ann@A.TEST coolant 2027-01-05T09:00:00+01:00 2027-01-05T08:00:30Z 115.0 "
@@ -600,7 +626,7 @@ test "a line covers a fault however it's spelled, and may be longer and worse" w
 }
 
 test "a fault that has grown longer or worse is listed whole, as an update" with scenarios {
-  with_coolant_only(() => {
+  Depot {}.run(() => {
     write_file("a", log_of("T1", hot))
     write_file("a2", log_of("T1", "40:99 50:94"))
     write_file("c", log_of("T3", hot))
@@ -613,7 +639,7 @@ test "a fault that has grown longer or worse is listed whole, as an update" with
 }
 
 test "a line only matches its own vehicle, mechanic, signal and limit" with scenarios {
-  with_coolant_only(() => {
+  Depot {}.run(() => {
     write_file("a", log_of("T1", hot))
     (from, to) = each(
       ("T1", "T3"),
@@ -630,8 +656,7 @@ test "a line only matches its own vehicle, mechanic, signal and limit" with scen
 }
 
 test "each limit is remembered apart, and a line that only touches is no update" with scenarios {
-  with_tool(() => {
-    write_file("signals", coolant_only + "fault above 105 for 5s")
+  Depot { signals: coolant_only + "fault above 105 for 5s" }.run(() => {
     write_file("a", log_of("T1", hot))
     write_file("b", log_of("T2", "30:96 40:9B 50:98 60:97"))
     shorter = Limit { duration: "5s" }
@@ -647,8 +672,7 @@ test "each limit is remembered apart, and a line that only touches is no update"
 }
 
 test "peaks compare by distance from the range, and two lines don't add up" with scenarios {
-  with_tool(() => {
-    write_file("signals", coolant_only.replace("above 105", "outside 60 to 105"))
+  Depot { signals: coolant_only.replace("above 105", "outside 60 to 105") }.run(() => {
     readings = "0:5F 10:5A 20:5F 30:5F 40:82 100:5F 110:59 120:5F 130:5F 140:82 "
       + "200:96 210:9B 220:98 230:97 240:96 250:96"
     write_file("a", log_of("T1", readings))
@@ -662,33 +686,20 @@ test "peaks compare by distance from the range, and two lines don't add up" with
 }
 
 test "a sent file that is missing or damaged refuses the run" with scenarios {
-  with_tool(() => {
-    expect run_preview("--sent sent hot") == refused("sent: no such file or folder")
+  mixed_depot().run(() => {
+    expect run_preview("--sent sent overheated") == refused("sent: no such file or folder")
     expect read_file("sent") is none
 
     write_file("sent", "# mailed\n" + sent_lines([Fault("T2", 30, 30, 115)]))
-    expect run_preview("--sent sent hot")
+    expect run_preview("--sent sent overheated")
       == refused("sent:2: the last time has to be after the first")
 
     write_file("sent", "\n\n" + sent_lines([Fault("T2", 0, 30, 115)]).first_bytes(40))
-    expect run_preview("--sent sent hot")
+    expect run_preview("--sent sent overheated")
       == refused("sent:3: expected a vehicle, a mechanic, a signal, two times, a peak and a limit")
   })
 }
 
-// Ann has to hear of T1 and T3, and then Bo of T2.
-fn with_unmailed_faults(scene: fn()) {
-  with_coolant_only(() => {
-    for (name, vehicle) in [("a", "T1"), ("b", "T2"), ("c", "T3")] {
-      write_file(name, log_of(vehicle, hot))
-    }
-
-    write_file("sent", "# mailed\n")
-    scene()
-  })
-}
-
-const nightly = "send --signals signals --fleet fleet --from depot@a.test --sent sent a b c"
 const mailed_ann = "Mailed ann@a.test: 2 sustained faults on 2 vehicles\n"
 const mailed_bo = "Mailed bo@a.test: 1 sustained fault on T2\n"
 
@@ -699,7 +710,7 @@ fn lines_for_ann() -> Text {
 fn lines_for_bo() -> Text { sent_lines([Fault("T2", 0, 30, 115)]) }
 
 test "send records what it mails, and then mails only what is new" with scenarios {
-  with_unmailed_faults(() => {
+  nightly_depot().run(() => {
     since = checkpoint()
     expect run_command(nightly) == CommandResult { stdout: mailed_ann + mailed_bo }
     recorded = "# mailed\n" + lines_for_ann() + lines_for_bo()
@@ -717,7 +728,7 @@ test "send records what it mails, and then mails only what is new" with scenario
 }
 
 test "a refused mail isn't recorded, so it's tried again" with scenarios {
-  with_unmailed_faults(() => {
+  nightly_depot().run(() => {
     response: PeerResponse = each(:status(550), :status(451))
     set_peer_behavior("relay", Behavior { response, path: "bo@a.test" })
     result = run_command(nightly)
@@ -730,7 +741,7 @@ test "a refused mail isn't recorded, so it's tried again" with scenarios {
 }
 
 test "an unconfirmed mail isn't recorded, so it's tried again" with scenarios {
-  with_unmailed_faults(() => {
+  nightly_depot().run(() => {
     set_peer("relay", :drop)
     expect run_command(nightly).exit_code == 1 and read_file("sent") == "# mailed\n"
 
@@ -740,7 +751,7 @@ test "an unconfirmed mail isn't recorded, so it's tried again" with scenarios {
 }
 
 test "send mails nobody if the sent file is missing, damaged or can't be written" with scenarios {
-  with_unmailed_faults(() => {
+  nightly_depot().run(() => {
     since = checkpoint()
     expect run_send("--sent typo a") == refused("typo: no such file or folder")
     expect read_file("typo") is none
@@ -755,7 +766,7 @@ test "send mails nobody if the sent file is missing, damaged or can't be written
 }
 
 test "a write that fails later names its mechanic, and the rest aren't mailed" with scenarios {
-  with_unmailed_faults(() => {
+  nightly_depot().run(() => {
     since = checkpoint()
     set_peer("relay", :slow(2s))
     running = start_command(nightly)
@@ -773,7 +784,7 @@ test "a write that fails later names its mechanic, and the rest aren't mailed" w
 }
 
 test "a send is refused while another is using the file, but a preview isn't" with scenarios {
-  with_unmailed_faults(() => {
+  nightly_depot().run(() => {
     since = checkpoint()
     set_peer("relay", :slow(2s))
     running = start_command(nightly)
@@ -785,7 +796,7 @@ test "a send is refused while another is using the file, but a preview isn't" wi
 }
 
 test "an edit that adds or removes text during a send is kept, and stops it" with scenarios {
-  with_unmailed_faults(() => {
+  nightly_depot().run(() => {
     set_peer("relay", :slow(2s))
     running = start_command(nightly)
     wait(1s)
@@ -798,7 +809,7 @@ test "an edit that adds or removes text during a send is kept, and stops it" wit
 }
 
 test "an edit in place that keeps the size is kept too, and the send goes on" with scenarios {
-  with_unmailed_faults(() => {
+  nightly_depot().run(() => {
     set_peer("relay", :slow(2s))
     running = start_command(nightly)
     wait(1s)
@@ -809,7 +820,7 @@ test "an edit in place that keeps the size is kept too, and the send goes on" wi
 }
 
 test "sends that start together mail each fault once" with scenarios {
-  with_unmailed_faults(() => {
+  nightly_depot().run(() => {
     since = checkpoint()
     results = simulate(only: [], () => tasks.map_index(3, _ => run_command(nightly)))
     expect results.count(result => result == CommandResult { stdout: mailed_ann + mailed_bo }) == 1
@@ -821,7 +832,7 @@ test "sends that start together mail each fault once" with scenarios {
 const most_file_operations = 90
 
 test "after a kill at any file operation, the next run repeats one mail at most" with scenarios {
-  with_unmailed_faults(() => {
+  nightly_depot().run(() => {
     since = checkpoint()
     operation = each(1..=most_file_operations)
     (_, killed) =
@@ -836,7 +847,7 @@ test "after a kill at any file operation, the next run repeats one mail at most"
 }
 
 test "whatever fails, no fault goes unmailed and no line is lost" with scenarios {
-  with_unmailed_faults(() => {
+  nightly_depot().run(() => {
     since = checkpoint()
     first = simulate(() => run_command(nightly))
 
@@ -860,7 +871,7 @@ const cut_off = "vehicle T2\n2027-01-05T08:00:40Z 100 82\n2027-01-05T08:0"
 const cut_off_problem = "faultmail: cut:3: expected a timestamp, a frame id and a payload\n"
 
 test "with --sent, a bad log holds back only its vehicle, even an unknown one" with scenarios {
-  with_unmailed_faults(() => {
+  nightly_depot().run(() => {
     write_file("x", log_of("T9", hot))
     write_file("cut", cut_off)
     expect run_preview("--sent sent x a b cut cut") == CommandResult {
@@ -873,7 +884,7 @@ test "with --sent, a bad log holds back only its vehicle, even an unknown one" w
 }
 
 test "a vehicle that is held back is neither mailed nor recorded until it's mended" with scenarios {
-  with_unmailed_faults(() => {
+  nightly_depot().run(() => {
     since = checkpoint()
     write_file("cut", cut_off)
     stderr = cut_off_problem + "faultmail: held back: T2\n"
@@ -890,7 +901,7 @@ test "a vehicle that is held back is neither mailed nor recorded until it's mend
 }
 
 test "warnings are as if the logs of a vehicle that is held back weren't named" with scenarios {
-  with_unmailed_faults(() => {
+  nightly_depot().run(() => {
     write_file("cut", cut_off)
     write_file("idle", log_of("T1", ""))
     expect run_preview("--sent sent idle b cut").stderr
@@ -902,7 +913,7 @@ test "warnings are as if the logs of a vehicle that is held back weren't named" 
 }
 
 test "a failed mail outranks a vehicle that is held back" with scenarios {
-  with_unmailed_faults(() => {
+  nightly_depot().run(() => {
     write_file("cut", cut_off)
     set_peer("relay", :down)
     expect run_command("{nightly} cut").exit_code == 1
@@ -910,7 +921,7 @@ test "a failed mail outranks a vehicle that is held back" with scenarios {
 }
 
 test "a log with no sound `vehicle` line still refuses the whole run" with scenarios {
-  with_unmailed_faults(() => {
+  nightly_depot().run(() => {
     write_file("cut", cut_off)
     text: Str? = each(none, "", "vehicle", "vehicle T 2", "2027-01-05T08:00:00Z 100 96\n")
     if text is some(contents) { write_file("nameless", contents) }
@@ -924,7 +935,7 @@ test "a log with no sound `vehicle` line still refuses the whole run" with scena
 }
 
 test "--since leaves out old faults, and a mechanic who has no others" with scenarios {
-  with_coolant_only(() => {
+  Depot {}.run(() => {
     later = "2027-01-05T14:00:00Z 0:82 10:94 20:A0 30:95 40:93 50:82"
     write_file("a", log_of("T1", "{hot_then_cool} {later}"))
     write_file("b", log_of("T2", "2027-01-05T09:00:00Z {hot_then_cool}"))
@@ -937,7 +948,7 @@ test "--since leaves out old faults, and a mechanic who has no others" with scen
 }
 
 test "a fault that begins at the very start time is listed" with scenarios {
-  with_coolant_only(() => {
+  Depot {}.run(() => {
     write_file("a", log_of("T1", "2027-01-05T07:00:00Z {hot_then_cool} {morning} {hot_then_cool}"))
     write_file("b", log_of("T2", "2027-01-05T08:30:00Z {hot}"))
     expect run_preview("--since 2027-01-05T09:00:00+01:00 a b") == CommandResult {
@@ -951,7 +962,7 @@ test "a fault that begins at the very start time is listed" with scenarios {
 }
 
 test "a date means the start of that day in UTC" with scenarios {
-  with_coolant_only(() => {
+  Depot {}.run(() => {
     (midnight, later) = ("2027-01-06T00:00:00Z", "2027-01-06T10:00:00Z")
     write_file("a", log_of("T1", "2027-01-05T23:59:10Z {hot_then_cool} {midnight} {hot}"))
     write_file("c", log_of("T3", "2027-01-05T10:00:00Z {hot_then_cool} {later} {hot} 40:9E 50:82"))
@@ -967,7 +978,7 @@ fn nothing_since(start: Str, faults: Str = "sustained faults") -> Text {
 }
 
 test "a fault that was still going on at the start time is listed whole" with scenarios {
-  with_coolant_only(() => {
+  Depot {}.run(() => {
     write_file("a", log_of("T1", hot_then_cool))
     start = time_at(each(1, 15, 30))
     expect run_preview("--since {start} a") == CommandResult {
@@ -984,7 +995,7 @@ test "a fault that was still going on at the start time is listed whole" with sc
 }
 
 test "with nothing to mail, the start time is written as in a mail" with scenarios {
-  with_coolant_only(() => {
+  Depot {}.run(() => {
     write_file("a", log_of("T1", hot_then_cool))
     day = each("2027-01-06", "9999-12-31")
     start = "{day}T00:00:00.000Z"
@@ -1005,7 +1016,7 @@ test "with nothing to mail, the start time is written as in a mail" with scenari
 }
 
 test "--since and --sent both apply" with scenarios {
-  with_coolant_only(() => {
+  Depot {}.run(() => {
     (nine, ten) = ("2027-01-05T09:00:00Z", "2027-01-05T10:00:00Z")
     readings = """
       2027-01-04T08:00:00Z {hot_then_cool}
@@ -1024,7 +1035,7 @@ test "--since and --sent both apply" with scenarios {
 }
 
 test "old faults aren't recorded, so a run with an earlier time mails them" with scenarios {
-  with_coolant_only(() => {
+  Depot {}.run(() => {
     recent = Fault("T1", 0, 30, 115)
     older = Fault("T1", 0, 30, 115, from: "2027-01-04T08:00:00Z")
     oldest = Fault("T2", 0, 30, 115, from: "2027-01-03T08:00:00Z")
@@ -1053,7 +1064,7 @@ test "old faults aren't recorded, so a run with an earlier time mails them" with
 }
 
 test "an old log still refuses the run, or holds back its vehicle" with scenarios {
-  with_unmailed_faults(() => {
+  nightly_depot().run(() => {
     write_file("cut", log_of("T2", "2027-01-02T08:00:00Z 0:82") + "2027-01-02T08:0\n")
     expect run_preview("--sent sent --since 2027-01-05 a cut b") == CommandResult {
       ..preview_of([Fault("T1", 0, 30, 115)]),
@@ -1069,7 +1080,7 @@ test "an old log still refuses the run, or holds back its vehicle" with scenario
 }
 
 test "old samples check a signal as any others do" with scenarios {
-  with_unmailed_faults(() => {
+  nightly_depot().run(() => {
     write_file("b", log_of("T2", "0:96"))
     expect run_preview("--since 2027-01-06 a b") == CommandResult {
       stdout: nothing_since("2027-01-06T00:00:00.000Z"),
@@ -1079,9 +1090,9 @@ test "old samples check a signal as any others do" with scenarios {
 }
 
 test "a start time that is wrong or given twice refuses the run" with scenarios {
-  with_unmailed_faults(() => {
+  nightly_depot().run(() => {
     since = checkpoint()
-    command = each("preview --signals signals --fleet fleet a", nightly)
+    command = each("{preview_command} a", nightly)
     expect run_command("{command} --since={each("2027-02-30", "2027-01-05T08:00:00", "")}")
       == refused(
         "--since has to be a timestamp such as 2027-01-05T08:00:00Z, or a date such as 2027-01-06"
@@ -1093,12 +1104,12 @@ test "a start time that is wrong or given twice refuses the run" with scenarios 
   })
 }
 
-fn with_four_trucks(scene: fn()) {
-  with_tool(() => {
-    write_file("signals", coolant_only + "unavailable 0xFB to 0xFF")
-    write_file("fleet", "T4 cy@a.test\nT3 ann@a.test\nT2 bo@a.test\nT1 ann@a.test\n")
-    scene()
-  })
+// The fleet file isn't in order of name.
+fn four_truck_depot() -> Depot {
+  Depot {
+    signals: coolant_with_unavailable,
+    fleet: "T4 cy@a.test\nT3 ann@a.test\nT2 bo@a.test\nT1 ann@a.test\n",
+  }
 }
 
 fn dropped_out(vehicles: Str) -> Text {
@@ -1107,7 +1118,7 @@ fn dropped_out(vehicles: Str) -> Text {
 
 test "a sensor that dies or flickers gets a warning, unless it's back within the gap"
     with scenarios {
-  with_four_trucks(() => {
+  four_truck_depot().run(() => {
     write_file("a", log_of("T1", "0:82 10:82 20:FF 30:FF 40:FF"))
     write_file("b", log_of("T2", "0:82 5:82 10:FF 15:FF 20:82"))
     write_file("c", log_of("T3", "0:B4 10:B4 20:B4 30:FF 40:B4 50:B4 60:B4 70:FF 80:B4"))
@@ -1117,7 +1128,7 @@ test "a sensor that dies or flickers gets a warning, unless it's back within the
 }
 
 test "a dropout may span two logs, but a night with no records isn't one" with scenarios {
-  with_four_trucks(() => {
+  four_truck_depot().run(() => {
     write_file("a", log_of("T1", "{hot_then_cool} 50:FF 60:82"))
     write_file("b", log_of("T2", "2027-01-04T18:00:00Z 0:82 10:82 {morning} 0:FF 10:82 20:82"))
     write_file("c1", log_of("T3", "0:82 10:82 20:FE"))
@@ -1128,8 +1139,7 @@ test "a dropout may span two logs, but a night with no records isn't one" with s
 }
 
 test "with --since, a dropout counts if it reaches that time" with scenarios {
-  with_four_trucks(() => {
-    write_file("fleet", "T1 ann@a.test\nT2 bo@a.test\nT3 ann@a.test\n")
+  Depot { signals: coolant_with_unavailable }.run(() => {
     write_file("a", log_of("T1", "0:82 10:82 20:FF 30:82"))
     write_file("b", log_of("T2", "0:82 10:FF 20:82 30:82 40:82"))
     write_file("old", log_of("T3", "2027-01-01T08:00:00Z 0:82 10:82"))
@@ -1144,7 +1154,7 @@ fn no_records(start: Str, vehicles: Str) -> Text {
 }
 
 test "a start time that is mistyped gets a warning for the whole fleet" with scenarios {
-  with_four_trucks(() => {
+  four_truck_depot().run(() => {
     write_file("a", log_of("T1", hot_then_cool))
     start = "2072-01-06T00:00:00.000Z"
     warned = CommandResult {
@@ -1159,7 +1169,7 @@ test "a start time that is mistyped gets a warning for the whole fleet" with sce
 }
 
 test "a truck with no log or a reset clock is named, but any recent frame will do" with scenarios {
-  with_four_trucks(() => {
+  four_truck_depot().run(() => {
     write_file("a", log_of("T1", hot_then_cool))
     write_file("b", log_of("T2", "1970-01-01T00:00:00Z {hot_then_cool}"))
     other_frame = "2027-01-05T00:00:00Z 200 00\n"
@@ -1174,7 +1184,7 @@ test "a truck with no log or a reset clock is named, but any recent frame will d
 }
 
 test "the warnings come in order, and leave out a truck that is held back" with scenarios {
-  with_four_trucks(() => {
+  four_truck_depot().run(() => {
     write_file("sent", "")
     write_file("a", log_of("T1", "{hot_then_cool} 50:FF 60:82"))
     write_file("cut", log_of("T2", "2027-01-02T08:00:00Z 0:82") + "2027-01-02T08:0\n")
@@ -1198,7 +1208,7 @@ fn joined_problem(line: Int) -> Text {
 }
 
 test "two logs that are joined in one file hold back both trucks" with scenarios {
-  with_unmailed_faults(() => {
+  nightly_depot().run(() => {
     // A log may begin with a byte-order mark, which joining leaves in the middle.
     write_file("joined", log_of("T1", "0:82 10:82") + each("", "\u{FEFF}") + log_of("T2", "15:82"))
     stderr = joined_problem(4) + "faultmail: held back: T1, T2\n"
@@ -1218,7 +1228,7 @@ test "two logs that are joined in one file hold back both trucks" with scenarios
 }
 
 test "a sound `vehicle` line counts after a damaged line, and no other does" with scenarios {
-  with_unmailed_faults(() => {
+  nightly_depot().run(() => {
     unsound = each("# vehicle T2", "vehicle T2 T2", "vehicle\rT2", "Vehicle T2", "82vehicle T2")
     later = log_of("T1", "15:82") + "{unsound}\n" + log_of("T4", "0:82")
     write_file("cut", "{cut_off.replace("T2", "T3")}\n{later}")
@@ -1231,7 +1241,7 @@ test "a sound `vehicle` line counts after a damaged line, and no other does" wit
 }
 
 test "a later `vehicle` line doesn't make up for a first that isn't sound" with scenarios {
-  with_unmailed_faults(() => {
+  nightly_depot().run(() => {
     write_file("joined", "{time_at(0)} 100 82\nvehicle T2\n")
     expect run_command("{nightly} joined") == refused(
       "joined:1: a log has to begin with `vehicle NAME`\n"
@@ -1241,11 +1251,9 @@ test "a later `vehicle` line doesn't make up for a first that isn't sound" with 
 }
 
 test "a relay that never answers MAIL FROM is waited for once" with scenarios {
-  scenarios.run(main, autostart: false, settings: ["SMTP=127.0.0.1:2525"], () => {
-    for (name, text) in files() { write_file(name, text) }
-    listen_at("relay", 2525)
-    running =
-      start_command("send --signals signals --fleet fleet --from depot@a.test --no-tls hot drained")
+  Depot { ..mixed_depot(), settings: ["SMTP=127.0.0.1:{relay_port}"] }.run(() => {
+    listen_at("relay", relay_port)
+    running = start_command("{send_command} --no-tls overheated drained")
     for answer in ["220 ready\r\n", "250 hello\r\n"] { _ = write("relay", answer, 1s) }
 
     expect running.wait_for_exit(310s) == 1
@@ -1260,32 +1268,25 @@ test "a relay that never answers MAIL FROM is waited for once" with scenarios {
 // Sends a mail each to Ann, Bo and Cy, and returns those who got theirs. Nobody is left unreported
 // or wrongly recorded, and the relay is waited for once at most.
 fn mailed_despite(step: Step, mishap: Mishap, turns: [Int]) -> List<Text> {
-  var mailed = List<Text>()
-  scenarios.run(
-    main,
-    autostart: false,
+  depot = Depot {
+    ..nightly_depot(),
+    fleet: "T1 ann@a.test\nT2 bo@a.test\nT3 cy@a.test\n",
     settings: ["SMTP=127.0.0.1:{relay_port}"],
-    beside: () => unsteady_relay.serve(step, mishap, turns),
-    () => {
-      write_file("signals", coolant_only)
-      write_file("fleet", "T1 ann@a.test\nT2 bo@a.test\nT3 cy@a.test\n")
-      write_file("sent", "")
-      for (name, vehicle) in [("a", "T1"), ("b", "T2"), ("c", "T3")] {
-        write_file(name, log_of(vehicle, hot))
-      }
+  }
 
-      running = start_command("{nightly} --no-tls")
-      exit_code = running.wait_for_exit(if step is :end_of_data { 610s } else { 310s })
-      for name in ["ann", "bo", "cy"] {
-        is_mailed = running.stdout().contains("Mailed {name}@")
-        expect running.stderr().contains("faultmail: {name}@") == not is_mailed
-        expect read_file("sent") is some(sent) and sent.contains(" {name}@") == is_mailed
-        if is_mailed { mailed.push(name) }
-      }
+  var mailed = List<Text>()
+  depot.run(beside: () => unsteady_relay.serve(step, mishap, turns), () => {
+    running = start_command("{nightly} --no-tls")
+    exit_code = running.wait_for_exit(if step is :end_of_data { 610s } else { 310s })
+    for name in ["ann", "bo", "cy"] {
+      is_mailed = running.stdout().contains("Mailed {name}@")
+      expect running.stderr().contains("faultmail: {name}@") == not is_mailed
+      expect read_file("sent") is some(sent) and sent.contains(" {name}@") == is_mailed
+      if is_mailed { mailed.push(name) }
+    }
 
-      expect exit_code == if mailed.size == 3 { 0 } else { 1 }
-    },
-  )
+    expect exit_code == if mailed.size == 3 { 0 } else { 1 }
+  })
 
   mailed
 }

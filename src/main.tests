@@ -457,13 +457,13 @@ test "checking takes two real samples within the gap, from any of the logs" with
 test "a warning changes neither the mails nor the exit code" with scenarios {
   mixed_depot().run(() => {
     write_file("idle", log_of("T2", ""))
-    since = checkpoint()
+    outset = checkpoint()
     expect run_send("idle overheated") == CommandResult {
       stdout: "Mailed ann@a.test: 1 sustained fault on T1\n",
       stderr: unchecked("coolant", "T2") + unchecked("current", "T2"),
     }
 
-    expect since.outgoing_calls("MAIL").size == 1
+    expect outset.outgoing_calls("MAIL").size == 1
   })
 }
 
@@ -474,43 +474,43 @@ test "an option that is given twice is refused, so that neither is passed over" 
       == refused("--signals was given twice (see --help)")
 
     write_file("swapped", "T1 bo@a.test\n")
-    since = checkpoint()
+    outset = checkpoint()
     expect run_send("--fleet swapped overheated") == refused("--fleet was given twice (see --help)")
-    expect since.outgoing_calls("MAIL").is_empty()
+    expect outset.outgoing_calls("MAIL").is_empty()
   })
 }
 
 test "send mails each mechanic their own faults, once" with scenarios {
   mixed_depot().run(() => {
     write_file("overheated3", log_of("T3", overheating))
-    since = checkpoint()
+    outset = checkpoint()
     expect run_send("overheated3 drained overheated") == CommandResult {
       stdout: "Mailed ann@a.test: 2 sustained faults on 2 vehicles\nMailed bo@a.test: 1 sustained fault on T2\n",
     }
 
-    expect since.outgoing_calls("MAIL").size == 2
-    to_ann = since.outgoing_calls("MAIL ann@a.test")[0]
+    expect outset.outgoing_calls("MAIL").size == 2
+    to_ann = outset.outgoing_calls("MAIL ann@a.test")[0]
     expect to_ann.header("from") == "depot@a.test"
     expect to_ann.header("subject") == "2 sustained faults on 2 vehicles"
     expect to_ann.body.lines()
       == body_of([overheated_fault, Fault { ..overheated_fault, vehicle: "T3" }]).lines()
-    expect since.outgoing_calls("MAIL bo@a.test")[0].body.lines()
+    expect outset.outgoing_calls("MAIL bo@a.test")[0].body.lines()
       == body_of([drained_fault]).lines()
   })
 }
 
 test "nothing is mailed by a preview, without faults, or if any input is refused" with scenarios {
   mixed_depot().run(() => {
-    since = checkpoint()
+    outset = checkpoint()
     expect run_preview("overheated").exit_code == 0
     expect run_send("healthy") == CommandResult { stdout: no_faults }
     expect run_send("overheated missing").exit_code == 2
     expect run_command("send --signals signals --fleet fleet --from depot overheated")
       == refused("--from isn't an email address")
-    expect since.outgoing_calls("MAIL").is_empty()
+    expect outset.outgoing_calls("MAIL").is_empty()
 
     expect run_send("overheated").exit_code == 0
-    expect since.outgoing_calls("MAIL").size == 1
+    expect outset.outgoing_calls("MAIL").size == 1
   })
 }
 
@@ -539,14 +539,14 @@ test "a relay that is down leaves every mechanic named as not mailed" with scena
 test "a relay with a bad certificate gets no mail" with scenarios {
   mixed_depot().run(() => {
     set_certificate_problem("relay", :wrong_host)
-    since = checkpoint()
+    outset = checkpoint()
     expect run_send("overheated") == CommandResult {
       exit_code: 1,
       stderr: "faultmail: ann@a.test wasn't mailed about T1: "
         + "the peer's certificate doesn't have this host among its alternative names\n",
     }
 
-    expect since.outgoing_calls("MAIL").is_empty()
+    expect outset.outgoing_calls("MAIL").is_empty()
   })
 }
 
@@ -711,17 +711,17 @@ fn lines_for_bo() -> Text { sent_lines([Fault("T2", 0, 30, 115)]) }
 
 test "send records what it mails, and then mails only what is new" with scenarios {
   nightly_depot().run(() => {
-    since = checkpoint()
+    outset = checkpoint()
     expect run_command(nightly) == CommandResult { stdout: mailed_ann + mailed_bo }
     recorded = "# mailed\n" + lines_for_ann() + lines_for_bo()
     expect read_file("sent") == recorded
 
     expect run_command(nightly) == CommandResult { stdout: no_new_faults }
-    expect since.outgoing_calls("MAIL").size == 2 and read_file("sent") == recorded
+    expect outset.outgoing_calls("MAIL").size == 2 and read_file("sent") == recorded
 
     write_file("b", log_of("T2", "{hot} 40:96"))
     expect run_command(nightly) == CommandResult { stdout: mailed_bo }
-    expect since.outgoing_calls("MAIL")[2].body.lines()
+    expect outset.outgoing_calls("MAIL")[2].body.lines()
       == body_of([Fault("T2", 0, 40, 115, is_update: true)]).lines()
     expect read_file("sent") == recorded + sent_lines([Fault("T2", 0, 40, 115)])
   })
@@ -752,7 +752,7 @@ test "an unconfirmed mail isn't recorded, so it's tried again" with scenarios {
 
 test "send mails nobody if the sent file is missing, damaged or can't be written" with scenarios {
   nightly_depot().run(() => {
-    since = checkpoint()
+    outset = checkpoint()
     expect run_send("--sent typo a") == refused("typo: no such file or folder")
     expect read_file("typo") is none
     expect run_send("--sent fleet a")
@@ -761,13 +761,13 @@ test "send mails nobody if the sent file is missing, damaged or can't be written
     set_disk_fault(each(:full, :error))
     result = run_command(nightly)
     expect result.exit_code == 2 and result.stderr.starts_with("faultmail: sent: ")
-    expect since.outgoing_calls("MAIL").is_empty() and read_file("sent") == "# mailed\n"
+    expect outset.outgoing_calls("MAIL").is_empty() and read_file("sent") == "# mailed\n"
   })
 }
 
 test "a write that fails later names its mechanic, and the rest aren't mailed" with scenarios {
   nightly_depot().run(() => {
-    since = checkpoint()
+    outset = checkpoint()
     set_peer("relay", :slow(2s))
     running = start_command(nightly)
     wait(1s)
@@ -779,19 +779,19 @@ test "a write that fails later names its mechanic, and the rest aren't mailed" w
 
       """
 
-    expect since.outgoing_calls("MAIL").size == 1 and read_file("sent") == "# mailed\n"
+    expect outset.outgoing_calls("MAIL").size == 1 and read_file("sent") == "# mailed\n"
   })
 }
 
 test "a send is refused while another is using the file, but a preview isn't" with scenarios {
   nightly_depot().run(() => {
-    since = checkpoint()
+    outset = checkpoint()
     set_peer("relay", :slow(2s))
     running = start_command(nightly)
     wait(each(1s, 3s))
     expect run_command(nightly) == refused("sent: another `send` is using it")
     expect run_preview("--sent sent b") == run_preview("b")
-    expect running.wait_for_exit(1m) == 0 and since.outgoing_calls("MAIL").size == 2
+    expect running.wait_for_exit(1m) == 0 and outset.outgoing_calls("MAIL").size == 2
   })
 }
 
@@ -821,10 +821,10 @@ test "an edit in place that keeps the size is kept too, and the send goes on" wi
 
 test "sends that start together mail each fault once" with scenarios {
   nightly_depot().run(() => {
-    since = checkpoint()
+    outset = checkpoint()
     results = simulate(only: [], () => tasks.map_index(3, _ => run_command(nightly)))
     expect results.count(result => result == CommandResult { stdout: mailed_ann + mailed_bo }) == 1
-    expect since.outgoing_calls("MAIL").size == 2
+    expect outset.outgoing_calls("MAIL").size == 2
     expect read_file("sent") == "# mailed\n" + lines_for_ann() + lines_for_bo()
   })
 }
@@ -833,7 +833,7 @@ const most_file_operations = 90
 
 test "after a kill at any file operation, the next run repeats one mail at most" with scenarios {
   nightly_depot().run(() => {
-    since = checkpoint()
+    outset = checkpoint()
     operation = each(1..=most_file_operations)
     (_, killed) =
       sim.pause_at_file_operation(operation, 1m, () => run_command(nightly), _ => kill())
@@ -841,14 +841,14 @@ test "after a kill at any file operation, the next run repeats one mail at most"
 
     expect run_command(nightly).exit_code == 0
     expect run_command(nightly) == CommandResult { stdout: no_new_faults }
-    expect since.outgoing_calls("MAIL").size <= 3
-    expect since.outgoing_calls("MAIL {each("ann", "bo")}@a.test").size >= 1
+    expect outset.outgoing_calls("MAIL").size <= 3
+    expect outset.outgoing_calls("MAIL {each("ann", "bo")}@a.test").size >= 1
   })
 }
 
 test "whatever fails, no fault goes unmailed and no line is lost" with scenarios {
   nightly_depot().run(() => {
-    since = checkpoint()
+    outset = checkpoint()
     first = simulate(() => run_command(nightly))
 
     // A power cut, unlike a kill, can leave zeros in what was being added. That line is damaged, so
@@ -862,8 +862,8 @@ test "whatever fails, no fault goes unmailed and no line is lost" with scenarios
     second = run_command(nightly)
     expect second.exit_code == 0 and (first.exit_code != 0 or second.stdout == no_new_faults)
     expect read_file("sent") is some(text) and text.starts_with("# mailed\n")
-    expect since.outgoing_calls("MAIL ann@a.test").size >= 1
-    expect since.outgoing_calls("MAIL bo@a.test").size >= 1
+    expect outset.outgoing_calls("MAIL ann@a.test").size >= 1
+    expect outset.outgoing_calls("MAIL bo@a.test").size >= 1
   })
 }
 
@@ -885,14 +885,14 @@ test "with --sent, a bad log holds back only its vehicle, even an unknown one" w
 
 test "a vehicle that is held back is neither mailed nor recorded until it's mended" with scenarios {
   nightly_depot().run(() => {
-    since = checkpoint()
+    outset = checkpoint()
     write_file("cut", cut_off)
     stderr = cut_off_problem + "faultmail: held back: T2\n"
     expect run_command("{nightly} cut")
       == CommandResult { exit_code: 3, stdout: mailed_ann, stderr }
     expect run_send("--sent sent b cut")
       == CommandResult { exit_code: 3, stdout: no_new_faults, stderr }
-    expect since.outgoing_calls("MAIL").size == 1
+    expect outset.outgoing_calls("MAIL").size == 1
     expect read_file("sent") == "# mailed\n" + lines_for_ann()
 
     write_file("cut", log_of("T2", "40:82"))
@@ -926,11 +926,11 @@ test "a log with no sound `vehicle` line still refuses the whole run" with scena
     text: Str? = each(none, "", "vehicle", "vehicle T 2", "2027-01-05T08:00:00Z 100 96\n")
     if text is some(contents) { write_file("nameless", contents) }
 
-    since = checkpoint()
+    outset = checkpoint()
     result = run_command("{nightly} cut nameless")
     expect result.exit_code == 2 and result == run_send("a b c cut nameless")
     expect result == run_preview("--sent sent a b c cut nameless")
-    expect since.outgoing_calls("MAIL").is_empty() and read_file("sent") == "# mailed\n"
+    expect outset.outgoing_calls("MAIL").is_empty() and read_file("sent") == "# mailed\n"
   })
 }
 
@@ -1044,7 +1044,7 @@ test "old faults aren't recorded, so a run with an earlier time mails them" with
     mailed_long_ago = Fault("T3", 0, 30, 115, from: "2020-01-05T08:00:00Z")
     write_file("sent", sent_lines([mailed_long_ago]))
 
-    since = checkpoint()
+    outset = checkpoint()
     stdout = "Mailed ann@a.test: 1 sustained fault on T1\n"
     stderr = no_records("2027-01-05T00:00:00.000Z", "T2, T3")
     expect run_send("--sent sent --since 2027-01-05 a b") == CommandResult { stdout, stderr }
@@ -1057,7 +1057,7 @@ test "old faults aren't recorded, so a run with an earlier time mails them" with
     expect run_send("--sent sent --since 2027-01-04 a b")
       == CommandResult { stdout, stderr: no_records("2027-01-04T00:00:00.000Z", "T2, T3") }
     expect run_send("--sent sent a b") == CommandResult { stdout: mailed_bo }
-    expect since.outgoing_calls("MAIL").map(mail => mail.body.lines().join("\n") + "\n")
+    expect outset.outgoing_calls("MAIL").map(mail => mail.body.lines().join("\n") + "\n")
       == [recent, older, oldest].map(fault => body_of([fault]))
     expect read_file("sent") == sent_lines([mailed_long_ago, recent, older, oldest])
   })
@@ -1091,7 +1091,7 @@ test "old samples check a signal as any others do" with scenarios {
 
 test "a start time that is wrong or given twice refuses the run" with scenarios {
   nightly_depot().run(() => {
-    since = checkpoint()
+    outset = checkpoint()
     command = each("{preview_command} a", nightly)
     expect run_command("{command} --since={each("2027-02-30", "2027-01-05T08:00:00", "")}")
       == refused(
@@ -1099,7 +1099,7 @@ test "a start time that is wrong or given twice refuses the run" with scenarios 
       )
     expect run_command("{command} --since 2027-01-05 --since 2027-01-06")
       == refused("--since was given twice (see --help)")
-    expect since.outgoing_calls("MAIL").is_empty() and read_file("sent") == "# mailed\n"
+    expect outset.outgoing_calls("MAIL").is_empty() and read_file("sent") == "# mailed\n"
     expect run_command("decode --signals signals --since 2027-01-05 a").exit_code == 2
   })
 }
@@ -1215,14 +1215,14 @@ test "two logs that are joined in one file hold back both trucks" with scenarios
     expect run_preview("--sent sent joined b c")
       == CommandResult { ..preview_of([Fault("T3", 0, 30, 115)]), exit_code: 3, stderr }
 
-    since = checkpoint()
+    outset = checkpoint()
     expect run_command("{nightly} joined") == CommandResult {
       exit_code: 3,
       stdout: "Mailed ann@a.test: 1 sustained fault on T3\n",
       stderr,
     }
 
-    expect since.outgoing_calls("MAIL").size == 1
+    expect outset.outgoing_calls("MAIL").size == 1
     expect read_file("sent") == "# mailed\n" + sent_lines([Fault("T3", 0, 30, 115)])
   })
 }

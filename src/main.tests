@@ -1,234 +1,26 @@
-// These tests run the real main on a simulated machine.
+// Runs the real main, which only this file can name, on a simulated machine. The tests that do so
+// are in end_to_end/, with a file for each subject.
 import sim
 import tasks
-import time
 import server/scenarios {
-  Behavior, CommandResult, PeerResponse, kill, set_disk_fault, start_command, wait, checkpoint,
-  mail_relay_address, read_file, run_command, set_certificate_problem, set_peer, set_peer_behavior,
-  write_file, listen_at, write,
+  Behavior, CommandResult, PeerResponse, checkpoint, kill, listen_at, read_file, run_command,
+  set_certificate_problem, set_disk_fault, set_peer, set_peer_behavior, start_command, wait, write,
+  write_file,
 }
-import ./unsteady_relay { Mishap, Step, relay_port }
-
-const coolant_only = """
-  numbering lsb0
-  signal coolant
-    frame 0x100
-    start 0
-    length 8
-    order little
-    signed no
-    factor 1
-    offset -40
-    unit C
-    gap 15s
-    fault above 105 for 25s
-
-  """
-
-const coolant_with_unavailable = coolant_only + "unavailable 0xFB to 0xFF"
-
-const coolant_and_current = """
-  numbering lsb0
-  signal coolant
-    frame 0x100
-    start 0
-    length 8
-    order little
-    signed no
-    factor 1
-    offset -40
-    unit °C
-    gap 10s
-    fault above 105 for 15s
-  signal current
-    frame 0x100
-    start 11
-    length 12
-    order big
-    signed yes
-    factor 0.1
-    offset 0
-    gap 10s
-    fault outside -50 to 50 for 5s
-  """
-
-const morning = "2027-01-05T08:00:00Z"
-
-// The time is written as the program writes it.
-fn time_at(second: Int, from: Str = morning) -> Text {
-  start = time.parse(from) else panic("that's a timestamp")
-  "{start + second * 1s}"
+import ./end_to_end/depot {
+  Depot, coolant_and_current, coolant_only, coolant_with_unavailable, hot, hot_then_cool, log_of,
+  mixed_depot, morning, nightly, nightly_depot, overheating, preview_command, run_preview, run_send,
+  send_command, time_at,
 }
-
-// Returns a log with a record of frame 0x100 for each reading. They are written as in "0:96 10:98",
-// each with its second and its payload. The seconds count from `morning`, or from the latest
-// timestamp among the words, as in "2027-01-04T18:00:00Z 0:96 10:98".
-fn log_of(vehicle: Str, readings: Str) -> Text {
-  var log = "vehicle {vehicle}\n", from = Text(morning)
-  for word in readings.words() {
-    if word.ends_with("Z") {
-      from = word
-    } else {
-      (second, some(payload)) = word.cut(':') else panic("a reading has a colon")
-      log.add("{time_at(second.to_int() else panic("that's a number"), from)} 100 {payload}\n")
-    }
-  }
-
-  log
+import ./end_to_end/expected {
+  Fault, Limit, body_of, cut_off_problem, drained_fault, dropped_out, lines_for_ann, lines_for_bo,
+  mailed_ann, mailed_bo, no_faults, no_new_faults, no_records, nothing_since, overheated_fault,
+  preview_of, refused, sent_lines, unchecked,
 }
+import ./end_to_end/unsteady_relay { Mishap, Step, relay_port }
 
-// These are 110, 115, 112 and 111 °C, and then 90 °C once it has cooled.
-const hot = "0:96 10:9B 20:98 30:97"
-const hot_then_cool = "{hot} 40:82"
-
-// What the simulated machine has when a test begins.
-data Depot {
-  signals: Text = coolant_only,
-  fleet: Text = "T1 ann@a.test\nT2 bo@a.test\nT3 ann@a.test\n",
-  files: List<(Text, Text)> = [],  // Any others, each with its name.
-  settings: List<Text>? = none,    // With none, mail goes to the simulated peer "relay".
-}
-
-fn Depot.run(self, beside: concurrent fn() = no_service, scene: fn()) {
-  settings = @settings else ["SMTP={mail_relay_address("relay")}"]
-  scenarios.run(main, autostart: false, settings: settings, beside: beside, () => {
-    write_file("signals", @signals)
-    write_file("fleet", @fleet)
-    for (name, text) in @files { write_file(name, text) }
-    scene()
-  })
-}
-
-fn no_service() {}
-
-// These are 106, 112 and 107 °C with no current, and then 90 °C.
-const overheating = "0:920000 10:980000 20:930000 30:820000"
-
-// T1 has a fault of its coolant, T2 has one of its current, and T3 has none.
-fn mixed_depot() -> Depot {
-  Depot {
-    signals: coolant_and_current,
-    files: [
-      ("overheated", log_of("T1", overheating)),
-      ("drained", log_of("T2", "0:820C4A 10:820BFF")),
-      ("healthy", log_of("T3", "0:820000 10:980000 20:980000 30:820000")),
-    ],
-  }
-}
-
-// Nothing has been mailed yet, and `nightly` has to tell Ann of T1 and T3, and then Bo of T2.
-fn nightly_depot() -> Depot {
-  Depot {
-    files: [
-      ("a", log_of("T1", hot)),
-      ("b", log_of("T2", hot)),
-      ("c", log_of("T3", hot)),
-      ("sent", "# mailed\n"),
-    ],
-  }
-}
-
-const preview_command = "preview --signals signals --fleet fleet"
-const send_command = "send --signals signals --fleet fleet --from depot@a.test"
-const nightly = "{send_command} --sent sent a b c"
-
-fn run_preview(arguments: Str) -> CommandResult { run_command("{preview_command} {arguments}") }
-fn run_send(arguments: Str) -> CommandResult { run_command("{send_command} {arguments}") }
-
-// A `fault` line of a definition file. The defaults are those of `coolant_only`.
-data Limit {
-  signal: Text = "coolant",
-  condition: Text = "above 105",
-  unit: Text? = "C",
-  duration: Text = "25s",
-}
-
-// `first` and `last` are seconds after `from`.
-data Fault {
-  vehicle: Text,
-  first: Int,
-  last: Int,
-  peak: F64,
-  from: Text,
-  limit: Limit,
-  is_update: Bool,
-}
-
-fn Fault.new(
-  vehicle: Str,
-  first: Int,
-  last: Int,
-  peak: F64,
-  from: Str = morning,
-  limit: Limit = Limit {},
-  is_update: Bool = false,
-) -> Fault {
-  Fault { vehicle, first, last, peak, from, limit, is_update }
-}
-
-fn Fault.mechanic(self) -> Text {
-  if @vehicle == "T2" { "bo@a.test" } else { "ann@a.test" }
-}
-
-fn Fault.in_mail(self) -> Text {
-  Limit { signal, condition, unit, duration } = @limit
-  suffix = if unit is some(name) { " {name}" } else { "" }
-  mark = if @is_update { " [update]" } else { "" }
-  """
-    - {signal} was {condition}{suffix} for {@last - @first}s ({duration} allowed){mark}
-        first: {time_at(@first, @from)}
-        last:  {time_at(@last, @from)}
-        peak:  {@peak}{suffix}
-
-    """
-}
-
-// The lines of a sent file that has these faults.
-fn sent_lines(faults: [Fault]) -> Text {
-  var lines = ""
-  for fault in faults {
-    Fault { vehicle, first, last, peak, from, limit, .. } = fault
-    lines.add("{vehicle} {fault.mechanic()} {limit.signal} {time_at(first, from)} ")
-    lines.add("{time_at(last, from)} {peak} {limit.condition} for {limit.duration}\n")
-  }
-
-  lines
-}
-
-// The text of one mail that has these faults, in this order.
-fn body_of(faults: [Fault]) -> Text {
-  faults
-    .group_by(fault => fault.vehicle)
-    .map((vehicle, own) => "{vehicle}\n{own.map(fault => fault.in_mail()).join("")}")
-    .join("\n")
-}
-
-// What `preview` prints if there are just these faults, in this order.
-fn preview_of(faults: [Fault]) -> CommandResult {
-  var stdout = ""
-  for mechanic, own in faults.group_by(fault => fault.mechanic()) {
-    vehicles = Set.of(own.map(fault => fault.vehicle)).keys()
-    which = if vehicles is [only] { only } else { "{vehicles.size} vehicles" }
-    subject = "{own.size} sustained {if own.size == 1 { "fault" } else { "faults" }} on {which}"
-    stdout.add("To: {mechanic}\nSubject: {subject}\n\n{body_of(own)}\n")
-  }
-
-  CommandResult { stdout }
-}
-
-const overheated_fault = Fault("T1", 0, 20, 112, limit: Limit { unit: "°C", duration: "15s" })
-
-const drained_fault = Fault("T2", 0, 10, -102.5, limit: Limit {
-  signal: "current",
-  condition: "outside -50 to 50",
-  unit: none,
-  duration: "5s",
-})
-
-const no_faults = "No sustained faults, so there is nothing to mail.\n"
-
-fn refused(message: Str) -> CommandResult {
-  CommandResult { exit_code: 2, stderr: "faultmail: {message}\n" }
+pub fn run_on_machine(settings: [Text], beside: concurrent fn(), scene: fn()) {
+  scenarios.run(main, autostart: false, settings: settings, beside: beside, scene)
 }
 
 test "decode prints every signal, and passes over other frames" with scenarios {
@@ -423,10 +215,6 @@ test "a signal that no log has gets a warning" with scenarios {
   })
 }
 
-fn unchecked(signal: Str, vehicles: Str) -> Text {
-  "faultmail: warning: signal {signal} wasn't checked on {vehicles}\n"
-}
-
 test "a vehicle with no records, or too few, gets a warning" with scenarios {
   Depot {}.run(() => {
     write_file("a", log_of("T1", "0:80 10:80"))
@@ -596,8 +384,6 @@ test "any login that can't be used is named, and its password isn't shown" with 
   })
 }
 
-const no_new_faults = "No new sustained faults, so there is nothing to mail.\n"
-
 test "a fault that was mailed is left out, as is a mechanic with no others" with scenarios {
   Depot {}.run(() => {
     write_file("a", log_of("T1", "{hot_then_cool} 100:96 110:9B 120:98 130:97"))
@@ -699,15 +485,6 @@ test "a sent file that is missing or damaged refuses the run" with scenarios {
       == refused("sent:3: expected a vehicle, a mechanic, a signal, two times, a peak and a limit")
   })
 }
-
-const mailed_ann = "Mailed ann@a.test: 2 sustained faults on 2 vehicles\n"
-const mailed_bo = "Mailed bo@a.test: 1 sustained fault on T2\n"
-
-fn lines_for_ann() -> Text {
-  sent_lines([Fault("T1", 0, 30, 115), Fault("T3", 0, 30, 115)])
-}
-
-fn lines_for_bo() -> Text { sent_lines([Fault("T2", 0, 30, 115)]) }
 
 test "send records what it mails, and then mails only what is new" with scenarios {
   nightly_depot().run(() => {
@@ -867,8 +644,8 @@ test "whatever fails, no fault goes unmailed and no line is lost" with scenarios
   })
 }
 
+// A log of T2 whose last line was cut short.
 const cut_off = "vehicle T2\n2027-01-05T08:00:40Z 100 82\n2027-01-05T08:0"
-const cut_off_problem = "faultmail: cut:3: expected a timestamp, a frame id and a payload\n"
 
 test "with --sent, a bad log holds back only its vehicle, even an unknown one" with scenarios {
   nightly_depot().run(() => {
@@ -971,10 +748,6 @@ test "a date means the start of that day in UTC" with scenarios {
       stderr: no_records("2027-01-06T00:00:00.000Z", "T2"),
     }
   })
-}
-
-fn nothing_since(start: Str, faults: Str = "sustained faults") -> Text {
-  "No {faults} since {start}, so there is nothing to mail.\n"
 }
 
 test "a fault that was still going on at the start time is listed whole" with scenarios {
@@ -1112,10 +885,6 @@ fn four_truck_depot() -> Depot {
   }
 }
 
-fn dropped_out(vehicles: Str) -> Text {
-  "faultmail: warning: signal coolant dropped out on {vehicles}\n"
-}
-
 test "a sensor that dies or flickers gets a warning, unless it's back within the gap"
     with scenarios {
   four_truck_depot().run(() => {
@@ -1147,10 +916,6 @@ test "with --since, a dropout counts if it reaches that time" with scenarios {
     expect run_preview("--since {time_at(30)} a b old c")
       == CommandResult { stdout: nothing_since(time_at(30)), stderr: dropped_out("T1, T3") }
   })
-}
-
-fn no_records(start: Str, vehicles: Str) -> Text {
-  "faultmail: warning: no records since {start} from {vehicles}\n"
 }
 
 test "a start time that is mistyped gets a warning for the whole fleet" with scenarios {

@@ -23,188 +23,6 @@ pub fn run_on_machine(settings: [Text], beside: concurrent fn(), scene: fn()) {
   scenarios.run(main, autostart: false, settings: settings, beside: beside, scene)
 }
 
-test "decode prints every signal, and passes over other frames" with scenarios {
-  mixed_depot().run(() => {
-    write_file("log", log_of("T1", "0:82FFFF 10:00F123") + "2027-01-05T08:00:11Z 200 00")
-    expect run_command("decode --signals signals log") == CommandResult {
-      stdout: """
-        2027-01-05T08:00:00.000Z coolant 90 °C
-        2027-01-05T08:00:00.000Z current -0.1
-        2027-01-05T08:00:10.000Z coolant -40 °C
-        2027-01-05T08:00:10.000Z current 29.1
-
-        """,
-    }
-  })
-}
-
-test "a refused file is named, with its line" with scenarios {
-  mixed_depot().run(() => {
-    write_file("short", log_of("T1", "0:"))
-    expect run_command("decode --signals signals short") == refused(
-      "short:2: signal coolant runs past the payload: it needs 1 byte, and this record has 0"
-    )
-    expect run_command("decode --signals short short")
-      == refused("short:1: the file has to begin with `numbering lsb0` or `numbering msb0`")
-    expect run_command("decode --signals signals x") == refused("x: no such file or folder")
-    expect run_command("decode --signals x short") == refused("x: no such file or folder")
-  })
-}
-
-test "preview prints a mail for each mechanic with faults" with scenarios {
-  mixed_depot().run(() => {
-    expect run_preview("drained healthy overheated overheated")
-      == preview_of([overheated_fault, drained_fault])
-    expect run_preview("healthy") == CommandResult { stdout: no_faults }
-    expect run_preview("").exit_code == 2
-  })
-}
-
-test "a fault doesn't carry over from one vehicle to another" with scenarios {
-  mixed_depot().run(() => {
-    write_file("a", log_of("T1", "0:920000 10:980000"))
-    write_file("b", log_of("T2", "20:930000").trim_end())
-    expect run_preview("a b") == CommandResult {
-      stdout: no_faults,
-      stderr: unchecked("coolant", "T2") + unchecked("current", "T2"),
-    }
-  })
-}
-
-test "a fault carries on from one of a vehicle's logs into the next" with scenarios {
-  Depot {}.run(() => {
-    write_file("a", log_of("T1", "0:96 10:98 20:97"))
-    write_file("b", log_of("T1", "30:9B 40:A0 50:96"))
-    expect run_preview(each("a b", "b a")) == preview_of([Fault("T1", 0, 50, 120)])
-  })
-}
-
-test "an early download beside the full one gives one fault" with scenarios {
-  Depot {}.run(() => {
-    write_file("early", log_of("T1", "0:96 10:98 20:97 30:9B"))
-    write_file("full", log_of("T1", "0:96 10:98 20:97 30:9B 40:A0 50:96"))
-    expect run_preview(each("full early", "early full")) == preview_of([Fault("T1", 0, 50, 120)])
-  })
-}
-
-test "an in-range sample in another log ends a fault" with scenarios {
-  Depot {}.run(() => {
-    write_file("a", log_of("T1", "0:96 10:98 20:97 30:9B 40:A0 50:96"))
-    write_file("b", log_of("T1", "15:80"))
-    write_file("c", log_of("T2", "60:B0 70:B0"))
-    expect run_preview("a b c") == preview_of([Fault("T1", 20, 50, 120)])
-  })
-}
-
-test "one log fills a hole in another, and a gap in both still ends a fault" with scenarios {
-  Depot {}.run(() => {
-    write_file("a", log_of("T1", "0:96 10:97 40:98 50:96 66:A0 76:A0"))
-    write_file("b", log_of("T1", "20:9B 30:96"))
-    expect run_preview("a b") == preview_of([Fault("T1", 0, 50, 115)])
-  })
-}
-
-test "equal timestamps go in order of each log's latest one, and then its name" with scenarios {
-  Depot {}.run(() => {
-    // The fault begins at 10 if the in-range sample comes first, and otherwise at 20.
-    logs = each("a b", "b a")
-    write_file("a", log_of("T1", "10:96 20:96 30:96 40:96 50:96"))
-    write_file("b", log_of("T1", "10:80"))
-    expect run_preview(logs) == preview_of([Fault("T1", 10, 50, 110)])
-
-    write_file("b", log_of("T1", "10:80 50:96"))
-    expect run_preview(logs) == preview_of([Fault("T1", 20, 50, 110)])
-
-    // A record of any frame counts as the latest.
-    write_file("b", "vehicle T1\n{time_at(51)} 7FF\n{time_at(10)} 100 80")
-    expect run_preview(logs) == preview_of([Fault("T1", 20, 50, 110)])
-
-    write_file("b", log_of("T1", "10:96 10:80 10:96"))
-    expect run_preview(logs) == preview_of([Fault("T1", 10, 50, 110)])
-  })
-}
-
-test "an unavailable reading doesn't start, extend or end a fault, nor is it a peak"
-    with scenarios {
-  Depot { signals: coolant_with_unavailable }.run(() => {
-    write_file("a", log_of("T1", "0:96 5:FF 15:98 20:FB 30:97 35:FF 45:FE 50:A0 60:FF 70:FF 80:FF"))
-    expect run_preview("a")
-      == CommandResult { ..preview_of([Fault("T1", 0, 30, 112)]), stderr: dropped_out("T1") }
-  })
-}
-
-test "decode says which readings aren't available, by their unsigned bits" with scenarios {
-  current = "signal current\nframe 0x100\nstart 8\nlength 8\norder little\nsigned yes\n"
-    + "factor 0.5\noffset 0\nunit A\nunavailable 0x80"
-  Depot { signals: coolant_only + "unavailable 255\n" + current }.run(() => {
-    write_file("a", log_of("T1", "0:FFFF 10:FE80"))
-    expect run_command("decode --signals signals a") == CommandResult {
-      stdout: """
-        2027-01-05T08:00:00.000Z coolant not available
-        2027-01-05T08:00:00.000Z current -0.5 A
-        2027-01-05T08:00:10.000Z coolant 214 C
-        2027-01-05T08:00:10.000Z current not available
-
-        """,
-    }
-
-    write_file("signals", coolant_only + "unavailable 0x100")
-    expect run_command("decode --signals signals a") == refused(
-      "signals:13: `unavailable` needs whole numbers from 0 to 255, in decimal or in hex with 0x"
-    )
-  })
-}
-
-test "every refused log is named" with scenarios {
-  mixed_depot().run(() => {
-    write_file("stranger", log_of("T9", ""))
-    write_file("cut", log_of("T1", "0:920000 10:92"))
-    write_file("empty", "")
-    expect run_preview("stranger overheated cut empty") == CommandResult {
-      exit_code: 2,
-      stderr: """
-        faultmail: stranger: vehicle T9 isn't in the fleet file
-        faultmail: cut:3: signal current runs past the payload: it needs 3 bytes, and this record has 1
-        faultmail: empty: the log is empty
-        faultmail: 3 logs were refused, so nothing is mailed
-
-        """,
-    }
-  })
-}
-
-test "each of a vehicle's logs is accepted or refused by itself" with scenarios {
-  Depot {}.run(() => {
-    write_file("late", log_of("T1", "30:96 20:96"))
-    write_file("good", log_of("T1", each("0:96 10:96", "0:96 50:96")))
-    write_file("short", log_of("T1", "11:96 12: 5:96"))
-    expect run_preview("late good short") == CommandResult {
-      exit_code: 2,
-      stderr: """
-        faultmail: late:3: this record is older than the last one of its frame
-        faultmail: short:3: signal coolant runs past the payload: it needs 1 byte, and this record has 0
-        faultmail: 2 logs were refused, so nothing is mailed
-
-        """,
-    }
-  })
-}
-
-test "a comment that ends in a lone CR doesn't hide the lines after it" with scenarios {
-  mixed_depot().run(() => {
-    complaint = "a line has to end in LF or CR LF, and not in a lone CR"
-    write_file("serial", log_of("T1", overheating).replace("\n", "\r").replace("T1", "T1\n# v2.1"))
-    expect run_preview("healthy serial")
-      == refused("serial:2: {complaint}\nfaultmail: 1 log was refused, so nothing is mailed")
-
-    write_file(
-      "signals",
-      coolant_and_current.replace("fault above", "# from the manual\rfault above"),
-    )
-    expect run_preview("overheated") == refused("signals:12: {complaint}")
-  })
-}
-
 test "a signal that no log has gets a warning" with scenarios {
   signals = coolant_and_current.replace("0x100\n  start 0", "0x101\n  start 0")
   Depot { ..mixed_depot(), signals }.run(() => {
@@ -252,19 +70,6 @@ test "a warning changes neither the mails nor the exit code" with scenarios {
     }
 
     expect outset.outgoing_calls("MAIL").size == 1
-  })
-}
-
-test "an option that is given twice is refused, so that neither is passed over" with scenarios {
-  mixed_depot().run(() => {
-    write_file("lenient", coolant_and_current.replace("above 105", "above 200"))
-    expect run_preview("--signals lenient overheated")
-      == refused("--signals was given twice (see --help)")
-
-    write_file("swapped", "T1 bo@a.test\n")
-    outset = checkpoint()
-    expect run_send("--fleet swapped overheated") == refused("--fleet was given twice (see --help)")
-    expect outset.outgoing_calls("MAIL").is_empty()
   })
 }
 

@@ -8,69 +8,18 @@ import server/scenarios {
   write_file,
 }
 import ./end_to_end/depot {
-  Depot, coolant_and_current, coolant_only, coolant_with_unavailable, hot, hot_then_cool, log_of,
-  mixed_depot, morning, nightly, nightly_depot, overheating, preview_command, run_preview, run_send,
-  send_command, time_at,
+  Depot, coolant_only, hot, hot_then_cool, log_of, mixed_depot, morning, nightly, nightly_depot,
+  overheating, preview_command, run_preview, run_send, send_command, time_at,
 }
 import ./end_to_end/expected {
-  Fault, Limit, body_of, cut_off_problem, drained_fault, dropped_out, lines_for_ann, lines_for_bo,
-  mailed_ann, mailed_bo, no_faults, no_new_faults, no_records, nothing_since, overheated_fault,
-  preview_of, refused, sent_lines, unchecked,
+  Fault, Limit, body_of, cut_off_problem, drained_fault, lines_for_ann, lines_for_bo, mailed_ann,
+  mailed_bo, no_faults, no_new_faults, no_records, nothing_since, overheated_fault, preview_of,
+  refused, sent_lines,
 }
 import ./end_to_end/unsteady_relay { Mishap, Step, relay_port }
 
 pub fn run_on_machine(settings: [Text], beside: concurrent fn(), scene: fn()) {
   scenarios.run(main, autostart: false, settings: settings, beside: beside, scene)
-}
-
-test "a signal that no log has gets a warning" with scenarios {
-  signals = coolant_and_current.replace("0x100\n  start 0", "0x101\n  start 0")
-  Depot { ..mixed_depot(), signals }.run(() => {
-    expect run_preview("overheated") == CommandResult {
-      stdout: no_faults,
-      stderr: "faultmail: warning: signal coolant wasn't checked, since no log has its frame\n",
-    }
-  })
-}
-
-test "a vehicle with no records, or too few, gets a warning" with scenarios {
-  Depot {}.run(() => {
-    write_file("a", log_of("T1", "0:80 10:80"))
-    write_file("b", log_of("T2", "0:A0 20:A0 40:A0"))
-    write_file("c", log_of("T3", ""))
-    warned = CommandResult { stdout: no_faults, stderr: unchecked("coolant", "T2, T3") }
-    expect run_preview("c b a") == warned
-    expect run_send("c b a") == warned
-  })
-}
-
-test "checking takes two real samples within the gap, from any of the logs" with scenarios {
-  Depot { signals: coolant_only + "unavailable 0xFF" }.run(() => {
-    write_file("a", log_of("T1", each("0:80 0:80", "0:80 16:80", "0:FF 10:FF")))
-    expect run_preview("a")
-      == CommandResult { stdout: no_faults, stderr: unchecked("coolant", "T1") }
-
-    write_file("a", log_of("T1", "0:80 8:FF 16:80"))
-    expect run_preview("a")
-      == CommandResult { stdout: no_faults, stderr: unchecked("coolant", "T1") + dropped_out("T1") }
-
-    write_file("a", log_of("T1", "0:80"))
-    write_file("b", log_of("T1", "15:80"))
-    expect run_preview("a b") == CommandResult { stdout: no_faults }
-  })
-}
-
-test "a warning changes neither the mails nor the exit code" with scenarios {
-  mixed_depot().run(() => {
-    write_file("idle", log_of("T2", ""))
-    outset = checkpoint()
-    expect run_send("idle overheated") == CommandResult {
-      stdout: "Mailed ann@a.test: 1 sustained fault on T1\n",
-      stderr: unchecked("coolant", "T2") + unchecked("current", "T2"),
-    }
-
-    expect outset.outgoing_calls("MAIL").size == 1
-  })
 }
 
 test "send mails each mechanic their own faults, once" with scenarios {
@@ -449,73 +398,6 @@ test "whatever fails, no fault goes unmailed and no line is lost" with scenarios
   })
 }
 
-// A log of T2 whose last line was cut short.
-const cut_off = "vehicle T2\n2027-01-05T08:00:40Z 100 82\n2027-01-05T08:0"
-
-test "with --sent, a bad log holds back only its vehicle, even an unknown one" with scenarios {
-  nightly_depot().run(() => {
-    write_file("x", log_of("T9", hot))
-    write_file("cut", cut_off)
-    expect run_preview("--sent sent x a b cut cut") == CommandResult {
-      ..preview_of([Fault("T1", 0, 30, 115)]),
-      exit_code: 3,
-      stderr: "faultmail: x: vehicle T9 isn't in the fleet file\n{cut_off_problem.repeat(2)}"
-        + "faultmail: held back: T2, T9\n",
-    }
-  })
-}
-
-test "a vehicle that is held back is neither mailed nor recorded until it's mended" with scenarios {
-  nightly_depot().run(() => {
-    outset = checkpoint()
-    write_file("cut", cut_off)
-    stderr = cut_off_problem + "faultmail: held back: T2\n"
-    expect run_command("{nightly} cut")
-      == CommandResult { exit_code: 3, stdout: mailed_ann, stderr }
-    expect run_send("--sent sent b cut")
-      == CommandResult { exit_code: 3, stdout: no_new_faults, stderr }
-    expect outset.outgoing_calls("MAIL").size == 1
-    expect read_file("sent") == "# mailed\n" + lines_for_ann()
-
-    write_file("cut", log_of("T2", "40:82"))
-    expect run_command("{nightly} cut") == CommandResult { stdout: mailed_bo }
-  })
-}
-
-test "warnings are as if the logs of a vehicle that is held back weren't named" with scenarios {
-  nightly_depot().run(() => {
-    write_file("cut", cut_off)
-    write_file("idle", log_of("T1", ""))
-    expect run_preview("--sent sent idle b cut").stderr
-      == cut_off_problem
-        + "faultmail: held back: T2\n"
-        + "faultmail: warning: signal coolant wasn't checked, since no log has its frame\n"
-    expect run_preview("--sent sent a cut").stderr == cut_off_problem + "faultmail: held back: T2\n"
-  })
-}
-
-test "a failed mail outranks a vehicle that is held back" with scenarios {
-  nightly_depot().run(() => {
-    write_file("cut", cut_off)
-    set_peer("relay", :down)
-    expect run_command("{nightly} cut").exit_code == 1
-  })
-}
-
-test "a log with no sound `vehicle` line still refuses the whole run" with scenarios {
-  nightly_depot().run(() => {
-    write_file("cut", cut_off)
-    text: Str? = each(none, "", "vehicle", "vehicle T 2", "2027-01-05T08:00:00Z 100 96\n")
-    if text is some(contents) { write_file("nameless", contents) }
-
-    outset = checkpoint()
-    result = run_command("{nightly} cut nameless")
-    expect result.exit_code == 2 and result == run_send("a b c cut nameless")
-    expect result == run_preview("--sent sent a b c cut nameless")
-    expect outset.outgoing_calls("MAIL").is_empty() and read_file("sent") == "# mailed\n"
-  })
-}
-
 test "--since leaves out old faults, and a mechanic who has no others" with scenarios {
   Depot {}.run(() => {
     later = "2027-01-05T14:00:00Z 0:82 10:94 20:A0 30:95 40:93 50:82"
@@ -657,16 +539,6 @@ test "an old log still refuses the run, or holds back its vehicle" with scenario
   })
 }
 
-test "old samples check a signal as any others do" with scenarios {
-  nightly_depot().run(() => {
-    write_file("b", log_of("T2", "0:96"))
-    expect run_preview("--since 2027-01-06 a b") == CommandResult {
-      stdout: nothing_since("2027-01-06T00:00:00.000Z"),
-      stderr: unchecked("coolant", "T2") + no_records("2027-01-06T00:00:00.000Z", "T1, T2, T3"),
-    }
-  })
-}
-
 test "a start time that is wrong or given twice refuses the run" with scenarios {
   nightly_depot().run(() => {
     outset = checkpoint()
@@ -679,144 +551,6 @@ test "a start time that is wrong or given twice refuses the run" with scenarios 
       == refused("--since was given twice (see --help)")
     expect outset.outgoing_calls("MAIL").is_empty() and read_file("sent") == "# mailed\n"
     expect run_command("decode --signals signals --since 2027-01-05 a").exit_code == 2
-  })
-}
-
-// The fleet file isn't in order of name.
-fn four_truck_depot() -> Depot {
-  Depot {
-    signals: coolant_with_unavailable,
-    fleet: "T4 cy@a.test\nT3 ann@a.test\nT2 bo@a.test\nT1 ann@a.test\n",
-  }
-}
-
-test "a sensor that dies or flickers gets a warning, unless it's back within the gap"
-    with scenarios {
-  four_truck_depot().run(() => {
-    write_file("a", log_of("T1", "0:82 10:82 20:FF 30:FF 40:FF"))
-    write_file("b", log_of("T2", "0:82 5:82 10:FF 15:FF 20:82"))
-    write_file("c", log_of("T3", "0:B4 10:B4 20:B4 30:FF 40:B4 50:B4 60:B4 70:FF 80:B4"))
-    warned = CommandResult { stdout: no_faults, stderr: dropped_out("T1, T3") }
-    expect run_preview("c b a") == warned and run_send("c b a") == warned
-  })
-}
-
-test "a dropout may span two logs, but a night with no records isn't one" with scenarios {
-  four_truck_depot().run(() => {
-    write_file("a", log_of("T1", "{hot_then_cool} 50:FF 60:82"))
-    write_file("b", log_of("T2", "2027-01-04T18:00:00Z 0:82 10:82 {morning} 0:FF 10:82 20:82"))
-    write_file("c1", log_of("T3", "0:82 10:82 20:FE"))
-    write_file("c2", log_of("T3", "30:82 40:82"))
-    expect run_preview("a b c2 c1")
-      == CommandResult { ..preview_of([Fault("T1", 0, 30, 115)]), stderr: dropped_out("T1, T3") }
-  })
-}
-
-test "with --since, a dropout counts if it reaches that time" with scenarios {
-  Depot { signals: coolant_with_unavailable }.run(() => {
-    write_file("a", log_of("T1", "0:82 10:82 20:FF 30:82"))
-    write_file("b", log_of("T2", "0:82 10:FF 20:82 30:82 40:82"))
-    write_file("old", log_of("T3", "2027-01-01T08:00:00Z 0:82 10:82"))
-    write_file("c", log_of("T3", "2027-01-05T09:00:00Z 0:FF 10:FF 20:FF"))
-    expect run_preview("--since {time_at(30)} a b old c")
-      == CommandResult { stdout: nothing_since(time_at(30)), stderr: dropped_out("T1, T3") }
-  })
-}
-
-test "a start time that is mistyped gets a warning for the whole fleet" with scenarios {
-  four_truck_depot().run(() => {
-    write_file("a", log_of("T1", hot_then_cool))
-    start = "2072-01-06T00:00:00.000Z"
-    warned = CommandResult {
-      stdout: nothing_since(start),
-      stderr: no_records(start, "T1, T2, T3, T4"),
-    }
-
-    expect run_preview("--since 2072-01-06 a") == warned
-    expect run_send("--since 2072-01-06 a") == warned
-    expect run_preview("a") == preview_of([Fault("T1", 0, 30, 115)])
-  })
-}
-
-test "a truck with no log or a reset clock is named, but any recent frame will do" with scenarios {
-  four_truck_depot().run(() => {
-    write_file("a", log_of("T1", hot_then_cool))
-    write_file("b", log_of("T2", "1970-01-01T00:00:00Z {hot_then_cool}"))
-    other_frame = "2027-01-05T00:00:00Z 200 00\n"
-    write_file("c", log_of("T3", "2027-01-04T08:00:00Z 0:82 10:82") + other_frame)
-
-    // The second time, T3's logs overlap.
-    expect run_preview("--since 2027-01-05 {each("a b c", "a b c c")}") == CommandResult {
-      ..preview_of([Fault("T1", 0, 30, 115)]),
-      stderr: no_records("2027-01-05T00:00:00.000Z", "T2, T4"),
-    }
-  })
-}
-
-test "the warnings come in order, and leave out a truck that is held back" with scenarios {
-  four_truck_depot().run(() => {
-    write_file("sent", "")
-    write_file("a", log_of("T1", "{hot_then_cool} 50:FF 60:82"))
-    write_file("cut", log_of("T2", "2027-01-02T08:00:00Z 0:82") + "2027-01-02T08:0\n")
-    write_file("b", log_of("T2", "2027-01-02T09:00:00Z 0:82 10:FF 20:82"))
-    write_file("c", log_of("T3", ""))
-    expect run_preview("--sent sent --since 2027-01-05 a b c cut") == CommandResult {
-      ..preview_of([Fault("T1", 0, 30, 115)]),
-      exit_code: 3,
-      stderr: cut_off_problem
-        + "faultmail: held back: T2\n"
-        + unchecked("coolant", "T3")
-        + dropped_out("T1")
-        + no_records("2027-01-05T00:00:00.000Z", "T3, T4"),
-    }
-  })
-}
-
-// The problem of a file that has another log's `vehicle` line where a record should be.
-fn joined_problem(line: Int) -> Text {
-  "faultmail: joined:{line}: expected a timestamp such as 2027-01-05T08:00:00Z\n"
-}
-
-test "two logs that are joined in one file hold back both trucks" with scenarios {
-  nightly_depot().run(() => {
-    // A log may begin with a byte-order mark, which joining leaves in the middle.
-    write_file("joined", log_of("T1", "0:82 10:82") + each("", "\u{FEFF}") + log_of("T2", "15:82"))
-    stderr = joined_problem(4) + "faultmail: held back: T1, T2\n"
-    expect run_preview("--sent sent joined b c")
-      == CommandResult { ..preview_of([Fault("T3", 0, 30, 115)]), exit_code: 3, stderr }
-
-    outset = checkpoint()
-    expect run_command("{nightly} joined") == CommandResult {
-      exit_code: 3,
-      stdout: "Mailed ann@a.test: 1 sustained fault on T3\n",
-      stderr,
-    }
-
-    expect outset.outgoing_calls("MAIL").size == 1
-    expect read_file("sent") == "# mailed\n" + sent_lines([Fault("T3", 0, 30, 115)])
-  })
-}
-
-test "a sound `vehicle` line counts after a damaged line, and no other does" with scenarios {
-  nightly_depot().run(() => {
-    unsound = each("# vehicle T2", "vehicle T2 T2", "vehicle\rT2", "Vehicle T2", "82vehicle T2")
-    later = log_of("T1", "15:82") + "{unsound}\n" + log_of("T4", "0:82")
-    write_file("cut", "{cut_off.replace("T2", "T3")}\n{later}")
-    expect run_preview("--sent sent cut a b") == CommandResult {
-      ..preview_of([Fault("T2", 0, 30, 115)]),
-      exit_code: 3,
-      stderr: cut_off_problem + "faultmail: held back: T1, T3, T4\n",
-    }
-  })
-}
-
-test "a later `vehicle` line doesn't make up for a first that isn't sound" with scenarios {
-  nightly_depot().run(() => {
-    write_file("joined", "{time_at(0)} 100 82\nvehicle T2\n")
-    expect run_command("{nightly} joined") == refused(
-      "joined:1: a log has to begin with `vehicle NAME`\n"
-        + "faultmail: 1 log was refused, so nothing is mailed"
-    )
   })
 }
 

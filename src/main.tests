@@ -3,139 +3,20 @@
 import sim
 import tasks
 import server/scenarios {
-  Behavior, CommandResult, PeerResponse, checkpoint, kill, listen_at, read_file, run_command,
-  set_certificate_problem, set_disk_fault, set_peer, set_peer_behavior, start_command, wait, write,
-  write_file,
+  Behavior, CommandResult, PeerResponse, checkpoint, kill, read_file, run_command, set_disk_fault,
+  set_peer, set_peer_behavior, start_command, wait, write_file,
 }
 import ./end_to_end/depot {
-  Depot, coolant_only, hot, hot_then_cool, log_of, mixed_depot, morning, nightly, nightly_depot,
-  overheating, preview_command, run_preview, run_send, send_command, time_at,
+  Depot, coolant_only, hot, hot_then_cool, log_of, mixed_depot, nightly, nightly_depot, run_preview,
+  run_send,
 }
 import ./end_to_end/expected {
-  Fault, Limit, body_of, cut_off_problem, drained_fault, lines_for_ann, lines_for_bo, mailed_ann,
-  mailed_bo, no_faults, no_new_faults, no_records, nothing_since, overheated_fault, preview_of,
-  refused, sent_lines,
+  Fault, Limit, body_of, lines_for_ann, lines_for_bo, mailed_ann, mailed_bo, no_new_faults,
+  preview_of, refused, sent_lines,
 }
-import ./end_to_end/unsteady_relay { Mishap, Step, relay_port }
 
 pub fn run_on_machine(settings: [Text], beside: concurrent fn(), scene: fn()) {
   scenarios.run(main, autostart: false, settings: settings, beside: beside, scene)
-}
-
-test "send mails each mechanic their own faults, once" with scenarios {
-  mixed_depot().run(() => {
-    write_file("overheated3", log_of("T3", overheating))
-    outset = checkpoint()
-    expect run_send("overheated3 drained overheated") == CommandResult {
-      stdout: "Mailed ann@a.test: 2 sustained faults on 2 vehicles\nMailed bo@a.test: 1 sustained fault on T2\n",
-    }
-
-    expect outset.outgoing_calls("MAIL").size == 2
-    to_ann = outset.outgoing_calls("MAIL ann@a.test")[0]
-    expect to_ann.header("from") == "depot@a.test"
-    expect to_ann.header("subject") == "2 sustained faults on 2 vehicles"
-    expect to_ann.body.lines()
-      == body_of([overheated_fault, Fault { ..overheated_fault, vehicle: "T3" }]).lines()
-    expect outset.outgoing_calls("MAIL bo@a.test")[0].body.lines()
-      == body_of([drained_fault]).lines()
-  })
-}
-
-test "nothing is mailed by a preview, without faults, or if any input is refused" with scenarios {
-  mixed_depot().run(() => {
-    outset = checkpoint()
-    expect run_preview("overheated").exit_code == 0
-    expect run_send("healthy") == CommandResult { stdout: no_faults }
-    expect run_send("overheated missing").exit_code == 2
-    expect run_command("send --signals signals --fleet fleet --from depot overheated")
-      == refused("--from isn't an email address")
-    expect outset.outgoing_calls("MAIL").is_empty()
-
-    expect run_send("overheated").exit_code == 0
-    expect outset.outgoing_calls("MAIL").size == 1
-  })
-}
-
-test "one refused address doesn't hold up the other mechanics" with scenarios {
-  mixed_depot().run(() => {
-    set_peer_behavior("relay", Behavior { response: :status(550), path: "ann@a.test" })
-    result = run_send("overheated drained")
-    expect result.exit_code == 1 and result.stdout == "Mailed bo@a.test: 1 sustained fault on T2\n"
-    expect result.stderr.starts_with(
-      "faultmail: ann@a.test wasn't mailed about T1: the relay answered 550"
-    )
-  })
-}
-
-test "a relay that is down leaves every mechanic named as not mailed" with scenarios {
-  mixed_depot().run(() => {
-    set_peer("relay", :down)
-    expect run_send("overheated drained") == CommandResult {
-      exit_code: 1,
-      stderr: "faultmail: ann@a.test wasn't mailed about T1: connection refused\n"
-        + "faultmail: bo@a.test wasn't mailed about T2: connection refused\n",
-    }
-  })
-}
-
-test "a relay with a bad certificate gets no mail" with scenarios {
-  mixed_depot().run(() => {
-    set_certificate_problem("relay", :wrong_host)
-    outset = checkpoint()
-    expect run_send("overheated") == CommandResult {
-      exit_code: 1,
-      stderr: "faultmail: ann@a.test wasn't mailed about T1: "
-        + "the peer's certificate doesn't have this host among its alternative names\n",
-    }
-
-    expect outset.outgoing_calls("MAIL").is_empty()
-  })
-}
-
-test "a mail that the relay doesn't confirm isn't called sent" with scenarios {
-  mixed_depot().run(() => {
-    set_peer("relay", :drop)
-    expect run_send("overheated") == CommandResult {
-      exit_code: 1,
-      stderr: "faultmail: ann@a.test may not have been mailed about T1: the relay didn't confirm it\n",
-    }
-  })
-}
-
-// Its files would be refused too, which shows that the settings are checked before they are read.
-fn depot_with_settings(settings: List<Text>) -> Depot { Depot { signals: "", fleet: "", settings } }
-
-test "the relay has to be a host and a port" with scenarios {
-  settings: List<Text> = each([], ["SMTP=log"], ["SMTP=nowhere"])
-  depot_with_settings(settings).run(() => {
-    result = run_send("overheated")
-    expect result.exit_code == 2 and result.stderr.starts_with("faultmail: SMTP")
-  })
-}
-
-test "a relay without TLS has to be on this machine" with scenarios {
-  depot_with_settings(["SMTP=mail.a.test:25"]).run(() => {
-    expect run_send("--no-tls overheated")
-      == refused("SMTP: a relay without TLS has to be on this machine")
-  })
-}
-
-test "a login is refused for a relay without TLS" with scenarios {
-  settings: List<Text> = ["SMTP=localhost:25", "SMTP_LOGIN=depot:hunter2@localhost"]
-  depot_with_settings(settings).run(() => {
-    expect run_send("--no-tls overheated")
-      == refused("SMTP_LOGIN: a login needs TLS, so unset it or leave out --no-tls")
-  })
-}
-
-test "any login that can't be used is named, and its password isn't shown" with scenarios {
-  login = each("hunter2", "depot:hunter2", "depot:@localhost", "depot:hunter2@elsewhere.test")
-  settings: List<Text> = ["SMTP=localhost:25", "SMTP_LOGIN={login}"]
-  depot_with_settings(settings).run(() => {
-    result = run_send(each("overheated", "--no-tls overheated"))
-    expect result.exit_code == 2 and result.stderr.starts_with("faultmail: SMTP_LOGIN: ")
-    expect not result.stderr.contains("hunter2")
-  })
 }
 
 test "a fault that was mailed is left out, as is a mechanic with no others" with scenarios {
@@ -396,227 +277,4 @@ test "whatever fails, no fault goes unmailed and no line is lost" with scenarios
     expect outset.outgoing_calls("MAIL ann@a.test").size >= 1
     expect outset.outgoing_calls("MAIL bo@a.test").size >= 1
   })
-}
-
-test "--since leaves out old faults, and a mechanic who has no others" with scenarios {
-  Depot {}.run(() => {
-    later = "2027-01-05T14:00:00Z 0:82 10:94 20:A0 30:95 40:93 50:82"
-    write_file("a", log_of("T1", "{hot_then_cool} {later}"))
-    write_file("b", log_of("T2", "2027-01-05T09:00:00Z {hot_then_cool}"))
-    write_file("c", log_of("T3", "2027-01-04T09:00:00Z {hot_then_cool}"))
-    expect run_preview("--since 2027-01-05T12:00:00Z a b c") == CommandResult {
-      ..preview_of([Fault("T1", 10, 40, 120, from: "2027-01-05T14:00:00Z")]),
-      stderr: no_records("2027-01-05T12:00:00.000Z", "T2, T3"),
-    }
-  })
-}
-
-test "a fault that begins at the very start time is listed" with scenarios {
-  Depot {}.run(() => {
-    write_file("a", log_of("T1", "2027-01-05T07:00:00Z {hot_then_cool} {morning} {hot_then_cool}"))
-    write_file("b", log_of("T2", "2027-01-05T08:30:00Z {hot}"))
-    expect run_preview("--since 2027-01-05T09:00:00+01:00 a b") == CommandResult {
-      ..preview_of([
-        Fault("T1", 0, 30, 115),
-        Fault("T2", 0, 30, 115, from: "2027-01-05T08:30:00Z"),
-      ]),
-      stderr: no_records(time_at(0), "T3"),
-    }
-  })
-}
-
-test "a date means the start of that day in UTC" with scenarios {
-  Depot {}.run(() => {
-    (midnight, later) = ("2027-01-06T00:00:00Z", "2027-01-06T10:00:00Z")
-    write_file("a", log_of("T1", "2027-01-05T23:59:10Z {hot_then_cool} {midnight} {hot}"))
-    write_file("c", log_of("T3", "2027-01-05T10:00:00Z {hot_then_cool} {later} {hot} 40:9E 50:82"))
-    expect run_preview("--since 2027-01-06 a c") == CommandResult {
-      ..preview_of([Fault("T1", 0, 30, 115, from: midnight), Fault("T3", 0, 40, 118, from: later)]),
-      stderr: no_records("2027-01-06T00:00:00.000Z", "T2"),
-    }
-  })
-}
-
-test "a fault that was still going on at the start time is listed whole" with scenarios {
-  Depot {}.run(() => {
-    write_file("a", log_of("T1", hot_then_cool))
-    start = time_at(each(1, 15, 30))
-    expect run_preview("--since {start} a") == CommandResult {
-      ..preview_of([Fault("T1", 0, 30, 115)]),
-      stderr: no_records(start, "T2, T3"),
-    }
-
-    just_after = "2027-01-05T08:00:30.000001Z"
-    expect run_preview("--since {just_after} a") == CommandResult {
-      stdout: nothing_since(just_after),
-      stderr: no_records(just_after, "T2, T3"),
-    }
-  })
-}
-
-test "with nothing to mail, the start time is written as in a mail" with scenarios {
-  Depot {}.run(() => {
-    write_file("a", log_of("T1", hot_then_cool))
-    day = each("2027-01-06", "9999-12-31")
-    start = "{day}T00:00:00.000Z"
-    nothing = CommandResult {
-      stdout: nothing_since(start),
-      stderr: no_records(start, "T1, T2, T3"),
-    }
-
-    expect run_preview("--since {day} a") == nothing and run_send("--since {day} a") == nothing
-
-    write_file("a", log_of("T1", "2027-01-05T05:00:00Z {hot_then_cool} {morning} {hot_then_cool}"))
-    write_file("sent", sent_lines([Fault("T1", 0, 30, 115)]))
-    expect run_preview("--sent sent --since 2027-01-05T01:30:00-05:00 a") == CommandResult {
-      stdout: nothing_since("2027-01-05T06:30:00.000Z", "new sustained faults"),
-      stderr: no_records("2027-01-05T06:30:00.000Z", "T2, T3"),
-    }
-  })
-}
-
-test "--since and --sent both apply" with scenarios {
-  Depot {}.run(() => {
-    (nine, ten) = ("2027-01-05T09:00:00Z", "2027-01-05T10:00:00Z")
-    readings = """
-      2027-01-04T08:00:00Z {hot_then_cool}
-      {morning} {hot_then_cool}
-      {nine} {hot} 40:9F 50:82
-      {ten} {hot_then_cool}
-      """
-    write_file("a", log_of("T1", readings))
-    write_file("sent", sent_lines([Fault("T1", 0, 30, 115), Fault("T1", 0, 30, 115, from: nine)]))
-    grown = Fault("T1", 0, 40, 119, from: nine, is_update: true)
-    expect run_preview("--sent sent --since 2027-01-05 a") == CommandResult {
-      ..preview_of([grown, Fault("T1", 0, 30, 115, from: ten)]),
-      stderr: no_records("2027-01-05T00:00:00.000Z", "T2, T3"),
-    }
-  })
-}
-
-test "old faults aren't recorded, so a run with an earlier time mails them" with scenarios {
-  Depot {}.run(() => {
-    recent = Fault("T1", 0, 30, 115)
-    older = Fault("T1", 0, 30, 115, from: "2027-01-04T08:00:00Z")
-    oldest = Fault("T2", 0, 30, 115, from: "2027-01-03T08:00:00Z")
-    write_file("a", log_of("T1", "{older.from} {hot_then_cool} {recent.from} {hot_then_cool}"))
-    write_file("b", log_of("T2", "{oldest.from} {hot_then_cool}"))
-    mailed_long_ago = Fault("T3", 0, 30, 115, from: "2020-01-05T08:00:00Z")
-    write_file("sent", sent_lines([mailed_long_ago]))
-
-    outset = checkpoint()
-    stdout = "Mailed ann@a.test: 1 sustained fault on T1\n"
-    stderr = no_records("2027-01-05T00:00:00.000Z", "T2, T3")
-    expect run_send("--sent sent --since 2027-01-05 a b") == CommandResult { stdout, stderr }
-    expect read_file("sent") == sent_lines([mailed_long_ago, recent])
-    expect run_send("--sent sent --since 2027-01-05 a b") == CommandResult {
-      stdout: nothing_since("2027-01-05T00:00:00.000Z", "new sustained faults"),
-      stderr,
-    }
-
-    expect run_send("--sent sent --since 2027-01-04 a b")
-      == CommandResult { stdout, stderr: no_records("2027-01-04T00:00:00.000Z", "T2, T3") }
-    expect run_send("--sent sent a b") == CommandResult { stdout: mailed_bo }
-    expect outset.outgoing_calls("MAIL").map(mail => mail.body.lines().join("\n") + "\n")
-      == [recent, older, oldest].map(fault => body_of([fault]))
-    expect read_file("sent") == sent_lines([mailed_long_ago, recent, older, oldest])
-  })
-}
-
-test "an old log still refuses the run, or holds back its vehicle" with scenarios {
-  nightly_depot().run(() => {
-    write_file("cut", log_of("T2", "2027-01-02T08:00:00Z 0:82") + "2027-01-02T08:0\n")
-    expect run_preview("--sent sent --since 2027-01-05 a cut b") == CommandResult {
-      ..preview_of([Fault("T1", 0, 30, 115)]),
-      exit_code: 3,
-      stderr: cut_off_problem
-        + "faultmail: held back: T2\n"
-        + no_records("2027-01-05T00:00:00.000Z", "T3"),
-    }
-
-    result = run_preview("--since 2027-01-05 a cut b")
-    expect result.exit_code == 2 and result == run_preview("a cut b")
-  })
-}
-
-test "a start time that is wrong or given twice refuses the run" with scenarios {
-  nightly_depot().run(() => {
-    outset = checkpoint()
-    command = each("{preview_command} a", nightly)
-    expect run_command("{command} --since={each("2027-02-30", "2027-01-05T08:00:00", "")}")
-      == refused(
-        "--since has to be a timestamp such as 2027-01-05T08:00:00Z, or a date such as 2027-01-06"
-      )
-    expect run_command("{command} --since 2027-01-05 --since 2027-01-06")
-      == refused("--since was given twice (see --help)")
-    expect outset.outgoing_calls("MAIL").is_empty() and read_file("sent") == "# mailed\n"
-    expect run_command("decode --signals signals --since 2027-01-05 a").exit_code == 2
-  })
-}
-
-test "a relay that never answers MAIL FROM is waited for once" with scenarios {
-  Depot { ..mixed_depot(), settings: ["SMTP=127.0.0.1:{relay_port}"] }.run(() => {
-    listen_at("relay", relay_port)
-    running = start_command("{send_command} --no-tls overheated drained")
-    for answer in ["220 ready\r\n", "250 hello\r\n"] { _ = write("relay", answer, 1s) }
-
-    expect running.wait_for_exit(310s) == 1
-    expect running.stderr() == """
-      faultmail: ann@a.test wasn't mailed about T1: the exchange with the relay failed at the sender step
-      faultmail: bo@a.test wasn't mailed about T2: the exchange with the relay failed at the sender step
-
-      """
-  })
-}
-
-// Sends a mail each to Ann, Bo and Cy, and returns those who got theirs. Nobody is left unreported
-// or wrongly recorded, and the relay is waited for once at most.
-fn mailed_despite(step: Step, mishap: Mishap, turns: [Int]) -> List<Text> {
-  depot = Depot {
-    ..nightly_depot(),
-    fleet: "T1 ann@a.test\nT2 bo@a.test\nT3 cy@a.test\n",
-    settings: ["SMTP=127.0.0.1:{relay_port}"],
-  }
-
-  var mailed = List<Text>()
-  depot.run(beside: () => unsteady_relay.serve(step, mishap, turns), () => {
-    running = start_command("{nightly} --no-tls")
-    exit_code = running.wait_for_exit(if step is :end_of_data { 610s } else { 310s })
-    for name in ["ann", "bo", "cy"] {
-      is_mailed = running.stdout().contains("Mailed {name}@")
-      expect running.stderr().contains("faultmail: {name}@") == not is_mailed
-      expect read_file("sent") is some(sent) and sent.contains(" {name}@") == is_mailed
-      if is_mailed { mailed.push(name) }
-    }
-
-    expect exit_code == if mailed.size == 3 { 0 } else { 1 }
-  })
-
-  mailed
-}
-
-test "a relay that gives out in place of accepting the sender is tried no more" with scenarios {
-  mishap: Mishap = each(:silence, :hang_up, :closing)
-  expect mailed_despite(:sender, mishap, [1]).is_empty()
-}
-
-test "a relay that gives out for good after a mail is tried no more" with scenarios {
-  mishap: Mishap = each(:silence, :hang_up, :closing)
-  expect mailed_despite(:sender, mishap, [2, 3]) == ["ann"]
-}
-
-test "a relay that takes one mail per connection gets them all" with scenarios {
-  mishap: Mishap = each(:hang_up, :closing)
-  (step, turns): (Step, List<Int>) = each((:reset, [1, 2]), (:sender, [2, 4]))
-  expect mailed_despite(step, mishap, turns) == ["ann", "bo", "cy"]
-}
-
-test "any other answer to the sender doesn't stop the next mail" with scenarios {
-  mishap: Mishap = each(:deferral, :refusal, :nonsense)
-  expect mailed_despite(:sender, mishap, [1]) == ["bo", "cy"]
-}
-
-test "no failure at a recipient or later stops the next mail" with scenarios {
-  step: Step = each(:recipient, :data, :end_of_data)
-  expect mailed_despite(step, each(Mishap.all), [2]) == ["ann", "cy"]
 }

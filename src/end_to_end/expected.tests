@@ -121,6 +121,10 @@ pub fn unchecked(signal: Str, vehicles: Str) -> Text {
   "faultmail: warning: signal {signal} wasn't checked on {vehicles}\n"
 }
 
+pub fn frame_not_logged(signal: Str) -> Text {
+  "faultmail: warning: signal {signal} wasn't checked, since no log has its frame\n"
+}
+
 pub fn dropped_out(vehicles: Str) -> Text {
   "faultmail: warning: signal coolant dropped out on {vehicles}\n"
 }

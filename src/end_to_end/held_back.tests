@@ -2,8 +2,8 @@
 import server/scenarios { CommandResult, checkpoint, read_file, run_command, set_peer, write_file }
 import ./depot { hot, log_of, nightly, nightly_depot, run_preview, run_send, time_at }
 import ./expected {
-  Fault, cut_off_problem, lines_for_ann, mailed_ann, mailed_bo, no_new_faults, preview_of, refused,
-  sent_lines,
+  Fault, cut_off_problem, frame_not_logged, lines_for_ann, mailed_ann, mailed_bo, no_new_faults,
+  preview_of, refused, sent_lines,
 }
 
 // A log of T2 whose last line was cut short.
@@ -44,9 +44,7 @@ test "warnings are as if the logs of a vehicle that is held back weren't named" 
     write_file("cut", cut_off)
     write_file("idle", log_of("T1", ""))
     expect run_preview("--sent sent idle b cut").stderr
-      == cut_off_problem
-        + "faultmail: held back: T2\n"
-        + "faultmail: warning: signal coolant wasn't checked, since no log has its frame\n"
+      == cut_off_problem + "faultmail: held back: T2\n" + frame_not_logged("coolant")
     expect run_preview("--sent sent a cut").stderr == cut_off_problem + "faultmail: held back: T2\n"
   })
 }
@@ -95,6 +93,17 @@ test "two logs that are joined in one file hold back both trucks" with scenarios
 
     expect outset.outgoing_calls("MAIL").size == 1
     expect read_file("sent") == "# mailed\n" + sent_lines([Fault("T3", 0, 30, 115)])
+  })
+}
+
+test "a joined log that holds back every truck leaves nothing to mail" with scenarios {
+  nightly_depot().run(() => {
+    write_file("joined", log_of("T1", hot) + "\u{FEFF}" + log_of("T2", "15:82"))
+    expect run_preview("--sent sent joined b") == CommandResult {
+      exit_code: 3,
+      stdout: no_new_faults,
+      stderr: joined_problem(6) + "faultmail: held back: T1, T2\n",
+    }
   })
 }
 

@@ -1,7 +1,7 @@
 // The options and files that refuse a whole run.
 import server/scenarios { CommandResult, checkpoint, run_command, write_file }
 import ./depot {
-  Depot, coolant_and_current, log_of, mixed_depot, overheating, run_preview, run_send,
+  Depot, coolant_and_current, hot, log_of, mixed_depot, overheating, run_preview, run_send,
 }
 import ./expected { refused }
 
@@ -74,6 +74,23 @@ test "each of a vehicle's logs is accepted or refused by itself" with scenarios 
       stderr: """
         faultmail: late:3: this record is older than the last one of its frame
         faultmail: short:3: signal coolant runs past the payload: it needs 1 byte, and this record has 0
+        faultmail: 2 logs were refused, so nothing is mailed
+
+        """,
+    }
+  })
+}
+
+test "a stranger's log and one that is out of order each refuse the run" with scenarios {
+  Depot {}.run(() => {
+    write_file("x", log_of("T9", hot))
+    write_file("a", log_of("T1", hot))
+    write_file("b", log_of("T2", "10:82 0:82"))
+    expect run_preview("x a b") == CommandResult {
+      exit_code: 2,
+      stderr: """
+        faultmail: x: vehicle T9 isn't in the fleet file
+        faultmail: b:3: this record is older than the last one of its frame
         faultmail: 2 logs were refused, so nothing is mailed
 
         """,

@@ -5,7 +5,8 @@ import ./depot {
   mixed_depot, morning, nightly_depot, run_preview, run_send, time_at,
 }
 import ./expected {
-  Fault, cut_off_problem, dropped_out, no_faults, no_records, nothing_since, preview_of, unchecked,
+  Fault, cut_off_problem, dropped_out, frame_not_logged, no_faults, no_records, nothing_since,
+  preview_of, unchecked,
 }
 
 // The fleet file isn't in order of name.
@@ -19,10 +20,8 @@ fn four_truck_depot() -> Depot {
 test "a signal that no log has gets a warning" with scenarios {
   signals = coolant_and_current.replace("0x100\n  start 0", "0x101\n  start 0")
   Depot { ..mixed_depot(), signals }.run(() => {
-    expect run_preview("overheated") == CommandResult {
-      stdout: no_faults,
-      stderr: "faultmail: warning: signal coolant wasn't checked, since no log has its frame\n",
-    }
+    expect run_preview("overheated")
+      == CommandResult { stdout: no_faults, stderr: frame_not_logged("coolant") }
   })
 }
 

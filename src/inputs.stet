@@ -8,32 +8,7 @@ import formats/lines { Problem }
 import formats/outline { Outline, Skimmer }
 import formats/sent { Entry }
 import formats/trip_log { Overview, Parser }
-
-pub data Refused { message: Text }
-
-// Why the log at this position on the command line was refused. `vehicles` has all that its sound
-// `vehicle` lines name, and is empty if it doesn't begin with one.
-pub data Refusal { position: Int, message: Text, vehicles: List<Text> }
-
-// The refused log names this vehicle. With none, there's no telling whose log it is.
-pub spec fn Refusal.is_about(self, vehicle: Text?) -> Bool {
-  if vehicle is some(name) { @vehicles.has(name) } else { @vehicles.size == 0 }
-}
-
-pub spec fn blames(refusals: [Refusal], vehicle: Text?) -> Bool {
-  any refusal in refusals { refusal.is_about(vehicle) }
-}
-
-// The vehicle has to be held back, or else the whole run refused.
-pub spec fn stops(refusals: [Refusal], vehicle: Text) -> Bool {
-  blames(refusals, vehicle) or blames(refusals, none)
-}
-
-pub spec fn stops_all(refusals: [Refusal], outline: Outline) -> Bool {
-  every vehicle: Text {
-    if outline.names(vehicle) { stops(refusals, vehicle) }
-  }
-}
+import ./refusals { BadLog, Refusal }
 
 // A log that has been skimmed. `position` is its place among the logs on the command line.
 pub data LogFile { file: cli.File, position: Int, outline: Outline, content: Content }
@@ -44,12 +19,12 @@ pub type Content = on_disk(size: Size) | kept(lines: Frozen<List<u8>>)
 
 pub fn read_signals(file: cli.File) -> List<Signal> {
   text = read_text(file)
-  definitions.parse(text) catch problem { fail refusal(file, problem) }
+  definitions.parse(text) catch problem { fail refusal_of(file, problem) }
 }
 
 pub fn read_fleet(file: cli.File) -> Map<Text, Address> {
   text = read_text(file)
-  fleet.parse(text) catch problem { fail refusal(file, problem) }
+  fleet.parse(text) catch problem { fail refusal_of(file, problem) }
 }
 
 pub fn read_sent(file: cli.File) -> List<Entry> {
@@ -90,8 +65,8 @@ pub fn skim_log(file: cli.File, position: Int) -> LogFile {
 
     content: Content = if size is some(bytes) { :on_disk(bytes) } else { :kept(Frozen.of(lines)) }
     LogFile { file, position, outline: skimmer.finish(), content }
-  }) catch refused {
-    fail Refusal { position, message: refused.message, vehicles: skimmer.vehicles() }
+  }) catch refusal {
+    fail BadLog { position, message: refusal.message, vehicles: skimmer.vehicles() }
   }
 }
 
@@ -112,24 +87,24 @@ pub fn finish_log(file: cli.File, parser: Parser) -> Overview {
     parser.vehicle == result.vehicle and result.records == parser.records
   }
 
-  parser.finish() catch problem { fail refusal(file, problem) }
+  parser.finish() catch problem { fail refusal_of(file, problem) }
 }
 
 // Refuses the file if `work` can't read it, or finds a problem in it.
 fn reading<T: Owned>(file: cli.File, work: fn() -> T fails Problem | io.Error) -> T {
   work() catch e {
     fail match e {
-      Problem(problem) => refusal(file, problem)
-      io.Error(error) => Refused { message: "{error.unquoted()}" }
+      Problem(problem) => refusal_of(file, problem)
+      io.Error(error) => Refusal { message: "{error.unquoted()}" }
     }
   }
 }
 
 fn read_text(file: cli.File) -> Text {
-  io.read_text(file.path()) catch error { fail Refused { message: "{error.unquoted()}" } }
+  io.read_text(file.path()) catch error { fail Refusal { message: "{error.unquoted()}" } }
 }
 
-pub fn refusal(file: cli.File, problem: Problem) -> Refused {
+pub fn refusal_of(file: cli.File, problem: Problem) -> Refusal {
   line = if problem.line_number is some(number) { ":{number}" } else { "" }
-  Refused { message: "{file.text()}{line}: {problem.message}" }
+  Refusal { message: "{file.text()}{line}: {problem.message}" }
 }

@@ -6,11 +6,12 @@ import mailing/delivery { Outcome, is_mail_of }
 import mailing/summary { Summary }
 import server/mail { Relay, Session }
 import ./history { History, are_entries_for }
-import ./inputs { Refused }
+import ./inputs
 import ./messages { complain }
 import ./recorder { Recorder }
 import ./start_time { leave_out_old }
 import ./survey { Survey }
+import ./refusals { Refusal }
 
 // Decodes sensor signals from trip logs, and mails sustained faults to mechanics.
 type Command =
@@ -202,9 +203,9 @@ fn send(logs: Logs, options: Send) -> u8 {
   // These come first, so that a mistake in them doesn't wait for the logs to be read.
   since = read_since(options.since)
   sender = Address.parse(options.from)
-    else fail Refused { message: "--from isn't an email address" }
+    else fail Refusal { message: "--from isn't an email address" }
   relay = delivery.relay_from_settings(not options.no_tls) catch e {
-    fail Refused { message: "{e}" }
+    fail Refusal { message: "{e}" }
   }
 
   var recorder = if options.sent is some(file) { Recorder.open(file) } else { none }
@@ -299,7 +300,7 @@ fn report(summary: Summary, outcome: Outcome) {
 }
 
 fn read_since(option: Text?) -> Moment? {
-  start_time.parse(try option) else fail Refused {
+  start_time.parse(try option) else fail Refusal {
     message: "--since has to be a timestamp such as 2027-01-05T08:00:00Z, or a date such as 2027-01-06",
   }
 }
@@ -342,8 +343,8 @@ fn main() -> u8 {
       :preview(logs, options) => preview(logs, options)
       :send(logs, options) => send(logs, options)
     }
-  } catch refused {
-    complain(refused.message)
+  } catch refusal {
+    complain(refusal.message)
     input_refused
   }
 }

@@ -2,7 +2,7 @@
 import cli
 import io
 import formats/sent { Entry }
-import ./inputs { Refused }
+import ./refusals { Refusal }
 
 // The appender holds the file's lock until it's dropped. It can't write in place, so `file` does.
 pub program_only unique type Recorder { appender: io.Appender, file: io.File }
@@ -17,10 +17,10 @@ pub fn Recorder.open(sent: cli.File) -> Recorder {
     Recorder { appender, file: io.open_to_write(path, create: false) }
   } catch error {
     if error.reason is :busy {
-      fail Refused { message: "{sent.text()}: another `send` is using it" }
+      fail Refusal { message: "{sent.text()}: another `send` is using it" }
     }
 
-    fail Refused { message: "{error.unquoted()}" }
+    fail Refusal { message: "{error.unquoted()}" }
   }
 }
 
@@ -32,7 +32,7 @@ pub fn Recorder.check_writable(edit self) {
     @appender.cut_to(size)
     @appender.sync()
   } catch error {
-    fail Refused { message: "{error.unquoted()}" }
+    fail Refusal { message: "{error.unquoted()}" }
   }
 }
 

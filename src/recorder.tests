@@ -1,4 +1,5 @@
 import system { FakeDisk, FakeEnv }
+import ./inputs
 
 with Fs, Disk, FileInfo, FileControl = FakeDisk.new()
 with Env = FakeEnv { arguments: ["sent"], trusts_arguments: true }

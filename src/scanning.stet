@@ -6,9 +6,10 @@ import formats/definitions { Signal }
 import formats/lines { Problem }
 import formats/outline { Period, including, is_period_of }
 import formats/trip_log { FrameId, Overview, Parser, Record }
-import ./inputs { LogFile, Refusal, Refused, blames, stops, stops_all }
+import ./inputs { LogFile }
 import ./merger { Merger, is_merge_of }
 import ./trip { is_checked, is_finding_of, is_last_dropout }
+import ./refusals { BadLog, Refusal, blames, stops, stops_all }
 
 // What one vehicle's logs show. `checked` and `last_dropouts` have an item for each signal.
 pub data Scan {
@@ -65,7 +66,7 @@ spec fn are_apart(logs: [LogFile]) -> Bool {
 }
 
 pub spec fn was_read_refused(vehicle: Text?) -> Bool {
-  any read_log(_, _, _) failed refusal { refusal.is_about(vehicle) }
+  any read_log(_, _, _) failed bad { bad.is_about(vehicle) }
 }
 
 pub fn scan_vehicle(
@@ -73,23 +74,23 @@ pub fn scan_vehicle(
   logs: [LogFile],
   signals: [Signal],
   mechanics: Map<Text, Address>,
-  edit refusals: List<Refusal>,
+  edit bad_logs: List<BadLog>,
 ) -> Scan {
   // Each log is read once, in order, and is refused only for a problem of its own.
   claim before read_log(log, _, _) { logs.get(read_log.calls.size) == log }
   claim read_log.calls.size == logs.size
   claim every owner: Text? {
-    blames(refusals, owner) == (blames(old refusals, owner) or was_read_refused(owner))
+    blames(bad_logs, owner) == (blames(old bad_logs, owner) or was_read_refused(owner))
   }
 
-  claim every read_log(log, _, _) failed _ { stops_all(refusals, log.outline) }
+  claim every read_log(log, _, _) failed _ { stops_all(bad_logs, log.outline) }
 
   // The vehicle is judged on all the records of those logs together, and on nothing else.
   claim if read_log never failed { is_merge_of(result.records, records_read(), signals) }
   claim if read_log never failed { is_last_of(result.last_record, records_read()) }
   claim result.vehicle == vehicle and is_true_scan(result, signals)
   claim every log in logs {
-    mechanics.has(log.outline.vehicle) or stops(refusals, log.outline.vehicle)
+    mechanics.has(log.outline.vehicle) or stops(bad_logs, log.outline.vehicle)
   }
 
   var merger = Merger(signals, do_overlap(logs)), frames = List<FrameId>()
@@ -107,8 +108,8 @@ pub fn scan_vehicle(
       any earlier in 0..at { is_within(record, logs[earlier]) }
     }
 
-    overview = read_log(log, mechanics, edit merger) catch refusal {
-      refusals.push(refusal)
+    overview = read_log(log, mechanics, edit merger) catch bad {
+      bad_logs.push(bad)
       continue
     }
 
@@ -178,8 +179,8 @@ pub fn read_log(log: LogFile, mechanics: Map<Text, Address>, edit merger: Merger
       }
   }
 
-  // A refusal is blamed on every vehicle that the log names and no other, or else on the whole run.
-  claim if fails Refusal { vehicles, .. } {
+  // A bad log is blamed on every vehicle that the log names and no other, or else on the whole run.
+  claim if fails BadLog { vehicles, .. } {
     vehicles.size == 0
       or every vehicle: Text { vehicles.has(vehicle) == log.outline.names(vehicle) }
   }
@@ -207,19 +208,19 @@ pub fn read_log(log: LogFile, mechanics: Map<Text, Address>, edit merger: Merger
 
     overview = inputs.finish_log(log.file, parser)
     if overview.vehicle != log.outline.vehicle or seen != log.outline.period {
-      fail inputs.refusal(log.file, changed)
+      fail inputs.refusal_of(log.file, changed)
     }
 
     if not mechanics.has(overview.vehicle) {
-      fail Refused {
+      fail Refusal {
         message: "{log.file.text()}: vehicle {overview.vehicle} isn't in the fleet file",
       }
     }
 
     overview
-  } catch refused {
+  } catch refusal {
     // If its `vehicle` line has changed, there's no telling whose log it is.
     vehicles = if parser.vehicle == log.outline.vehicle { log.outline.vehicles() } else { [] }
-    fail Refusal { position: log.position, message: refused.message, vehicles }
+    fail BadLog { position: log.position, message: refusal.message, vehicles }
   }
 }

@@ -26,16 +26,16 @@ test "a log that grows is read as far as it was skimmed" {
 
 test "a log whose vehicle or period changes after it's skimmed is refused" {
   (from, to) = each(("T1", "T2"), (":10Z", ":09Z"), (":20Z", ":21Z"), (":20Z", ":19Z"))
-  expect read_after_change(skimmed.replace(from, to)) fails Refusal {
+  expect read_after_change(skimmed.replace(from, to)) fails BadLog {
     message: "log: the log changed while it was being read",
     ..,
   }
 }
 
 test "a log that changes is only blamed on its vehicle if it still names it" {
-  expect read_after_change(skimmed.replace(":20Z", ":21Z")) fails Refusal { vehicles: ["T1"], .. }
+  expect read_after_change(skimmed.replace(":20Z", ":21Z")) fails BadLog { vehicles: ["T1"], .. }
 
-  expect read_after_change(each("", skimmed.replace("T1", "T2"), "vehicle T2\nx")) fails Refusal {
+  expect read_after_change(each("", skimmed.replace("T1", "T2"), "vehicle T2\nx")) fails BadLog {
     vehicles: [],
     ..,
   }

@@ -4,7 +4,7 @@ import smtp { Address }
 import faults/finding { Finding }
 import formats/definitions { Signal }
 import mailing/summary { Summary, is_listed, is_routed, summarize }
-import ./inputs { LogFile, Refusal, Refused, blames, stops, stops_all }
+import ./inputs { LogFile }
 import ./messages { complain }
 import ./scanning { Scan, is_in_scan, is_true_scan, read_log, scan_vehicle, was_read_refused }
 import ./trip { is_checked }
@@ -12,6 +12,7 @@ import ./warnings {
   warn_of_dropouts, warn_of_silent, warn_of_unchecked, was_warned_of, was_dropout_named,
   has_dropout_on, was_silence_named, has_record_since,
 }
+import ./refusals { BadLog, Refusal, blames, stops, stops_all }
 
 // `held_back` has the vehicles that were left out because a refused log names them.
 pub data Survey { summaries: List<Summary>, held_back: List<Text> }
@@ -31,7 +32,7 @@ spec fn scans_kept(held_back: [Text]) -> [Scan] {
 }
 
 spec fn was_skim_refused(vehicle: Text?) -> Bool {
-  any inputs.skim_log(_, _) failed refusal { refusal.is_about(vehicle) }
+  any inputs.skim_log(_, _) failed bad { bad.is_about(vehicle) }
 }
 
 // A log that names this vehicle was refused. With none, it's a log whose vehicle isn't known.
@@ -139,23 +140,23 @@ pub fn run(
     }
   }
 
-  var refusals = List<Refusal>()
-  logs = skim_logs(files, edit refusals)
-  var scans = scan_fleet(logs, signals, mechanics, edit refusals)
+  var bad_logs = List<BadLog>()
+  logs = skim_logs(files, edit bad_logs)
+  var scans = scan_fleet(logs, signals, mechanics, edit bad_logs)
 
-  // Every refusal blames someone, so there are refusals just if a log failed.
-  prove every refusal in refusals { blames(refusals, refusal.vehicles.first()) }
-  prove every inputs.skim_log(_, _) failed refusal { was_skim_refused(refusal.vehicles.first()) }
-  prove every read_log(_, _, _) failed refusal { was_read_refused(refusal.vehicles.first()) }
+  // Every bad log blames someone, so there are some just if a log failed.
+  prove every bad in bad_logs { blames(bad_logs, bad.vehicles.first()) }
+  prove every inputs.skim_log(_, _) failed bad { was_skim_refused(bad.vehicles.first()) }
+  prove every read_log(_, _, _) failed bad { was_read_refused(bad.vehicles.first()) }
 
-  for refusal in refusals.sorted_by(refusal => refusal.position) { complain(refusal.message) }
-  if refusals.any(refusal => not may_hold_back or refusal.vehicles.is_empty()) {
-    fail Refused {
-      message: "{refusals.size.with_noun("log was", "logs were")} refused, so nothing is mailed",
+  for bad in bad_logs.sorted_by(bad => bad.position) { complain(bad.message) }
+  if bad_logs.any(bad => not may_hold_back or bad.vehicles.is_empty()) {
+    fail Refusal {
+      message: "{bad_logs.size.with_noun("log was", "logs were")} refused, so nothing is mailed",
     }
   }
 
-  held_back = hold_back(refusals, edit scans)
+  held_back = hold_back(bad_logs, edit scans)
   if not held_back.is_empty() { name_held_back(held_back) }
   warn_of_unchecked(signals, scans)
   warn_of_dropouts(signals, scans, since)
@@ -167,11 +168,11 @@ pub fn run(
 }
 
 // Drops the scans of the vehicles that a refused log names, and returns those vehicles by name.
-fn hold_back(refusals: [Refusal], edit scans: List<Scan>) -> List<Text> {
-  claim every vehicle: Text { result.has(vehicle) == blames(refusals, vehicle) }
+fn hold_back(bad_logs: [BadLog], edit scans: List<Scan>) -> List<Text> {
+  claim every vehicle: Text { result.has(vehicle) == blames(bad_logs, vehicle) }
   claim scans == (old scans).filter(scan => not result.has(scan.vehicle))
 
-  vehicles = Set.of(refusals.flat_map(refusal => refusal.vehicles))
+  vehicles = Set.of(bad_logs.flat_map(bad => bad.vehicles))
   scans.retain(scan => not vehicles.has(scan.vehicle))
   ordered = vehicles.keys().sorted()
   prove every vehicle: Text { ordered.has(vehicle) == vehicles.has(vehicle) }
@@ -194,17 +195,17 @@ fn summarize_scans(
   summarize(scans.flat_map(scan => scan.findings), mechanics)
 }
 
-fn skim_logs(files: [cli.File], edit refusals: List<Refusal>) -> List<LogFile> {
+fn skim_logs(files: [cli.File], edit bad_logs: List<BadLog>) -> List<LogFile> {
   claim before inputs.skim_log(file, _) { files.get(inputs.skim_log.calls.size) == file }
   claim inputs.skim_log.calls.size == files.size and result == logs_skimmed()
   claim every owner: Text? {
-    blames(refusals, owner) == (blames(old refusals, owner) or was_skim_refused(owner))
+    blames(bad_logs, owner) == (blames(old bad_logs, owner) or was_skim_refused(owner))
   }
 
   var logs = List<LogFile>()
   for position, file in files {
-    log = inputs.skim_log(file, position) catch refusal {
-      refusals.push(refusal)
+    log = inputs.skim_log(file, position) catch bad {
+      bad_logs.push(bad)
       continue
     }
 
@@ -218,7 +219,7 @@ fn scan_fleet(
   logs: [LogFile],
   signals: [Signal],
   mechanics: Map<Text, Address>,
-  edit refusals: List<Refusal>,
+  edit bad_logs: List<BadLog>,
 ) -> List<Scan> {
   claim before scan_vehicle(vehicle, own_logs, defined, _, _) {
     are_logs_of(vehicle, own_logs, logs)
@@ -232,11 +233,11 @@ fn scan_fleet(
 
   claim result == scans_made() and every scan in result { is_true_scan(scan, signals) }
   claim every owner: Text? {
-    blames(refusals, owner) == (blames(old refusals, owner) or was_read_refused(owner))
+    blames(bad_logs, owner) == (blames(old bad_logs, owner) or was_read_refused(owner))
   }
 
-  claim every read_log(log, _, _) failed _ { stops_all(refusals, log.outline) }
-  claim every scan in result { mechanics.has(scan.vehicle) or stops(refusals, scan.vehicle) }
+  claim every read_log(log, _, _) failed _ { stops_all(bad_logs, log.outline) }
+  claim every scan in result { mechanics.has(scan.vehicle) or stops(bad_logs, scan.vehicle) }
 
   logs_of = by_vehicle(logs)
   var scans = List<Scan>()
@@ -244,7 +245,7 @@ fn scan_fleet(
     invariant every scan in scans { not _rest.has(scan.vehicle) }
     invariant scans == scans_made()
 
-    scans.push(scan_vehicle(vehicle, own_logs, signals, mechanics, edit refusals))
+    scans.push(scan_vehicle(vehicle, own_logs, signals, mechanics, edit bad_logs))
   }
 
   scans

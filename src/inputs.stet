@@ -66,7 +66,7 @@ pub fn skim_log(file: cli.File, position: Int) -> LogFile {
     content: Content = if size is some(bytes) { :on_disk(bytes) } else { :kept(Frozen.of(lines)) }
     LogFile { file, position, outline: skimmer.finish(), content }
   }) catch refusal {
-    fail BadLog { position, message: refusal.message, vehicles: skimmer.vehicles() }
+    fail BadLog { position, message: refusal.message, vehicles: skimmer.vehicles }
   }
 }
 

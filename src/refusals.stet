@@ -23,6 +23,6 @@ pub spec fn stops(bad_logs: [BadLog], vehicle: Text) -> Bool {
 
 pub spec fn stops_all(bad_logs: [BadLog], outline: Outline) -> Bool {
   every vehicle: Text {
-    if outline.names(vehicle) { stops(bad_logs, vehicle) }
+    if outline.vehicles.has(vehicle) { stops(bad_logs, vehicle) }
   }
 }

@@ -90,7 +90,7 @@ pub fn scan_vehicle(
   claim if read_log never failed { is_last_of(result.last_record, records_read()) }
   claim result.vehicle == vehicle and is_true_scan(result, signals)
   claim every log in logs {
-    mechanics.has(log.outline.vehicle) or stops(bad_logs, log.outline.vehicle)
+    mechanics.has(log.outline.vehicle()) or stops(bad_logs, log.outline.vehicle())
   }
 
   var merger = Merger(signals, do_overlap(logs)), frames = List<FrameId>()
@@ -164,7 +164,7 @@ pub fn read_log(log: LogFile, mechanics: Map<Text, Address>, edit merger: Merger
 
   // It's the log that its outline says it is, and its vehicle is in the fleet.
   claim if succeeds {
-    result.vehicle == log.outline.vehicle
+    result.vehicle == log.outline.vehicle()
       and mechanics.has(result.vehicle)
       and is_period_of(log.outline.period, result.records)
   }
@@ -174,7 +174,7 @@ pub fn read_log(log: LogFile, mechanics: Map<Text, Address>, edit merger: Merger
       or inputs.finish_log failed _
       or any inputs.finish_log(_, _) returned overview {
         not mechanics.has(overview.vehicle)
-          or overview.vehicle != log.outline.vehicle
+          or overview.vehicle != log.outline.vehicle()
           or not is_period_of(log.outline.period, overview.records)
       }
   }
@@ -182,7 +182,7 @@ pub fn read_log(log: LogFile, mechanics: Map<Text, Address>, edit merger: Merger
   // A bad log is blamed on every vehicle that the log names and no other, or else on the whole run.
   claim if fails BadLog { vehicles, .. } {
     vehicles.size == 0
-      or every vehicle: Text { vehicles.has(vehicle) == log.outline.names(vehicle) }
+      or every vehicle: Text { vehicles.has(vehicle) == log.outline.vehicles.has(vehicle) }
   }
 
   claim merger.signals == old merger.signals and merger.is_holding == old merger.is_holding
@@ -207,7 +207,7 @@ pub fn read_log(log: LogFile, mechanics: Map<Text, Address>, edit merger: Merger
     })
 
     overview = inputs.finish_log(log.file, parser)
-    if overview.vehicle != log.outline.vehicle or seen != log.outline.period {
+    if overview.vehicle != log.outline.vehicle() or seen != log.outline.period {
       fail inputs.refusal_of(log.file, changed)
     }
 
@@ -220,7 +220,7 @@ pub fn read_log(log: LogFile, mechanics: Map<Text, Address>, edit merger: Merger
     overview
   } catch refusal {
     // If its `vehicle` line has changed, there's no telling whose log it is.
-    vehicles = if parser.vehicle == log.outline.vehicle { log.outline.vehicles() } else { [] }
+    vehicles = if parser.vehicle == log.outline.vehicle() { log.outline.vehicles } else { [] }
     fail BadLog { position: log.position, message: refusal.message, vehicles }
   }
 }

@@ -43,7 +43,7 @@ spec fn was_refused(vehicle: Text?) -> Bool {
 // `own` has just the vehicle's logs, in order of their latest timestamps, and then of their names.
 spec fn are_logs_of(vehicle: Str, own: [LogFile], all: [LogFile]) -> Bool {
   opaque
-  is_permutation(own, all.filter(log => log.outline.vehicle == vehicle))
+  is_permutation(own, all.filter(log => log.outline.vehicle() == vehicle))
     and every later in 0..own.size {
       every earlier in 0..later {
         if own[earlier].outline.period is some(a) and own[later].outline.period is some(b) {
@@ -84,7 +84,7 @@ pub fn run(
   claim if succeeds {
     every read_log(log, _, _) failed _ {
       every finding: Finding {
-        if is_listed(finding, result.summaries) { not log.outline.names(finding.vehicle) }
+        if is_listed(finding, result.summaries) { not log.outline.vehicles.has(finding.vehicle) }
       }
     }
   }
@@ -98,7 +98,7 @@ pub fn run(
 
   claim if succeeds {
     every log in logs_skimmed() {
-      any scan in scans_made() { scan.vehicle == log.outline.vehicle }
+      any scan in scans_made() { scan.vehicle == log.outline.vehicle() }
     }
   }
 
@@ -228,7 +228,7 @@ fn scan_fleet(
   }
 
   claim every log in logs {
-    any scan in result { scan.vehicle == log.outline.vehicle }
+    any scan in result { scan.vehicle == log.outline.vehicle() }
   }
 
   claim result == scans_made() and every scan in result { is_true_scan(scan, signals) }
@@ -253,12 +253,12 @@ fn scan_fleet(
 
 // Each vehicle's logs are in the order in which records with equal timestamps are taken.
 fn by_vehicle(logs: [LogFile]) -> Map<Text, List<LogFile>> {
-  claim every log in logs { result.has(log.outline.vehicle) }
+  claim every log in logs { result.has(log.outline.vehicle()) }
   claim every vehicle, own in result { are_logs_of(vehicle, own, logs) }
-  claim every vehicle, own in result { own.size > 0 and own[0].outline.vehicle == vehicle }
+  claim every vehicle, own in result { own.size > 0 and own[0].outline.vehicle() == vehicle }
 
   // A log with no records could go anywhere.
   logs
     .sorted_by(log => (log.outline.period?.latest else Moment.epoch(), log.file.text()))
-    .group_by(log => log.outline.vehicle)
+    .group_by(log => log.outline.vehicle())
 }

@@ -4,23 +4,18 @@ pub module
 
 import time
 import ./lines { Problem }
-import ./trip_log { Parser, Record, vehicle_named_by }
+import ./trip_log { Parser, Record, empty_log, vehicle_named_by }
 
 pub data Period { earliest: Moment, latest: Moment } where earliest <= latest
 
-// `others` has the vehicles of any later `vehicle` lines, as in logs that were joined. A log with
-// no records has no period.
-pub data Outline { vehicle: Text, others: List<Text> = [], period: Period? }
+// What a log's sound `vehicle` lines name, in order. There are several if logs were joined.
+pub type Vehicles = List<Text> where it.size > 0
 
-pub spec fn Outline.names(self, vehicle: Text) -> Bool {
-  vehicle == @vehicle or @others.has(vehicle)
-}
+// A log with no records has no period.
+pub data Outline { vehicles: Vehicles, period: Period? }
 
-pub fn Outline.vehicles(self) -> List<Text> {
-  claim every vehicle: Text { result.has(vehicle) == @names(vehicle) }
-
-  [@vehicle] + @others
-}
+// The vehicle whose log this is.
+pub fn Outline.vehicle(self) -> Str { @vehicles[0] }
 
 // The period is just long enough for these records.
 pub spec fn is_period_of(period: Period?, records: [Record]) -> Bool {
@@ -35,28 +30,27 @@ pub fn including(period: Period?, at: Moment) -> Period {
   Period { earliest: min(so_far.earliest, at), latest: max(so_far.latest, at) }
 }
 
-pub type Skimmer { heading: Parser = Parser(), others: List<Text> = [], period: Period? = none }
+pub type Skimmer {
+  heading: Parser = Parser(),
+  pub readonly vehicles: List<Text> = [],  // There are none until the log has begun with one.
+  period: Period? = none,
+}
 
 pub fn Skimmer.new() -> Skimmer { Skimmer {} }
 
 pub fn Skimmer.read_line(edit self, line: [u8]) fails Problem {
-  if @heading.vehicle is none {
+  if @vehicles.is_empty() {
     _ = @heading.read_line(line)
+    if @heading.vehicle is some(first) { @vehicles.push(first) }
   } else if line.words().first() is some(word) and time.parse(word) is some(at) {
     @period = including(@period, at)
   } else if vehicle_named_by(line) is some(other) {
-    @others.push(other)
+    @vehicles.push(other)
   }
 }
 
-// Returns the vehicles that the log has named so far. There are none unless it began with one.
-pub fn Skimmer.vehicles(self) -> List<Text> {
-  outline = @finish() catch _ { return [] }
-  outline.vehicles()
-}
-
 pub fn Skimmer.finish(self) -> Outline fails Problem {
-  Outline { vehicle: @heading.finish().vehicle, others: @others, period: @period }
+  Outline { vehicles: Vehicles.of(@vehicles) else fail empty_log(), period: @period }
 }
 
 fn skim(text: Str) -> Outline fails Problem {
@@ -68,6 +62,11 @@ fn skim(text: Str) -> Outline fails Problem {
 test "a period runs from the earliest record to the latest, wherever they are" {
   records = "1970-01-01T00:00:09Z 1\n# 1970-01-02T00:00:00Z\n\t1970-01-01T01:00:02+01:00\t2 00\n"
   period = Period { earliest: Moment.epoch() + 2s, latest: Moment.epoch() + 9s }
-  expect skim("# trip\nvehicle T1\n{records}") == Outline { vehicle: "T1", period }
-  expect skim("vehicle T1") == Outline { vehicle: "T1", period: none }
+  expect skim("# trip\nvehicle T1\n{records}") == Outline { vehicles: ["T1"], period }
+  expect skim("vehicle T1") == Outline { vehicles: ["T1"], period: none }
+}
+
+test "an outline has each vehicle that the log names, and needs one" {
+  expect skim("vehicle T2\nx\nvehicle T1").vehicles == ["T2", "T1"]
+  expect skim("# trip") fails Problem { message: "the log is empty", .. }
 }

@@ -83,9 +83,11 @@ pub fn Parser.finish(self) -> Overview fails Problem {
   claim fails == (@vehicle is none)
   claim if succeeds { @vehicle == result.vehicle and result.records == @records }
 
-  vehicle = @vehicle else fail Problem { line_number: none, message: "the log is empty" }
+  vehicle = @vehicle else fail empty_log()
   Overview { vehicle, frames: @latest.keys(), records: @records }
 }
+
+internal fn empty_log() -> Problem { Problem { line_number: none, message: "the log is empty" } }
 
 fn Parser.problem(self, message: Str) -> Problem { Problem { line_number: @line_number, message } }
 

@@ -5,10 +5,10 @@ import smtp { Address }
 import formats/definitions { Signal }
 import formats/fleet
 import formats/lines { Problem }
-import formats/outline { Outline, Skimmer }
+import formats/outline { Outline, Skimmer, Vehicles }
 import formats/sent { Entry }
 import formats/trip_log { Overview, Parser }
-import ./refusals { BadLog, Refusal }
+import ./refusals { BadLog, Owner, Refusal }
 
 // A log that has been skimmed. `position` is its place among the logs on the command line.
 pub data LogFile { file: cli.File, position: Int, outline: Outline, content: Content }
@@ -66,7 +66,13 @@ pub fn skim_log(file: cli.File, position: Int) -> LogFile {
     content: Content = if size is some(bytes) { :on_disk(bytes) } else { :kept(Frozen.of(lines)) }
     LogFile { file, position, outline: skimmer.finish(), content }
   }) catch refusal {
-    fail BadLog { position, message: refusal.message, vehicles: skimmer.vehicles }
+    owner: Owner = if Vehicles.of(skimmer.vehicles) is some(named) {
+      :known(named)
+    } else {
+      :unknown
+    }
+
+    fail BadLog { position, message: refusal.message, owner }
   }
 }
 

@@ -9,7 +9,7 @@ import formats/trip_log { FrameId, Overview, Parser, Record }
 import ./inputs { LogFile }
 import ./merger { Merger, is_merge_of }
 import ./trip { is_checked, is_finding_of, is_last_dropout }
-import ./refusals { BadLog, Refusal, blames, stops, stops_all }
+import ./refusals { BadLog, Owner, Refusal }
 
 // What one vehicle's logs show. `checked` and `last_dropouts` have an item for each signal.
 pub data Scan {
@@ -65,8 +65,18 @@ spec fn are_apart(logs: [LogFile]) -> Bool {
   }
 }
 
-pub spec fn was_read_refused(vehicle: Text?) -> Bool {
-  any read_log(_, _, _) failed bad { bad.is_about(vehicle) }
+// The log was found to be bad when it was read in full.
+pub spec fn failed_reading(bad: BadLog) -> Bool {
+  any read_log(_, _, _) failed failure { failure == bad }
+}
+
+// The vehicle is in the fleet, or else a bad log holds it back or refuses the run.
+pub spec fn is_accounted_for(
+  vehicle: Text,
+  mechanics: Map<Text, Address>,
+  bad_logs: [BadLog],
+) -> Bool {
+  mechanics.has(vehicle) or any bad in bad_logs { bad.names(vehicle) or bad.owner is :unknown }
 }
 
 pub fn scan_vehicle(
@@ -79,19 +89,17 @@ pub fn scan_vehicle(
   // Each log is read once, in order, and is refused only for a problem of its own.
   claim before read_log(log, _, _) { logs.get(read_log.calls.size) == log }
   claim read_log.calls.size == logs.size
-  claim every owner: Text? {
-    blames(bad_logs, owner) == (blames(old bad_logs, owner) or was_read_refused(owner))
+  claim every bad: BadLog {
+    bad_logs.has(bad) == ((old bad_logs).has(bad) or failed_reading(bad))
   }
 
-  claim every read_log(log, _, _) failed _ { stops_all(bad_logs, log.outline) }
+  claim every read_log(log, _, _) failed bad { bad.agrees_with(log.outline) }
 
   // The vehicle is judged on all the records of those logs together, and on nothing else.
   claim if read_log never failed { is_merge_of(result.records, records_read(), signals) }
   claim if read_log never failed { is_last_of(result.last_record, records_read()) }
   claim result.vehicle == vehicle and is_true_scan(result, signals)
-  claim every log in logs {
-    mechanics.has(log.outline.vehicle()) or stops(bad_logs, log.outline.vehicle())
-  }
+  claim every log in logs { is_accounted_for(log.outline.vehicle(), mechanics, bad_logs) }
 
   var merger = Merger(signals, do_overlap(logs)), frames = List<FrameId>()
   for at, log in logs {
@@ -179,12 +187,7 @@ pub fn read_log(log: LogFile, mechanics: Map<Text, Address>, edit merger: Merger
       }
   }
 
-  // A bad log is blamed on every vehicle that the log names and no other, or else on the whole run.
-  claim if fails BadLog { vehicles, .. } {
-    vehicles.size == 0
-      or every vehicle: Text { vehicles.has(vehicle) == log.outline.vehicles.has(vehicle) }
-  }
-
+  claim if fails BadLog(bad) { bad.agrees_with(log.outline) }
   claim merger.signals == old merger.signals and merger.is_holding == old merger.is_holding
   claim every record in merger.records {
     (old merger.records).has(record) or is_within(record, log)
@@ -219,8 +222,8 @@ pub fn read_log(log: LogFile, mechanics: Map<Text, Address>, edit merger: Merger
 
     overview
   } catch refusal {
-    // If its `vehicle` line has changed, there's no telling whose log it is.
-    vehicles = if parser.vehicle == log.outline.vehicle() { log.outline.vehicles } else { [] }
-    fail BadLog { position: log.position, message: refusal.message, vehicles }
+    is_same_vehicle = parser.vehicle == log.outline.vehicle()
+    owner: Owner = if is_same_vehicle { :known(log.outline.vehicles) } else { :unknown }
+    fail BadLog { position: log.position, message: refusal.message, owner }
   }
 }

@@ -33,10 +33,13 @@ test "a log whose vehicle or period changes after it's skimmed is refused" {
 }
 
 test "a log that changes is only blamed on its vehicle if it still names it" {
-  expect read_after_change(skimmed.replace(":20Z", ":21Z")) fails BadLog { vehicles: ["T1"], .. }
+  expect read_after_change(skimmed.replace(":20Z", ":21Z")) fails BadLog {
+    owner: :known(["T1"]),
+    ..,
+  }
 
   expect read_after_change(each("", skimmed.replace("T1", "T2"), "vehicle T2\nx")) fails BadLog {
-    vehicles: [],
+    owner: :unknown,
     ..,
   }
 }

@@ -5,14 +5,15 @@ import faults/finding { Finding }
 import formats/definitions { Signal }
 import mailing/summary { Summary, is_listed, is_routed, summarize }
 import ./inputs { LogFile }
-import ./messages { complain }
-import ./scanning { Scan, is_in_scan, is_true_scan, read_log, scan_vehicle, was_read_refused }
+import ./scanning {
+  Scan, failed_reading, is_accounted_for, is_in_scan, is_true_scan, read_log, scan_vehicle,
+}
 import ./trip { is_checked }
 import ./warnings {
   warn_of_dropouts, warn_of_silent, warn_of_unchecked, was_warned_of, was_dropout_named,
   has_dropout_on, was_silence_named, has_record_since,
 }
-import ./refusals { BadLog, Refusal, blames, stops, stops_all }
+import ./refusals { BadLog, hold_back_or_refuse }
 
 // `held_back` has the vehicles that were left out because a refused log names them.
 pub data Survey { summaries: List<Summary>, held_back: List<Text> }
@@ -31,14 +32,12 @@ spec fn scans_kept(held_back: [Text]) -> [Scan] {
   scans_made().filter(scan => not held_back.has(scan.vehicle))
 }
 
-spec fn was_skim_refused(vehicle: Text?) -> Bool {
-  any inputs.skim_log(_, _) failed bad { bad.is_about(vehicle) }
+// The log was found to be bad when it was skimmed.
+spec fn failed_skimming(bad: BadLog) -> Bool {
+  any inputs.skim_log(_, _) failed failure { failure == bad }
 }
 
-// A log that names this vehicle was refused. With none, it's a log whose vehicle isn't known.
-spec fn was_refused(vehicle: Text?) -> Bool {
-  was_skim_refused(vehicle) or was_read_refused(vehicle)
-}
+spec fn was_refused(bad: BadLog) -> Bool { failed_skimming(bad) or failed_reading(bad) }
 
 // `own` has just the vehicle's logs, in order of their latest timestamps, and then of their names.
 spec fn are_logs_of(vehicle: Str, own: [LogFile], all: [LogFile]) -> Bool {
@@ -71,14 +70,20 @@ pub fn run(
   }
 
   claim if fails { inputs.skim_log failed _ or read_log failed _ }
-  claim if may_hold_back { fails == was_refused(none) }
+  claim if may_hold_back {
+    fails == any bad: BadLog { was_refused(bad) and bad.owner is :unknown }
+  }
 
   // Just the vehicles that a refused log names are held back, and they are named.
   claim if succeeds {
-    every vehicle: Text { result.held_back.has(vehicle) == was_refused(vehicle) }
+    every vehicle: Text {
+      result.held_back.has(vehicle) == any bad: BadLog { was_refused(bad) and bad.names(vehicle) }
+    }
   }
 
-  claim if succeeds and result.held_back.size > 0 { name_held_back(result.held_back) called }
+  claim if succeeds and result.held_back.size > 0 {
+    refusals.name_held_back(result.held_back) called
+  }
 
   // No fault is mailed for a vehicle that a refused log names.
   claim if succeeds {
@@ -143,21 +148,8 @@ pub fn run(
   var bad_logs = List<BadLog>()
   logs = skim_logs(files, edit bad_logs)
   var scans = scan_fleet(logs, signals, mechanics, edit bad_logs)
-
-  // Every bad log blames someone, so there are some just if a log failed.
-  prove every bad in bad_logs { blames(bad_logs, bad.vehicles.first()) }
-  prove every inputs.skim_log(_, _) failed bad { was_skim_refused(bad.vehicles.first()) }
-  prove every read_log(_, _, _) failed bad { was_read_refused(bad.vehicles.first()) }
-
-  for bad in bad_logs.sorted_by(bad => bad.position) { complain(bad.message) }
-  if bad_logs.any(bad => not may_hold_back or bad.vehicles.is_empty()) {
-    fail Refusal {
-      message: "{bad_logs.size.with_noun("log was", "logs were")} refused, so nothing is mailed",
-    }
-  }
-
-  held_back = hold_back(bad_logs, edit scans)
-  if not held_back.is_empty() { name_held_back(held_back) }
+  held_back = hold_back_or_refuse(bad_logs, may_hold_back)
+  leave_out(held_back, edit scans)
   warn_of_unchecked(signals, scans)
   warn_of_dropouts(signals, scans, since)
   if since is some(start) {
@@ -167,21 +159,12 @@ pub fn run(
   Survey { summaries: summarize_scans(scans, proof_only(signals), mechanics), held_back }
 }
 
-// Drops the scans of the vehicles that a refused log names, and returns those vehicles by name.
-fn hold_back(bad_logs: [BadLog], edit scans: List<Scan>) -> List<Text> {
-  claim every vehicle: Text { result.has(vehicle) == blames(bad_logs, vehicle) }
-  claim scans == (old scans).filter(scan => not result.has(scan.vehicle))
+fn leave_out(vehicles: [Text], edit scans: List<Scan>) {
+  claim scans == (old scans).filter(scan => not vehicles.has(scan.vehicle))
 
-  vehicles = Set.of(bad_logs.flat_map(bad => bad.vehicles))
-  scans.retain(scan => not vehicles.has(scan.vehicle))
-  ordered = vehicles.keys().sorted()
-  prove every vehicle: Text { ordered.has(vehicle) == vehicles.has(vehicle) }
-  prove (old scans).filter(scan => not ordered.has(scan.vehicle))
-    == (old scans).filter(scan => not vehicles.has(scan.vehicle))
-  ordered
+  left_out = Set.of(vehicles)
+  scans.retain(scan => not left_out.has(scan.vehicle))
 }
-
-fn name_held_back(vehicles: [Text]) { complain("held back: {vehicles.join(", ")}") }
 
 fn summarize_scans(
   scans: [Scan],
@@ -198,8 +181,8 @@ fn summarize_scans(
 fn skim_logs(files: [cli.File], edit bad_logs: List<BadLog>) -> List<LogFile> {
   claim before inputs.skim_log(file, _) { files.get(inputs.skim_log.calls.size) == file }
   claim inputs.skim_log.calls.size == files.size and result == logs_skimmed()
-  claim every owner: Text? {
-    blames(bad_logs, owner) == (blames(old bad_logs, owner) or was_skim_refused(owner))
+  claim every bad: BadLog {
+    bad_logs.has(bad) == ((old bad_logs).has(bad) or failed_skimming(bad))
   }
 
   var logs = List<LogFile>()
@@ -232,12 +215,12 @@ fn scan_fleet(
   }
 
   claim result == scans_made() and every scan in result { is_true_scan(scan, signals) }
-  claim every owner: Text? {
-    blames(bad_logs, owner) == (blames(old bad_logs, owner) or was_read_refused(owner))
+  claim every bad: BadLog {
+    bad_logs.has(bad) == ((old bad_logs).has(bad) or failed_reading(bad))
   }
 
-  claim every read_log(log, _, _) failed _ { stops_all(bad_logs, log.outline) }
-  claim every scan in result { mechanics.has(scan.vehicle) or stops(bad_logs, scan.vehicle) }
+  claim every read_log(log, _, _) failed bad { bad.agrees_with(log.outline) }
+  claim every scan in result { is_accounted_for(scan.vehicle, mechanics, bad_logs) }
 
   logs_of = by_vehicle(logs)
   var scans = List<Scan>()

@@ -35,7 +35,7 @@ pub spec fn reports_of(signal: Signal, records: [Record]) -> [Report] {
 }
 
 // The finding names this signal and one of its limits, and the records have that very fault.
-spec fn is_about(finding: Finding, signal: Signal, records: [Record]) -> Bool {
+spec fn is_fault_of_signal(finding: Finding, signal: Signal, records: [Record]) -> Bool {
   opaque
   finding.signal == signal.name
     and finding.unit == signal.unit
@@ -45,7 +45,7 @@ spec fn is_about(finding: Finding, signal: Signal, records: [Record]) -> Bool {
 
 // The finding is a real fault of one of these signals.
 pub spec fn is_finding_of(finding: Finding, signals: [Signal], records: [Record]) -> Bool {
-  any signal in signals { is_about(finding, signal, records) }
+  any signal in signals { is_fault_of_signal(finding, signal, records) }
 }
 
 data Watch { signal: Signal, detectors: List<Detector>, monitor: Monitor? }
@@ -179,7 +179,7 @@ pub fn Trip.findings(self, vehicle: Str) -> List<Finding> {
 
     invariant every finding: Finding {
       every signal in @signals {
-        if finding.vehicle == vehicle and is_about(finding, signal, @records) {
+        if finding.vehicle == vehicle and is_fault_of_signal(finding, signal, @records) {
           _rest.has(signal.frame) or findings.has(finding)
         }
       }
@@ -200,7 +200,7 @@ fn findings_of_frame(
   claim every finding: Finding {
     result.has(finding)
       == (finding.vehicle == vehicle
-        and any watch in watches { is_about(finding, watch.signal, records) })
+        and any watch in watches { is_fault_of_signal(finding, watch.signal, records) })
   }
 
   watches.flat_map(watch => watch.findings(vehicle, records))
@@ -209,7 +209,8 @@ fn findings_of_frame(
 fn Watch.findings(self, vehicle: Str, records: ProofOnly<List<Record>>) -> List<Finding> {
   proved require @has_seen(records)
   claim every finding: Finding {
-    result.has(finding) == (finding.vehicle == vehicle and is_about(finding, @signal, records))
+    result.has(finding)
+      == (finding.vehicle == vehicle and is_fault_of_signal(finding, @signal, records))
   }
 
   @detectors.flat_map(detector => findings_of_limit(detector, @signal, vehicle))

@@ -8,17 +8,20 @@ import formats/outline { Period, including, is_period_of }
 import formats/trip_log { FrameId, Overview, Parser, Record }
 import ./inputs { LogFile }
 import ./merger { Merger, is_merge_of }
-import ./trip { is_checked, is_finding_of, is_last_dropout }
+import ./trip { Visibility, is_finding_of }
 import ./refusals { BadLog, Owner, Refusal }
 
-// What one vehicle's logs show. `checked` and `last_dropouts` have an item for each signal.
+// What one vehicle's logs show.
 pub data Scan {
   vehicle: Text,
   findings: List<Finding>,
   frames: List<FrameId>,
   last_record: Moment?,  // Of any frame, even one that no signal uses.
-  checked: List<Bool>,
-  last_dropouts: List<Moment?>,
+
+  // There's one for each signal, in the order of the definition file. They don't name their
+  // signals, since a large fleet has millions of them.
+  visibility: List<Visibility>,
+
   records: ProofOnly<List<Record>>,
 }
 
@@ -32,12 +35,8 @@ pub spec fn is_true_scan(scan: Scan, signals: [Signal]) -> Bool {
   (every finding: Finding {
     scan.findings.has(finding) == is_in_scan(finding, signals, scan)
   })
-    and scan.checked.size == signals.size
-    and scan.last_dropouts.size == signals.size
-    and every at, signal in signals {
-      scan.checked[at] == is_checked(signal, scan.records)
-        and is_last_dropout(scan.last_dropouts[at], signal, scan.records)
-    }
+    and scan.visibility.size == signals.size
+    and every at, signal in signals { scan.visibility[at].is_true_of(signal, scan.records) }
 }
 
 // The records of the logs that have been read, one log after another.
@@ -130,8 +129,7 @@ pub fn scan_vehicle(
     findings: trip.findings(vehicle),
     frames,
     last_record: logs.filter_map(log => log.outline.period?.latest).max(),
-    checked: signals.map(signal => trip.has_checked(signal)),
-    last_dropouts: signals.map(signal => trip.last_dropout(signal)),
+    visibility: signals.map(signal => trip.visibility_of(signal)),
     records: trip.records,
   }
 }

@@ -134,34 +134,38 @@ pub spec fn is_checked(signal: Signal, records: [Record]) -> Bool {
   every limit in signal.limits { can_check(limit, samples_of(signal, records)) }
 }
 
-pub fn Trip.has_checked(self, signal: Signal) -> Bool {
-  proved require @signals.has(signal)
-  claim result == is_checked(signal, @records)
-
-  watches = @by_frame.get(signal.frame) else panic("every signal is watched")
-  watches.any(watch => watch.signal == signal and watch.detectors.all(each => each.has_checked))
-}
-
 // A signal with no limits never drops out.
 pub spec fn drops_out_until(end: Moment, signal: Signal, records: [Record]) -> Bool {
   opaque
   signal.gap() is some(gap) and has_dropout_ending(end, gap, reports_of(signal, records))
 }
 
-pub spec fn is_last_dropout(last: Moment?, signal: Signal, records: [Record]) -> Bool {
+spec fn is_last_dropout(last: Moment?, signal: Signal, records: [Record]) -> Bool {
   (if last is some(end) { drops_out_until(end, signal, records) }) and every end: Moment {
     if drops_out_until(end, signal, records) { last is some(latest) and end <= latest }
   }
 }
 
-// Returns when the signal's latest dropout ended, or none if it never dropped out.
-pub fn Trip.last_dropout(self, signal: Signal) -> Moment? {
+// How well one signal could be seen on a vehicle, which is what the warnings are about.
+pub data Visibility {
+  is_checked: Bool,
+  last_dropout: Moment?,  // When the latest one ended.
+}
+
+pub spec fn Visibility.is_true_of(self, signal: Signal, records: [Record]) -> Bool {
+  @is_checked == is_checked(signal, records) and is_last_dropout(@last_dropout, signal, records)
+}
+
+pub fn Trip.visibility_of(self, signal: Signal) -> Visibility {
   proved require @signals.has(signal)
-  claim is_last_dropout(result, signal, @records)
+  claim result.is_true_of(signal, @records)
 
   watches = @by_frame.get(signal.frame) else panic("every signal is watched")
   watch = watches.first_where(watch => watch.signal == signal) else panic("every signal is watched")
-  (try watch.monitor).last_dropout
+  Visibility {
+    is_checked: watch.detectors.all(detector => detector.has_checked),
+    last_dropout: watch.monitor?.last_dropout,
+  }
 }
 
 pub fn Trip.findings(self, vehicle: Str) -> List<Finding> {

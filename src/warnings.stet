@@ -33,11 +33,12 @@ pub fn warn_of_unchecked(signals: [Signal], scans: [Scan]) {
   for at, signal in signals {
     invariant every scan in scans {
       every earlier in 0..at {
-        scan.checked[earlier] or was_warned_of(signals[earlier], scan.vehicle)
+        scan.visibility[earlier].is_checked or was_warned_of(signals[earlier], scan.vehicle)
       }
     }
 
-    vehicles = scans.filter_map(scan => if scan.checked[at] { none } else { scan.vehicle })
+    vehicles =
+      scans.filter_map(scan => if scan.visibility[at].is_checked { none } else { scan.vehicle })
     if not vehicles.is_empty() { warn(signal, vehicles, frames.has(signal.frame)) }
   }
 }
@@ -90,7 +91,7 @@ pub fn warn_of_dropouts(signals: [Signal], scans: [Scan], since: Moment?) {
       }
     }
 
-    vehicles = scans.filter_map(scan => if is_recent(scan.last_dropouts[at], since) {
+    vehicles = scans.filter_map(scan => if is_recent(scan.visibility[at].last_dropout, since) {
       scan.vehicle
     } else {
       none

@@ -5,15 +5,15 @@ import faults/finding { Finding }
 import formats/definitions { Signal }
 import mailing/summary { Summary, is_listed, is_routed, summarize }
 import ./inputs { LogFile }
+import ./refusals { BadLog, hold_back_or_refuse }
 import ./scanning {
   Scan, failed_reading, is_accounted_for, is_in_scan, is_true_scan, read_log, scan_vehicle,
 }
 import ./trip { is_checked }
 import ./warnings {
-  warn_of_dropouts, warn_of_silent, warn_of_unchecked, was_warned_of, was_dropout_named,
-  has_dropout_on, was_silence_named, has_record_since,
+  has_dropout_on, has_record_since, warn_of_all, was_named_dropped_out, was_named_silent,
+  was_named_unchecked,
 }
-import ./refusals { BadLog, hold_back_or_refuse }
 
 // `held_back` has the vehicles that were left out because a refused log names them.
 pub data Survey { summaries: List<Summary>, held_back: List<Text> }
@@ -119,7 +119,7 @@ pub fn run(
       every signal in signals {
         result.held_back.has(scan.vehicle)
           or is_checked(signal, scan.records)
-          or was_warned_of(signal, scan.vehicle)
+          or was_named_unchecked(signal, scan.vehicle)
       }
     }
   }
@@ -128,7 +128,7 @@ pub fn run(
   claim if succeeds {
     every signal in signals {
       every vehicle: Text {
-        was_dropout_named(signal, vehicle)
+        was_named_dropped_out(signal, vehicle)
           == has_dropout_on(vehicle, signal, scans_kept(result.held_back), since)
       }
     }
@@ -137,7 +137,7 @@ pub fn run(
   // With a start time, just the fleet's vehicles that have no record since then are named for that.
   claim if succeeds {
     every vehicle: Text {
-      was_silence_named(vehicle)
+      was_named_silent(vehicle)
         == (since is some(start)
           and mechanics.has(vehicle)
           and not result.held_back.has(vehicle)
@@ -150,12 +150,7 @@ pub fn run(
   var scans = scan_fleet(logs, signals, mechanics, edit bad_logs)
   held_back = hold_back_or_refuse(bad_logs, may_hold_back)
   leave_out(held_back, edit scans)
-  warn_of_unchecked(signals, scans)
-  warn_of_dropouts(signals, scans, since)
-  if since is some(start) {
-    warn_of_silent(Set.of(mechanics.keys()).difference(Set.of(held_back)).keys(), scans, start)
-  }
-
+  warn_of_all(signals, mechanics, held_back, scans, since)
   Survey { summaries: summarize_scans(scans, proof_only(signals), mechanics), held_back }
 }
 

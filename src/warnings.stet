@@ -1,25 +1,44 @@
 // Warns of the vehicles that may only look healthy because something went unseen.
+//
+// Each of the three kinds has a `warn_of_…` that picks the vehicles, a `name_…` that prints one
+// line, and a `was_named_…` that tells a claim who was in those lines.
+import smtp { Address }
 import formats/definitions { Signal }
 import formats/trip_log { FrameId }
 import ./messages { complain }
 import ./scanning { Scan, is_true_scan }
 import ./trip { drops_out_until, is_checked }
 
-pub spec fn was_warned_of(signal: Signal, vehicle: Str) -> Bool {
-  any warn(warned, vehicles, _) returned _ { warned == signal and vehicles.has(vehicle) }
+// Prints one kind after another. The vehicles that are held back have no scan here.
+pub fn warn_of_all(
+  signals: [Signal],
+  mechanics: Map<Text, Address>,
+  held_back: [Text],
+  scans: [Scan],
+  since: Moment?,
+) {
+  proved require every scan in scans { is_true_scan(scan, signals) }
+
+  warn_of_unchecked(signals, scans)
+  warn_of_dropped_out(signals, scans, since)
+  if since is some(start) { warn_of_silent(mechanics, held_back, scans, start) }
+}
+
+pub spec fn was_named_unchecked(signal: Signal, vehicle: Str) -> Bool {
+  any name_unchecked(named, vehicles, _) returned _ { named == signal and vehicles.has(vehicle) }
 }
 
 // A mistyped frame id, or a vehicle that is sampled too seldom, would otherwise look healthy.
-pub fn warn_of_unchecked(signals: [Signal], scans: [Scan]) {
+fn warn_of_unchecked(signals: [Signal], scans: [Scan]) {
   proved require every scan in scans { is_true_scan(scan, signals) }
   claim every scan in scans {
     every signal in signals {
-      is_checked(signal, scan.records) or was_warned_of(signal, scan.vehicle)
+      is_checked(signal, scan.records) or was_named_unchecked(signal, scan.vehicle)
     }
   }
 
   // There are no false warnings.
-  claim before warn(signal, vehicles, _) {
+  claim before name_unchecked(signal, vehicles, _) {
     vehicles.size > 0 and every vehicle in vehicles {
       any scan in scans {
         scan.vehicle == vehicle and not is_checked(signal, scan.records)
@@ -33,17 +52,17 @@ pub fn warn_of_unchecked(signals: [Signal], scans: [Scan]) {
   for at, signal in signals {
     invariant every scan in scans {
       every earlier in 0..at {
-        scan.visibility[earlier].is_checked or was_warned_of(signals[earlier], scan.vehicle)
+        scan.visibility[earlier].is_checked or was_named_unchecked(signals[earlier], scan.vehicle)
       }
     }
 
     vehicles =
       scans.filter_map(scan => if scan.visibility[at].is_checked { none } else { scan.vehicle })
-    if not vehicles.is_empty() { warn(signal, vehicles, frames.has(signal.frame)) }
+    if not vehicles.is_empty() { name_unchecked(signal, vehicles, frames.has(signal.frame)) }
   }
 }
 
-fn warn(signal: Signal, vehicles: [Str], is_frame_logged: Bool) {
+fn name_unchecked(signal: Signal, vehicles: [Str], is_frame_logged: Bool) {
   claim complain.calls.size == 1
 
   ending: Text = if is_frame_logged {
@@ -68,25 +87,25 @@ pub spec fn has_dropout_on(vehicle: Str, signal: Signal, scans: [Scan], since: M
   }
 }
 
-pub spec fn was_dropout_named(signal: Signal, vehicle: Str) -> Bool {
-  any name_dropouts(named, vehicles) returned _ { named == signal and vehicles.has(vehicle) }
+pub spec fn was_named_dropped_out(signal: Signal, vehicle: Str) -> Bool {
+  any name_dropped_out(named, vehicles) returned _ { named == signal and vehicles.has(vehicle) }
 }
 
 // Unavailable readings can hide a fault, or cut it into pieces that are each too short.
-pub fn warn_of_dropouts(signals: [Signal], scans: [Scan], since: Moment?) {
+fn warn_of_dropped_out(signals: [Signal], scans: [Scan], since: Moment?) {
   proved require every scan in scans { is_true_scan(scan, signals) }
   claim every signal in signals {
     every vehicle: Text {
-      was_dropout_named(signal, vehicle) == has_dropout_on(vehicle, signal, scans, since)
+      was_named_dropped_out(signal, vehicle) == has_dropout_on(vehicle, signal, scans, since)
     }
   }
 
-  claim before name_dropouts(signal, vehicles) { signals.has(signal) and vehicles.size > 0 }
+  claim before name_dropped_out(signal, vehicles) { signals.has(signal) and vehicles.size > 0 }
 
   for at, signal in signals {
     invariant every other: Signal {
       every vehicle: Text {
-        was_dropout_named(other, vehicle)
+        was_named_dropped_out(other, vehicle)
           == (signals[..at].has(other) and has_dropout_on(vehicle, other, scans, since))
       }
     }
@@ -97,8 +116,14 @@ pub fn warn_of_dropouts(signals: [Signal], scans: [Scan], since: Moment?) {
       none
     })
 
-    if not vehicles.is_empty() { name_dropouts(signal, vehicles) }
+    if not vehicles.is_empty() { name_dropped_out(signal, vehicles) }
   }
+}
+
+fn name_dropped_out(signal: Signal, vehicles: [Str]) {
+  claim complain.calls.size == 1
+
+  complain("warning: signal {signal.name} dropped out on {vehicles.sorted().join(", ")}")
 }
 
 pub spec fn has_record_since(since: Moment, vehicle: Str, scans: [Scan]) -> Bool {
@@ -107,16 +132,18 @@ pub spec fn has_record_since(since: Moment, vehicle: Str, scans: [Scan]) -> Bool
   }
 }
 
-pub spec fn was_silence_named(vehicle: Text) -> Bool {
+pub spec fn was_named_silent(vehicle: Text) -> Bool {
   any name_silent(vehicles, _) returned _ { vehicles.has(vehicle) }
 }
 
 // A mistyped start time, a clock that was reset or a vehicle that is no longer downloaded would
-// otherwise look healthy. These vehicles needn't have a scan.
-pub fn warn_of_silent(vehicles: [Text], scans: [Scan], since: Moment) {
+// otherwise look healthy. So this is about the whole fleet, even vehicles with no scan.
+fn warn_of_silent(mechanics: Map<Text, Address>, held_back: [Text], scans: [Scan], since: Moment) {
   claim every vehicle: Text {
-    was_silence_named(vehicle)
-      == (vehicles.has(vehicle) and not has_record_since(since, vehicle, scans))
+    was_named_silent(vehicle)
+      == (mechanics.has(vehicle)
+        and not held_back.has(vehicle)
+        and not has_record_since(since, vehicle, scans))
   }
 
   claim before name_silent(named, start) {
@@ -132,8 +159,14 @@ pub fn warn_of_silent(vehicles: [Text], scans: [Scan], since: Moment) {
     if is_recent(scan.last_record, since) { _ = heard.add(scan.vehicle) }
   }
 
-  silent = vehicles.filter(vehicle => not heard.has(vehicle))
+  silent = Set.of(mechanics.keys()).difference(Set.of(held_back)).difference(heard).keys()
   if not silent.is_empty() { name_silent(silent, since) }
+}
+
+fn name_silent(vehicles: [Text], since: Moment) {
+  claim complain.calls.size == 1
+
+  complain("warning: no records since {since} from {vehicles.sorted().join(", ")}")
 }
 
 // Whether something happened, and not before the start time if there is one.
@@ -141,16 +174,4 @@ fn is_recent(last: Moment?, since: Moment?) -> Bool {
   at = last else return false
   start = since else return true
   at >= start
-}
-
-fn name_dropouts(signal: Signal, vehicles: [Str]) {
-  claim complain.calls.size == 1
-
-  complain("warning: signal {signal.name} dropped out on {vehicles.sorted().join(", ")}")
-}
-
-fn name_silent(vehicles: [Text], since: Moment) {
-  claim complain.calls.size == 1
-
-  complain("warning: no records since {since} from {vehicles.sorted().join(", ")}")
 }

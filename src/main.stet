@@ -1,17 +1,17 @@
-// The faultmail command: its options, and its exit codes.
+// The faultmail command: its options, the steps of each subcommand, and its exit codes.
 import cli
 import smtp { Address }
 import formats/trip_log { Parser }
-import mailing/delivery { Outcome, is_mail_of }
+import mailing/delivery
 import mailing/summary { Summary }
-import server/mail { Relay, Session }
-import ./history { History, are_entries_for }
+import ./history { History }
 import ./inputs
+import ./mailer { mail_all }
 import ./messages { complain }
 import ./recorder { Recorder }
+import ./refusals { Refusal }
 import ./start_time { leave_out_old }
 import ./survey { Survey }
-import ./refusals { Refusal }
 
 // Decodes sensor signals from trip logs, and mails sustained faults to mechanics.
 type Command =
@@ -189,8 +189,8 @@ fn send(logs: Logs, options: Send) -> u8 {
   claim before mail_all(_, _, _, _) { was_since_applied(options.since) }
   claim if succeeds {
     last survey.run returned found
-      and last mail_all returned exit_code
-      and result == if exit_code == 0 and found.held_back.size > 0 { 3 } else { exit_code }
+      and last mail_all returned is_all_done
+      and result == if not is_all_done { 1 } else if found.held_back.size > 0 { 3 } else { 0 }
   }
 
   // The sent file is locked before it's read, and a write has been tried before anything is mailed.
@@ -211,92 +211,8 @@ fn send(logs: Logs, options: Send) -> u8 {
   var recorder = if options.sent is some(file) { Recorder.open(file) } else { none }
   news = find_news(options.signals, options.fleet, options.sent, since, logs)
   if not news.summaries.is_empty() and edit recorder is some(open) { open.check_writable() }
-  exit_code = mail_all(relay, sender, news.summaries, edit recorder)
-  if exit_code == 0 and not news.held_back.is_empty() { vehicle_held_back } else { exit_code }
-}
-
-// The outcome is what became of the mail for the summary that is next to be reported. It's judged
-// by the relay's latest answer if that mail was tried, and is `not_sent` if it wasn't.
-spec fn is_true_outcome(outcome: Outcome, summary: Summary) -> Bool {
-  if Session.send.calls.size <= report.calls.size {
-    outcome is :not_sent(_)
-  } else {
-    last Session.send(_, message) returned sent and is_mail_of(message, summary) and match outcome {
-      :accepted => sent is :accepted(_)
-      :unknown => sent is :outcome_unknown(_)
-      :not_sent(_) => sent is :rejected(_) | :retry(_)
-    }
-  }
-}
-
-spec fn mails_accepted() -> Int {
-  Session.send.calls.count(call => call.result is some(:accepted(_)))
-}
-
-// Returns the exit code.
-fn mail_all(relay: Relay, sender: Address, summaries: [Summary], edit recorder: Recorder?) -> u8 {
-  // Each summary is reported once, with its true outcome.
-  claim before report(summary, _) { summaries.get(report.calls.size) == summary }
-  claim before report(summary, outcome) { is_true_outcome(outcome, summary) }
-  claim report.calls.size == summaries.size
-  claim (result == 0)
-    == (Recorder.add never failed and every report(_, outcome) returned _ { outcome is :accepted })
-
-  claim result <= 1
-
-  // Only the faults of a mail that the relay has just accepted are recorded.
-  claim before Recorder.add(_, entries) {
-    summaries.get(report.calls.size) is some(summary)
-      and is_true_outcome(:accepted, summary)
-      and are_entries_for(entries, summary)
-  }
-
-  // Each such mail is recorded once, before it's reported or the next is tried.
-  claim before report(_, _) {
-    old recorder is none or Recorder.add.calls.size == mails_accepted()
-  }
-
-  claim before Session.send(_, _) {
-    report.calls.size == Session.send.calls.size and Recorder.add never failed
-  }
-
-  var exit_code: u8 = 0
-  delivery.deliver(relay, sender, summaries, (summary, outcome) => {
-    problem = if outcome is :accepted { record(summary, edit recorder) } else { none }
-    report(summary, outcome)
-    if outcome is not :accepted or problem is not none { exit_code = mail_failed }
-
-    error = try problem
-    complain(
-      "the mail to {summary.mechanic.as_str()} wasn't recorded, so it may be repeated: {error}"
-    )
-    "an earlier mail couldn't be recorded"
-  })
-
-  exit_code
-}
-
-// Adds the summary's faults to the sent file, if there is one. Returns why that failed, or none.
-fn record(summary: Summary, edit recorder: Recorder?) -> Text? {
-  if edit recorder is some(open) {
-    open.add(history.entries_for(summary)) catch error { return "{error.unquoted()}" }
-  }
-
-  none
-}
-
-fn report(summary: Summary, outcome: Outcome) {
-  // Only an accepted mail is announced on standard output, and any other gets a complaint.
-  claim (Console.print called) == (outcome is :accepted)
-  claim (complain called) == (outcome is not :accepted)
-
-  (mechanic, vehicles) = (summary.mechanic.as_str(), summary.vehicles().join(", "))
-  match outcome {
-    :accepted => Console.print("Mailed {mechanic}: {summary.subject()}")
-    :not_sent(reason) => complain("{mechanic} wasn't mailed about {vehicles}: {reason}")
-    :unknown =>
-      complain("{mechanic} may not have been mailed about {vehicles}: the relay didn't confirm it")
-  }
+  if not mail_all(relay, sender, news.summaries, edit recorder) { return mail_failed }
+  if news.held_back.is_empty() { 0 } else { vehicle_held_back }
 }
 
 fn read_since(option: Text?) -> Moment? {

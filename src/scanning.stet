@@ -8,8 +8,8 @@ import formats/outline { Period, including, is_period_of }
 import formats/trip_log { FrameId, Overview, Parser, Record }
 import ./inputs { LogFile }
 import ./merger { Merger, is_merge_of }
-import ./trip { Visibility, is_finding_of }
 import ./refusals { BadLog, Owner, Refusal }
+import ./trip { Visibility, is_finding_of }
 
 // What one vehicle's logs show.
 pub data Scan {

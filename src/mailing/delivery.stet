@@ -10,6 +10,9 @@ import ./summary { Summary }
 // `unknown` means that the relay had the whole mail, but didn't say whether it took it.
 pub type Outcome = accepted | not_sent(reason: Text) | unknown
 
+// Whether to try the mails that are left. If not, each of them is `not_sent` for that reason.
+pub type Next = go_on | stop(reason: Text)
+
 // Returns the relay that the SMTP setting names. One without TLS has to be on this machine.
 pub fn relay_from_settings(uses_tls: Bool) -> Relay {
   // The library's own messages are for programmers. It also takes SMTP=log, which would report
@@ -49,16 +52,15 @@ spec fn has_relay_failed() -> Bool {
   }
 }
 
-spec fn was_told_to_stop() -> Bool { pass_on returned some(_) }
+spec fn was_told_to_stop() -> Bool { pass_on returned :stop(_) }
 
 // Makes one attempt at each summary, and passes on its outcome at once. There are no retries, since
-// the user is there to decide, and a second try could deliver a mail twice. `report` may return a
-// reason not to try the rest.
+// the user is there to decide, and a second try could deliver a mail twice.
 pub fn deliver(
   relay: Relay,
   sender: Address,
   summaries: [Summary],
-  report: fn(Summary, Outcome) -> Text?,
+  on_outcome: fn(Summary, Outcome) -> Next,
 ) {
   claim before Session.send(_, message) {
     summaries.get(Session.send.calls.size) is some(summary) and is_mail_of(message, summary)
@@ -77,7 +79,7 @@ pub fn deliver(
     invariant reason_to_stop is not none or Session.send.calls.size == at
 
     if reason_to_stop is some(reason) {
-      _ = pass_on(summary, :not_sent(reason), report)
+      _ = pass_on(summary, :not_sent(reason), on_outcome)
       continue
     }
 
@@ -92,7 +94,7 @@ pub fn deliver(
       }
     }
 
-    if pass_on(summary, outcome, report) is some(reason) { reason_to_stop = reason }
+    if pass_on(summary, outcome, on_outcome) is :stop(reason) { reason_to_stop = reason }
   }
 
   session.close()
@@ -107,8 +109,8 @@ fn is_relay_failure(receipt: Receipt) -> Bool {
 }
 
 // A claim can't name a callback's calls, but it can name this function's.
-fn pass_on(summary: Summary, outcome: Outcome, report: fn(Summary, Outcome) -> Text?) -> Text? {
-  report(summary, outcome)
+fn pass_on(summary: Summary, outcome: Outcome, on_outcome: fn(Summary, Outcome) -> Next) -> Next {
+  on_outcome(summary, outcome)
 }
 
 fn compose(sender: Address, summary: Summary) -> Mail {

@@ -11,7 +11,7 @@ import ./messages { complain }
 import ./recorder { Recorder }
 import ./refusals { Refusal }
 import ./start_time { leave_out_old }
-import ./survey { Survey }
+import ./survey
 
 // Decodes sensor signals from trip logs, and mails sustained faults to mechanics.
 type Command =
@@ -172,6 +172,7 @@ fn preview(logs: Logs, options: Preview) -> u8 {
 
   since = read_since(options.since)
   news = find_news(options.signals, options.fleet, options.sent, since, logs)
+  if news.summaries.is_empty() { print_nothing_to_mail(options.sent, since) }
   for summary in news.summaries {
     Console.print(
       "To: {summary.mechanic.as_str()}\nSubject: {summary.subject()}\n\n{summary.body()}"
@@ -210,7 +211,12 @@ fn send(logs: Logs, options: Send) -> u8 {
 
   var recorder = if options.sent is some(file) { Recorder.open(file) } else { none }
   news = find_news(options.signals, options.fleet, options.sent, since, logs)
-  if not news.summaries.is_empty() and edit recorder is some(open) { open.check_writable() }
+  if news.summaries.is_empty() {
+    print_nothing_to_mail(options.sent, since)
+  } else if edit recorder is some(open) {
+    open.check_writable()
+  }
+
   if not mail_all(relay, sender, news.summaries, edit recorder) { return mail_failed }
   if news.held_back.is_empty() { 0 } else { vehicle_held_back }
 }
@@ -221,27 +227,30 @@ fn read_since(option: Text?) -> Moment? {
   }
 }
 
-// Returns the survey without what ended before `since`, or what the sent file covers.
+// What there is to mail, and the vehicles that were left out because a refused log names them.
+data News { summaries: List<Summary>, held_back: List<Text> }
+
+// Surveys the logs, and leaves out what ended before `since` and what the sent file covers.
 fn find_news(
   signals: cli.File,
   fleet: cli.File,
   sent: cli.File?,
   since: Moment?,
   logs: Logs,
-) -> Survey {
+) -> News {
   (defined, mechanics) = (inputs.read_signals(signals), inputs.read_fleet(fleet))
   mailed = if sent is some(file) { History(inputs.read_sent(file)) } else { none }
-  var found = survey.run(defined, mechanics, logs, sent is not none, since)
-  if since is some(start) { found.summaries = leave_out_old(found.summaries, start) }
+  found = survey.run(defined, mechanics, logs, sent is not none, since)
+  var summaries = take found.summaries
+  if since is some(start) { summaries = leave_out_old(summaries, start) }
+  if mailed is some(earlier) { summaries = earlier.news_in(summaries) }
+  News { summaries, held_back: found.held_back }
+}
 
-  if mailed is some(earlier) { found.summaries = earlier.news_in(found.summaries) }
-  if found.summaries.is_empty() {
-    faults = if sent is none { "sustained faults" } else { "new sustained faults" }
-    period = if since is some(start) { " since {start}" } else { "" }
-    Console.print("No {faults}{period}, so there is nothing to mail.")
-  }
-
-  found
+fn print_nothing_to_mail(sent: cli.File?, since: Moment?) {
+  faults = if sent is none { "sustained faults" } else { "new sustained faults" }
+  period = if since is some(start) { " since {start}" } else { "" }
+  Console.print("No {faults}{period}, so there is nothing to mail.")
 }
 
 fn main() -> u8 {

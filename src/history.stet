@@ -11,8 +11,7 @@ spec fn matches(entry: Entry, mechanic: Address, finding: Finding) -> Bool {
   entry.topic.vehicle == finding.vehicle
     and entry.topic.mechanic == mechanic.as_str()
     and entry.topic.signal == finding.signal
-    and entry.topic.condition == finding.limit.condition
-    and entry.topic.duration == finding.limit.duration
+    and entry.topic.limit == finding.limit
 }
 
 // A single matching line begins no later, ends no earlier, and has a peak at least as far out.
@@ -61,12 +60,12 @@ pub spec fn is_news_in(news: [Summary], summaries: [Summary], entries: [Entry]) 
 spec fn is_coverage_of(coverage: Coverage, topic: Topic, entries: [Entry]) -> Bool {
   (every entry in entries {
     if entry.topic == topic {
-      coverage.extents.has(extent_of(entry.fault, topic.condition))
+      coverage.extents.has(extent_of(entry.fault, topic.limit.condition))
     }
   })
     and every extent in coverage.extents {
       any entry in entries {
-        entry.topic == topic and extent == extent_of(entry.fault, topic.condition)
+        entry.topic == topic and extent == extent_of(entry.fault, topic.limit.condition)
       }
     }
 }
@@ -84,7 +83,7 @@ pub fn History.new(entries: [Entry]) -> History {
     invariant every entry in entries { _rest.has(entry.topic) or by_topic.has(entry.topic) }
     invariant every done, coverage in by_topic { is_coverage_of(coverage, done, entries) }
 
-    by_topic[topic] = Coverage(matching.map(entry => extent_of(entry.fault, topic.condition)))
+    by_topic[topic] = Coverage(matching.map(entry => extent_of(entry.fault, topic.limit.condition)))
   }
 
   History { by_topic, entries: proof_only(entries) }
@@ -169,8 +168,7 @@ fn topic_of(mechanic: Address, finding: Finding) -> Topic {
     vehicle: finding.vehicle,
     mechanic: mechanic.as_str(),
     signal: finding.signal,
-    condition: finding.limit.condition,
-    duration: finding.limit.duration,
+    limit: finding.limit,
   }
 }
 

@@ -40,7 +40,8 @@ spec fn is_fault_of_signal(finding: Finding, signal: Signal, records: [Record]) 
   finding.signal == signal.name
     and finding.unit == signal.unit
     and signal.limits.has(finding.limit)
-    and is_fault_of(finding.fault, finding.limit, samples_of(signal, records))
+    and signal.gap is some(gap)
+    and is_fault_of(finding.fault, finding.limit, gap, samples_of(signal, records))
 }
 
 // The finding is a real fault of one of these signals.
@@ -55,10 +56,21 @@ data Watch { signal: Signal, detectors: List<Detector>, monitor: Monitor? }
 spec fn Watch.has_seen(self, records: [Record]) -> Bool {
   @detectors.size == @signal.limits.size
     and (every at, detector in @detectors {
-      detector.limit == @signal.limits[at] and detector.samples == samples_of(@signal, records)
+      detector.limit == @signal.limits[at]
+        and detector.gap == @signal.gap
+        and detector.samples == samples_of(@signal, records)
     })
-    and @monitor?.gap == @signal.gap()
+    and @monitor?.gap == @signal.gap
     and if @monitor is some(monitor) { monitor.reports == reports_of(@signal, records) }
+}
+
+fn Watch.new(signal: Signal) -> Watch {
+  gap = signal.gap else return Watch { signal, detectors: [], monitor: none }
+  Watch {
+    signal,
+    detectors: signal.limits.map(limit => Detector(limit, gap)),
+    monitor: Monitor(gap),
+  }
 }
 
 pub type Trip {
@@ -79,12 +91,7 @@ pub type Trip {
 pub fn Trip.new(signals: [Signal]) -> Trip {
   claim result.signals == signals and result.records.size == 0
 
-  watches = signals.map(signal => Watch {
-    signal,
-    detectors: signal.limits.map(limit => Detector(limit)),
-    monitor: signal.gap().map(gap => Monitor(gap)),
-  })
-
+  watches = signals.map(signal => Watch(signal))
   Trip { by_frame: watches.group_by(watch => watch.signal.frame), signals: proof_only(signals) }
 }
 
@@ -131,13 +138,13 @@ fn Watch.add(edit self, record: Record, earlier: ProofOnly<List<Record>>) {
 
 // A signal with no limits has nothing to check.
 pub spec fn is_checked(signal: Signal, records: [Record]) -> Bool {
-  every limit in signal.limits { can_check(limit, samples_of(signal, records)) }
+  if signal.gap is some(gap) { can_check(gap, samples_of(signal, records)) }
 }
 
 // A signal with no limits never drops out.
 pub spec fn drops_out_until(end: Moment, signal: Signal, records: [Record]) -> Bool {
   opaque
-  signal.gap() is some(gap) and has_dropout_ending(end, gap, reports_of(signal, records))
+  signal.gap is some(gap) and has_dropout_ending(end, gap, reports_of(signal, records))
 }
 
 spec fn is_last_dropout(last: Moment?, signal: Signal, records: [Record]) -> Bool {
@@ -162,8 +169,10 @@ pub fn Trip.visibility_of(self, signal: Signal) -> Visibility {
 
   watches = @by_frame.get(signal.frame) else panic("every signal is watched")
   watch = watches.first_where(watch => watch.signal == signal) else panic("every signal is watched")
+
+  // A signal's detectors all have the same gap and samples, so the first speaks for the rest.
   Visibility {
-    is_checked: watch.detectors.all(detector => detector.has_checked),
+    is_checked: watch.detectors.is_empty() or watch.detectors[0].has_checked,
     last_dropout: watch.monitor?.last_dropout,
   }
 }
@@ -227,7 +236,7 @@ fn findings_of_limit(detector: Detector, signal: Signal, vehicle: Str) -> List<F
         and finding.signal == signal.name
         and finding.unit == signal.unit
         and finding.limit == detector.limit
-        and is_fault_of(finding.fault, detector.limit, detector.samples))
+        and is_fault_of(finding.fault, detector.limit, detector.gap, detector.samples))
   }
 
   detector.faults_so_far().map(fault => Finding {

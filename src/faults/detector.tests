@@ -7,8 +7,8 @@ fn fault(first: Int, last: Int, peak: Int) -> Fault {
   Fault { first: second(first), last: second(last), peak: units(peak) }
 }
 
-fn detect(limit: Limit, samples: [Sample]) -> List<Fault> {
-  var detector = Detector(limit)
+fn detect(limit: Limit, gap: Duration, samples: [Sample]) -> List<Fault> {
+  var detector = Detector(limit, gap)
   for sample in samples { detector.add(sample) }
   detector.faults_so_far()
 }
@@ -16,7 +16,7 @@ fn detect(limit: Limit, samples: [Sample]) -> List<Fault> {
 // Each reading is a second and a value. A fault lasts over 3 s, with gaps of at most 2 s.
 fn faults_of(condition: Condition, readings: [(Int, Int)]) -> List<Fault> {
   samples = readings.map(((at, value)) => Sample { at: second(at), value: units(value) })
-  detect(Limit { condition, duration: 3s, max_gap: 2s }, samples)
+  detect(Limit { condition, duration: 3s }, 2s, samples)
 }
 
 const hot = Condition.above(units(100))
@@ -57,14 +57,14 @@ test "of two values that are equally far out of range, the earlier is the peak" 
 }
 
 // Tries every slice of the samples against the spec's words, with 2 to 4 as the range.
-fn detect_slowly(limit: Limit, samples: [Sample]) -> List<Fault> {
+fn detect_slowly(limit: Limit, gap: Duration, samples: [Sample]) -> List<Fault> {
   var faults = List<Fault>()
   for from in 0..samples.size {
     for to in from + 1..=samples.size {
       stretch = samples[from..to]
-      if not is_unbroken(limit, stretch) { continue }
-      if from > 0 and is_unbroken(limit, samples[from - 1..to]) { continue }
-      if to < samples.size and is_unbroken(limit, samples[from..to + 1]) { continue }
+      if not is_unbroken(gap, stretch) { continue }
+      if from > 0 and is_unbroken(gap, samples[from - 1..to]) { continue }
+      if to < samples.size and is_unbroken(gap, samples[from..to + 1]) { continue }
       (first, last) = (samples[from].at, samples[to - 1].at)
       peak = stretch.sorted_by(sample => -(Int(sample.value.units) - 3).abs())[0].value
       if last - first > limit.duration { faults.push(Fault { first, last, peak }) }
@@ -74,10 +74,10 @@ fn detect_slowly(limit: Limit, samples: [Sample]) -> List<Fault> {
   faults
 }
 
-fn is_unbroken(limit: Limit, stretch: [Sample]) -> Bool {
+fn is_unbroken(gap: Duration, stretch: [Sample]) -> Bool {
   for at, sample in stretch {
     if 2 <= sample.value.units <= 4 { return false }
-    if at > 0 and sample.at - stretch[at - 1].at > limit.max_gap { return false }
+    if at > 0 and sample.at - stretch[at - 1].at > gap { return false }
   }
 
   true
@@ -97,11 +97,6 @@ test "it agrees with trying every slice" (
     samples.push(Sample { at: second(now), value: units(level) })
   }
 
-  limit = Limit {
-    condition: :outside(units(2), units(4)),
-    duration: duration * 1s,
-    max_gap: gap * 1s,
-  }
-
-  expect detect(limit, samples) == detect_slowly(limit, samples)
+  limit = Limit { condition: :outside(units(2), units(4)), duration: duration * 1s }
+  expect detect(limit, gap * 1s, samples) == detect_slowly(limit, gap * 1s, samples)
 }

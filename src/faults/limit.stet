@@ -6,11 +6,8 @@ import decoding/value { Value }
 // A value that equals a bound is in range.
 pub type Condition = above(Value) | below(Value) | outside(low: Value, high: Value)
 
-pub data Limit {
-  condition: Condition,
-  duration: Duration,  // A fault lasts longer than this.
-  max_gap: Duration,   // A longer time between two samples ends a fault.
-}
+// What a `fault` line says. A fault lasts longer than the duration.
+pub data Limit { condition: Condition, duration: Duration }
 
 // Returns how far out of range the value is, in a Value's units. It's 0 or less if it's in range.
 pub fn Condition.excess(self, value: Value) -> i128 {

@@ -9,10 +9,15 @@ import faults/limit { Condition, Limit }
 import ./lines { Line, Problem }
 import ./trip_log { FrameId, Record }
 
-pub data Signal { name: Text, frame: FrameId, decoder: Decoder, unit: Text?, limits: List<Limit> }
-
-// Every limit has the signal's gap. A signal with no limits isn't judged, so it has none.
-pub fn Signal.gap(self) -> Duration? { @limits.first()?.max_gap }
+// A signal with no limits isn't judged, so it has no gap, even if its definition gives one.
+pub data Signal {
+  name: Text,
+  frame: FrameId,
+  decoder: Decoder,
+  unit: Text?,
+  gap: Duration?,  // The longest time between two samples that doesn't end a fault.
+  limits: List<Limit>,
+} where (gap is none) == limits.is_empty()
 
 // Decodes the signal from a record of its frame, and fails if the record is too short for it.
 pub fn Signal.reading_in(self, record: Record) -> Reading fails Problem {
@@ -130,13 +135,9 @@ fn Block.signal(self, numbering: Numbering) -> Signal fails Problem {
     })
   }
 
-  Signal {
-    name: @name,
-    frame,
-    decoder,
-    unit: @optional(:unit, word => Text(word)),
-    limits: @limits(),
-  }
+  unit = @optional(:unit, word => Text(word))
+  gap = @gap()
+  Signal { name: @name, frame, decoder, unit, gap, limits: @limits() }
 }
 
 fn parse_unavailable(line: Line, length: Length) -> BitRange fails Problem {
@@ -165,13 +166,17 @@ fn parse_bits(line: Line, word: Str, length: Length) -> u64 fails Problem {
   )
 }
 
-fn Block.limits(self) -> List<Limit> fails Problem {
+fn Block.gap(self) -> Duration? fails Problem {
   gap = @optional(:gap, parse_duration)
+  if @faults.is_empty() { return none }
+  if gap is none { fail @problem("has a fault limit, so it needs a `gap` line") }
+  gap
+}
+
+fn Block.limits(self) -> List<Limit> fails Problem {
   var limits = List<Limit>()
   for line in @faults {
-    max_gap = gap else fail @problem("has a fault limit, so it needs a `gap` line")
-    (condition, duration) = parse_limit(line, line.words[1..])
-    limit = Limit { condition, duration, max_gap }
+    limit = parse_limit(line, line.words[1..])
     if limits.has(limit) { fail line.problem("this fault limit is already set") }
     limits.push(limit)
   }
@@ -180,7 +185,7 @@ fn Block.limits(self) -> List<Limit> fails Problem {
 }
 
 // Reads the words at the end of a line, such as `above 105 for 25s`.
-internal fn parse_limit(line: Line, words: [Text]) -> (Condition, Duration) fails Problem {
+internal fn parse_limit(line: Line, words: [Text]) -> Limit fails Problem {
   condition: Condition = match words {
     ["above", high, "for", _] => :above(parse_bound(line, high))
     ["below", low, "for", _] => :below(parse_bound(line, low))
@@ -197,7 +202,7 @@ internal fn parse_limit(line: Line, words: [Text]) -> (Condition, Duration) fail
 
   duration =
     parse_duration(words[words.size - 1]) else fail line.problem("`for` needs {duration_rule}")
-  (condition, duration)
+  Limit { condition, duration }
 }
 
 fn parse_bound(line: Line, word: Str) -> Value fails Problem {

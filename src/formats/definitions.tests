@@ -32,9 +32,10 @@ test "every property reaches the signal" {
       frame: 0x1A,
       decoder: Decoder(layout, number("0.5"), number("-40")),
       unit: "kPa",
+      gap: 500ms,
       limits: [
-        Limit { condition: :below(number("150")), duration: 5s, max_gap: 500ms },
-        Limit { condition: :outside(number("-1.5"), number("700")), duration: 90s, max_gap: 500ms },
+        Limit { condition: :below(number("150")), duration: 5s },
+        Limit { condition: :outside(number("-1.5"), number("700")), duration: 90s },
       ],
     },
   ]
@@ -60,6 +61,12 @@ test "nothing that affects a value has a default" {
 test "only a signal with fault limits needs a gap" {
   expect edited("gap", "#") == "2: signal oil has a fault limit, so it needs a `gap` line"
   expect complaint(sample.replace("gap", "#").replace("fault", "#")) == "accepted"
+}
+
+test "a gap is checked even without fault limits, but isn't kept" {
+  unjudged = sample.replace("fault", "#")
+  expect parse(unjudged)[0].gap is none
+  expect complaint(unjudged.replace("500ms", "500")) == "11: `gap` needs {duration_rule}"
 }
 
 test "a wrong property is reported with its line" {

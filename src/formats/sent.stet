@@ -6,19 +6,13 @@ pub module
 import time
 import decoding/value { Value }
 import faults/detector { Fault }
-import faults/limit { Condition }
+import faults/limit { Limit }
 import ./definitions { number_rule, parse_limit }
 import ./fleet { parse_address }
 import ./lines { Line, Problem }
 
 // What a line and a fault have to share in order to match.
-pub data Topic {
-  vehicle: Text,
-  mechanic: Text,
-  signal: Text,
-  condition: Condition,
-  duration: Duration,
-}
+pub data Topic { vehicle: Text, mechanic: Text, signal: Text, limit: Limit }
 
 pub data Entry { topic: Topic, fault: Fault }
 
@@ -36,11 +30,8 @@ pub fn parse_line(written: [u8], number: Int) -> Entry? fails Problem {
   }
 
   if fault.last <= fault.first { fail line.problem("the last time has to be after the first") }
-  (condition, duration) = parse_limit(line, line.words[6..])
-  Entry {
-    topic: Topic { vehicle, mechanic: mechanic.as_str(), signal, condition, duration },
-    fault,
-  }
+  limit = parse_limit(line, line.words[6..])
+  Entry { topic: Topic { vehicle, mechanic: mechanic.as_str(), signal, limit }, fault }
 }
 
 fn parse_time(line: Line, word: Str) -> Moment fails Problem {
@@ -49,8 +40,8 @@ fn parse_time(line: Line, word: Str) -> Moment fails Problem {
 
 // The line has no ending.
 pub fn Entry.line(self) -> Text {
-  Topic { vehicle, mechanic, signal, condition, duration } = @topic
+  Topic { vehicle, mechanic, signal, limit } = @topic
   Fault { first, last, peak } = @fault
-  limit = "{condition} for {time.format_duration(duration)}"
-  "{vehicle} {mechanic} {signal} {first} {last} {peak} {limit}"
+  duration = time.format_duration(limit.duration)
+  "{vehicle} {mechanic} {signal} {first} {last} {peak} {limit.condition} for {duration}"
 }

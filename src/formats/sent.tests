@@ -1,3 +1,5 @@
+import faults/limit { Condition }
+
 const example = "T1 ann@example.com coolant 2027-01-05T08:00:00.000Z 2027-01-05T08:00:30.000Z 115 above 105 for 25s"
 
 test "a line is written as it's read" { expect parse_line(example, 1)?.line() == example }
@@ -59,8 +61,7 @@ test "any fault reads back exactly as it was written" (
       vehicle: "Ö#1",
       mechanic: "Ann@a.test",
       signal: "#oil",
-      condition,
-      duration: duration * 1us,
+      limit: Limit { condition, duration: duration * 1us },
     },
     fault: Fault {
       first: year_zero + min(times.0, times.1) * 1us,

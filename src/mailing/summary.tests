@@ -11,7 +11,7 @@ fn overheating(vehicle: Str, minute: Int) -> Finding {
     vehicle,
     signal: "coolant",
     unit: "°C",
-    limit: Limit { condition: :above(number("105")), duration: 30s, max_gap: 1s },
+    limit: Limit { condition: :above(number("105")), duration: 30s },
     fault: Fault { first, last: first + 90.5s, peak: number("112.5") },
   }
 }

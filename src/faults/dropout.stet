@@ -43,6 +43,8 @@ pub proof fn no_dropout_means_seen(gap: Duration, reports: [Report], seen: Int, 
 // `last_seen` is when the sensor last had a reading, or when its frame began to arrive again.
 data Stretch { last_seen: Moment, end: Moment }
 
+// An index among the reports. A proof's lists have no limit on their size, so an index needs a spec
+// type: a bare `ProofOnly<Int>` has 64 bits, and couldn't be proved to hold it.
 spec data Position { index: Int }
 
 pub type Monitor {

@@ -49,19 +49,24 @@ def places(numbering, order, start, length):
     return path[at:at + length][::-1 if order == "little" else 1]
 
 
-def value_of(signal, payload):
-    digits = "".join(str(payload[byte] >> bit & 1) for byte, bit in signal.bits)
-    raw = int(digits, 2) - (2 ** len(digits) if signal.signed and digits[0] == "1" else 0)
+def bits_of(signal, payload):
+    """Returns the signal's bits as an unsigned number."""
+    return int("".join(str(payload[byte] >> bit & 1) for byte, bit in signal.bits), 2)
+
+
+def value_of(signal, bits):
+    length = len(signal.bits)
+    raw = bits - 2 ** length if signal.signed and bits >= 2 ** (length - 1) else bits
     return raw * signal.factor + signal.offset
 
 
 def reading_of(signal, payload):
     """Returns the value, or None if it's not available."""
-    bits = int("".join(str(payload[byte] >> bit & 1) for byte, bit in signal.bits), 2)
+    bits = bits_of(signal, payload)
     if any(low <= bits <= high for low, high in signal.unavailable):
         reached["an unavailable reading with its sign bit set"] += signal.signed and bits >> len(signal.bits) - 1
         return None
-    return value_of(signal, payload)
+    return value_of(signal, bits)
 
 
 def samples_of(signal, records):
@@ -80,10 +85,12 @@ def together(logs, rank=lambda log: (latest(log), log.name)):
     return [record for _, record in sorted(keyed)]
 
 
-def faults_of(signal, limit, records):
-    def excess(value):
-        return max(value - limit.high, limit.low - value)
+def excess(limit, value):
+    """Returns how far out of range the value is."""
+    return max(value - limit.high, limit.low - value)
 
+
+def faults_of(signal, limit, records):
     stretches, previous = [], None
     for at, value in samples_of(signal, records):
         if limit.low <= value <= limit.high:
@@ -98,8 +105,8 @@ def faults_of(signal, limit, records):
         times, values = zip(*stretch)
         reached["a stretch of exactly its duration"] += 0 < times[-1] - times[0] == limit.duration
         if times[-1] - times[0] > limit.duration:
-            peak = max(values, key=excess)  # This is the first of any that tie.
-            reached["a tie for the peak"] += any(v != peak and excess(v) == excess(peak) for v in values)
+            peak = max(values, key=lambda value: excess(limit, value))  # This is the first of any that tie.
+            reached["a tie for the peak"] += any(v != peak and excess(limit, v) == excess(limit, peak) for v in values)
             reached[f"a fault that is {condition(limit).split()[0]}"] += 1
             yield Fault(stamp(times[0]), stamp(times[-1]), signal.name, signal.unit, limit, peak)
 
@@ -155,9 +162,6 @@ def recent_in(mails, since):
 
 def news_in(mails, sent):
     """Leaves out the faults that a line covers, and marks those that one overlaps."""
-    def excess(limit, value):
-        return max(value - limit.high, limit.low - value)
-
     news = {}
     for mechanic, mail in mails.items():
         for vehicle, faults in mail.items():
@@ -339,7 +343,7 @@ def random_signal(rng, name, frame, size, numbering):
         offset=Decimal(rng.choice(["0", "-273.15", "40"])),
         unit=rng.choice(["", "kPa"]), gap=rng.choice([100, 300, 1000]), limits=[], unavailable=[])
     for _ in range(rng.randrange(4)):
-        low, high = sorted(value_of(signal, rng.randbytes(size)) for _ in range(2))
+        low, high = sorted(value_of(signal, bits_of(signal, rng.randbytes(size))) for _ in range(2))
         bounds = rng.choice([(low, high), (-INFINITY, high), (low, INFINITY)])
         limit = Limit(*bounds, rng.choice([0, 200, 500]))
         if limit not in signal.limits:

@@ -3,10 +3,11 @@
 # start times.
 import random, re
 from decimal import Decimal
-from model import RARE_CASES, mails_for, news_in, reached, reading_of, recent_in, stamp, warnings_for
+from model import mails_for, news_in, reading_of, recent_in, stamp, warnings_for, without
 from program import previewed, run, write, write_log, write_sent
 from random_inputs import (VEHICLES, random_fleet, random_logs, random_refused_log, random_sent, random_signals,
                            random_since_near_faults, random_since_near_records)
+from rare_cases import Run, cross_off, unreached
 
 
 def check_values(signals, name, records):
@@ -53,18 +54,16 @@ def check_sent(rng, signals, fleet, logs, mails, since=None):
     stderr += f"faultmail: held back: {', '.join(sorted(held))}\n" if held else ""
     others = [log for log in logs if log.vehicle not in held]
     stderr += warnings_for(signals, set(fleet) - held, others, since)
-    reached["a fault that is held back"] += any(vehicle in mail for mail in mails.values() for vehicle in held)
-    reached["a fault that only a later `vehicle` line holds back"] += any(
-        vehicle in mail for mail in mails.values() for vehicle in held - set(cut))
-    kept = {mechanic: {vehicle: mail[vehicle] for vehicle in mail if vehicle not in held}
-            for mechanic, mail in mails.items() if set(mail) - held}
+    kept = without(mails, held)
     news = news_in(recent_in(kept, since) if since else kept, sent)
     assert previewed("--sent", "sent", *names, since=since, warnings=stderr, exit_code=3 if held else 0) == news
+    cross_off(Run(signals, fleet, logs, since, sent, cut, held))
 
 
 def check_since(signals, fleet, logs, mails, since):
     warnings = warnings_for(signals, fleet, logs, since)
     assert previewed(*(log.name for log in logs), since=since, warnings=warnings) == recent_in(mails, since)
+    cross_off(Run(signals, fleet, logs, since))
 
 
 def compare(seed):
@@ -84,6 +83,7 @@ def compare(seed):
     warnings = warnings_for(signals, fleet, logs)
     assert previewed(*names, warnings=warnings) == mails
     assert previewed(*reversed(names), warnings=warnings) == mails
+    cross_off(Run(signals, fleet, logs))
     check_short_record(rng, signals, names, *driven[0])
     check_sent(rng, signals, fleet, logs, mails)
 
@@ -98,4 +98,4 @@ for seed in range(100):
         compare(seed)
     except AssertionError as error:
         raise AssertionError(f"the program and the model differ for seed {seed}") from error
-assert len(+reached) == RARE_CASES, reached
+assert not unreached, f"the random inputs never reached these cases: {sorted(unreached)}"

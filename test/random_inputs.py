@@ -1,6 +1,7 @@
 # Draws the inputs on which compare.py tries the built program and the model.
 from decimal import Decimal
-from model import INFINITY, Limit, Log, Record, Sent, Signal, bits_of, condition, places, stamp, unstamp, value_of
+from model import (INFINITY, Limit, Log, Record, Sent, Signal, bits_of, condition, listed, places, stamp, unstamp,
+                   value_of)
 
 VEHICLES = ["T3", "T10", "T1", "T2", "T9"]  # The last is never in the fleet.
 
@@ -109,8 +110,7 @@ def random_sent(rng, mails):
     def moved(at):
         return stamp(unstamp(at) + rng.choice([0, 0, -1, 1, -500, 500]))
 
-    faults = [(mechanic, vehicle, fault) for mechanic, mail in mails.items() for vehicle in mail
-              for fault in sorted(mail[vehicle])]
+    faults = listed(mails)
     sent = []
     for mechanic, vehicle, f in faults:
         exact = Sent(vehicle, mechanic, f.signal, f.first, f.last, f.peak, f.limit)

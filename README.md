@@ -1,137 +1,87 @@
 # faultmail
 
-Decodes bit-packed sensor signals from a fleet's trip logs, finds the values that stayed out of
-range for too long, and mails each mechanic the faults of their own vehicles.
+faultmail is a command for the people who maintain a fleet of trucks. It decodes the sensor signals
+in the trucks' trip logs, and finds the faults, which are the stretches in which a value stayed out
+of range for too long. Then it mails each mechanic the faults of their own vehicles.
 
-## Running it
+## A first run
 
-Build it with `stet release -o out/faultmail`, and keep the files in out/ together.
+Build the program, which also proves and tests it, and keep the files in out/ together. Then
+preview the mail for the trip in example/.
 
-    # Print every value, to check a definition against a known trip.
-    out/faultmail decode --signals example/signals.txt example/truck-12.log
+    stet release -o out/faultmail
+    out/faultmail preview --signals example/signals.txt --fleet example/fleet.txt example/truck-12.log
 
-    # Print the mails without sending them.
-    out/faultmail preview --signals example/signals.txt --fleet example/fleet.txt example/*.log
+`preview` sends nothing. It prints this, with times in UTC:
 
-    # Send them, here through a relay on this machine.
-    SMTP=localhost:2525 out/faultmail send --no-tls --from depot@example.com \
-      --signals example/signals.txt --fleet example/fleet.txt example/*.log
-
-    # Every night, mail only what is new. The file has to exist, so `touch sent.txt` once.
-    SMTP=localhost:2525 out/faultmail send --no-tls --from depot@example.com --sent sent.txt \
-      --signals example/signals.txt --fleet example/fleet.txt example/*.log
-
-Each fault in a mail looks like this, with times in UTC:
+    To: ann@example.com
+    Subject: 2 sustained faults on TRUCK-12
 
     TRUCK-12
     - coolant_temp was above 105 °C for 30s (25s allowed)
         first: 2027-01-05T08:00:10.000Z
         last:  2027-01-05T08:00:40.000Z
         peak:  112 °C
+    - battery_current was outside -80 to 120 A for 10s (5s allowed)
+        first: 2027-01-05T08:00:15.000Z
+        last:  2027-01-05T08:00:25.000Z
+        peak:  -102.5 A
 
-For a relay elsewhere, leave out `--no-tls`, and TLS is required. If it needs a login, set
-`SMTP_LOGIN` to `user:password@HOST`, with the same host as in `SMTP`.
-
-| Exit code | Meaning |
-|-|-|
-| 0 | It's done, whether or not there were faults. |
-| 1 | A mail wasn't sent, may not have been, or wasn't recorded. With `--sent`, run `send` again. Without it, do so with just the logs of the vehicles that are named. |
-| 2 | An option, a setting or a file was refused. Nothing was mailed. |
-| 3 | With `--sent`, some vehicles were held back. It's done for all the others. |
-| 101 | Standard output couldn't be written. Some mails may have been sent. |
-| 141 | A pipe was closed, as by `head`. `send` stops there, and doesn't name the mails that are left. |
-
-## Warnings
-
-`preview` and `send` print these kinds on standard error, in this order, and each kind in the order
-of the definition file. They list vehicles by name, leave out those that are held back, and change
-neither the mails nor the exit code.
-
-    faultmail: warning: signal coolant_temp wasn't checked on TRUCK-12, TRUCK-15
-    faultmail: warning: signal coolant_temp dropped out on TRUCK-12
-    faultmail: warning: no records since 2027-01-06T00:00:00.000Z from TRUCK-15
-
-- A signal was **checked** on a vehicle if two successive samples have different timestamps, no more
-  than its `gap` apart. There's a line for each signal with a `fault` line that wasn't checked on
-  some vehicles that have a log, or whose frame is in no log at all.
-- A signal **dropped out** on a vehicle if two records of its frame are more than its `gap` apart,
-  every record between them is unavailable, and no step from one to the next is longer than the
-  `gap`. So a sensor that dies or flickers drops out, and a truck that is parked overnight doesn't.
-  There's a line for each signal with a `fault` line that did. With `--since`, it only counts if the
-  later of the two records is at that time or after.
-- With `--since`, one line names each vehicle of the fleet file that has **no record**, of any frame,
-  at that time or after, even if it has no log. Without `--since` there's no such line.
-
-## Remembering what was mailed
-
-With `--sent FILE`, `preview` and `send` leave out the faults that were mailed before. The file has
-a line for each, with its vehicle, mechanic, signal, first time, last time, peak and limit:
-
-    T1 ann@example.com coolant 2027-01-05T08:00:00.000Z 2027-01-05T08:00:30.000Z 115 above 105 for 25s
-
-You may edit it between runs, and it may be empty or name vehicles, signals and limits that are
-gone. The run is refused if it's missing, or has a line that is damaged or whose last time isn't
-after its first.
-
-- A line matches a fault with the same vehicle, mechanic, signal and limit, including its duration.
-  Addresses compare as in the fleet file, and numbers, times and durations by value.
-- A fault is left out if a single matching line begins no later, ends no earlier, and has a peak at
-  least as far out of range. Any other is listed whole, and its first line ends with ` [update]` if
-  a matching line overlaps it by more than an instant.
-- Once the relay accepts a mail, `send` adds its faults to the file. A refused or unconfirmed mail
-  adds nothing, so the next run tries it again. `preview` never writes.
-- `send` is refused before mailing if the file can't be written, or another `send` is using it. If a
-  write fails later, it names the mechanic whose mail went unrecorded, and mails nobody else.
-- A `send` that finds the file changed, because it was replaced or has another size, keeps the edit
-  and stops as for a failed write. So one mail may be repeated, and the rest wait for the next run.
-- After a kill, the next run repeats one mail at most. That mail's lines may be left in the file as
-  comments, with `#` in place of their first byte, and can be deleted.
-- Being killed doesn't include a power cut. On some disks, a cut during a write can leave a damaged
-  last line, and runs are refused until it's deleted.
-
-With `--sent`, a refused log holds back every vehicle that a sound `vehicle` line in it names, even
-after a damaged line, and even one that isn't in the fleet file. So two logs that were joined in one
-file hold back both. The run goes on as if none of their logs had been named. Standard error has
-each log's problem, and then `faultmail: held back: T2, T3`. A log that doesn't begin with a sound
-`vehicle` line refuses the whole run.
-
-## Leaving out old history
-
-With `--since TIME`, `preview` and `send` leave out the faults that ended before that time. TIME is a
-timestamp as in a log, or a date such as `2027-01-06`, which means the start of that day in UTC.
-Anything else refuses the run.
-
-- A fault that was still going on at that time is listed whole, with its real first time and peak.
-- A fault that is left out isn't counted in a subject, and a mechanic with no others gets no mail.
-- With `--sent`, both options apply. The file keeps its lines however old they are, and gains none
-  for a fault that is left out. So a later run with an earlier time, or none, mails the old faults
-  that were never mailed.
-- Every log is still read in full. Refusals, held-back vehicles, exit codes and whether a signal was
-  checked don't depend on a log's age.
+You can name any number of logs. Each mechanic gets one mail, and one whose vehicles had no faults
+gets none.
 
 ## The files
 
-All four are lines of words, which end in LF or CR LF. Blank lines, and lines that begin with `#`,
-are skipped.
+That run read a trip log, a fleet file and a definition file. Each is made of lines of words, which
+end in LF or CR LF. Blank lines, and lines that begin with `#`, are skipped.
 
-**The fleet file** has a line for each vehicle, such as `TRUCK-12 ann@example.com`.
+### A trip log
 
-**A trip log** names its vehicle, and then has a record on each line: an RFC 3339 timestamp, a frame
-id in hex, and up to eight payload bytes in hex.
+A log names its vehicle, and then has a record on each line. A record is an RFC 3339 timestamp, a
+frame id in hex, and up to eight payload bytes in hex. This is how example/truck-12.log begins:
 
     vehicle TRUCK-12
+    2027-01-05T08:00:00Z 18FEEE00 82FFFFFFFFFFFFFF
     2027-01-05T08:00:05Z 2A0 00F123
+    2027-01-05T08:00:10Z 18FEEE00 93FFFFFFFFFFFFFF
+    2027-01-05T08:00:15Z 2A0 00FC4A
 
 `preview` and `send` take the samples of all the logs that name one vehicle together, in order of
 time. So logs may follow, overlap or fill holes in each other, and an in-range sample from any of
 them ends a fault. Samples with equal timestamps keep their order within a log. Between logs, they
-go in order of each log's latest timestamp, and then of its name as written on the command
-line, folder included, byte by byte.
+go in order of each log's latest timestamp, and then of its name as written on the command line,
+folder included, byte by byte.
 
-**The definition file** names its bit numbering, and then lists the signals.
+### The fleet file
 
+The fleet file has a line for each vehicle, with its mechanic's address. This is example/fleet.txt:
+
+    # vehicle  mechanic
+    TRUCK-12   ann@example.com
+    TRUCK-15   bo@example.com
+
+### The definition file
+
+The definition file has to name its bit numbering first. It then says where each signal is in its
+frame's payload, and what counts as a fault. This is example/signals.txt:
+
+    # Bits are numbered as in a DBC file: bit 0 is the least significant bit of the first byte.
     numbering lsb0
 
+    signal coolant_temp
+      frame 0x18FEEE00
+      start 0
+      length 8
+      order little
+      signed no
+      factor 1
+      offset -40
+      unit °C
+      gap 15s
+      fault above 105 for 25s
+      unavailable 0xFB to 0xFF
+
+    # This is the low half of the second byte, and then all of the third.
     signal battery_current
       frame 0x2A0
       start 11
@@ -157,36 +107,141 @@ line, folder included, byte by byte.
   and have to fit its length. Such a record gives the signal no sample, so the gap is measured
   between the real samples on either side. `decode` prints `not available` for it.
 - `start` is the most significant bit of a `big` signal, which runs down each byte and on to the top
-  of the next. It's the least significant bit of a `little` one, which runs up each byte. So the
-  signal above is bits 11 to 8 and then 23 to 16, which are 0x123 in that record, or 29.1 A.
+  of the next. It's the least significant bit of a `little` one, which runs up each byte. So
+  `battery_current` is bits 11 to 8 and then 23 to 16. In the payload `00F123`, those are 0x123,
+  which is 29.1 A.
 
 | `numbering` | First byte, from its top bit down | Second byte |
 |-|-|-|
 | `lsb0`, as in DBC files | 7 6 5 4 3 2 1 0 | 15 … 8 |
 | `msb0` | 0 1 2 3 4 5 6 7 | 8 … 15 |
 
+To check a definition against a trip that you know, have `decode` print every value in one log.
+
+    out/faultmail decode --signals example/signals.txt example/truck-12.log
+
+It prints a line for each value, such as `2027-01-05T08:00:05.000Z battery_current 29.1 A`.
+
+## The nightly run
+
+`send` takes the same files as `preview`, and hands the mails to the relay that `SMTP` names. This
+run needs one that listens on port 2525 of this machine. The sent file has to exist, so create it
+before the first night.
+
+    touch sent.txt
+    SMTP=localhost:2525 out/faultmail send --no-tls --from depot@example.com --sent sent.txt \
+      --signals example/signals.txt --fleet example/fleet.txt example/*.log
+
+It prints `Mailed ann@example.com: 2 sustained faults on TRUCK-12`, and adds those faults to
+sent.txt. If you run it again, it prints `No new sustained faults, so there is nothing to mail.`
+Without `--sent`, nothing is remembered, and the same logs have the same faults mailed again.
+
+For a relay elsewhere, leave out `--no-tls`, and TLS is required. If it needs a login, set
+`SMTP_LOGIN` to `user:password@HOST`, with the same host as in `SMTP`.
+
+| Exit code | Meaning |
+|-|-|
+| 0 | It's done, whether or not there were faults. |
+| 1 | A mail wasn't sent, may not have been, or wasn't recorded. With `--sent`, run `send` again. Without it, do so with just the logs of the vehicles that are named. |
+| 2 | An option, a setting or a file was refused. Nothing was mailed. |
+| 3 | With `--sent`, some vehicles were held back. It's done for all the others. |
+| 101 | Standard output couldn't be written. Some mails may have been sent. |
+| 141 | A pipe was closed, as by `head`. `send` stops there, and doesn't name the mails that are left. |
+
+### Remembering what was mailed
+
+With `--sent FILE`, `preview` and `send` leave out the faults that were mailed before. The file has
+a line for each, with its vehicle, mechanic, signal, first time, last time, peak and limit:
+
+    TRUCK-12 ann@example.com coolant_temp 2027-01-05T08:00:10.000Z 2027-01-05T08:00:40.000Z 112 above 105 for 25s
+
+You may edit it between runs. It may be empty, have comments as the other files do, or name
+vehicles, signals and limits that are gone. The run is refused if it's missing, or has a line that
+is damaged or whose last time isn't after its first.
+
+- A line matches a fault with the same vehicle, mechanic, signal and limit, including its duration.
+  Addresses compare as in the fleet file, and numbers, times and durations by value.
+- A fault is left out if a single matching line begins no later, ends no earlier, and has a peak at
+  least as far out of range. Any other is listed whole, and its first line ends with ` [update]` if
+  a matching line overlaps it by more than an instant.
+- Once the relay accepts a mail, `send` adds its faults to the file. A refused or unconfirmed mail
+  adds nothing, so the next run tries it again. `preview` never writes.
+- `send` is refused before mailing if the file can't be written, or another `send` is using it. If a
+  write fails later, it names the mechanic whose mail went unrecorded, and mails nobody else.
+- A `send` that finds the file changed, because it was replaced or has another size, keeps the edit
+  and stops as for a failed write. So one mail may be repeated, and the rest wait for the next run.
+- After a kill, the next run repeats one mail at most. That mail's lines may be left in the file as
+  comments, with `#` in place of their first byte, and can be deleted.
+- Being killed doesn't include a power cut. On some disks, a cut during a write can leave a damaged
+  last line, and runs are refused until it's deleted.
+
+### When a log is refused
+
+Without `--sent`, one refused log refuses the whole run, and nothing is mailed.
+
+With `--sent`, a refused log holds back every vehicle that a sound `vehicle` line in it names, even
+after a damaged line, and even one that isn't in the fleet file. A sound line is one that a log
+could begin with. So two logs that were joined in one file hold back both vehicles. The run goes on
+as if none of their logs had been named. Standard error has each log's problem, and then a line such
+as `faultmail: held back: TRUCK-12, TRUCK-15`. A log that doesn't begin with a sound `vehicle` line
+still refuses the whole run.
+
+### Leaving out old history
+
+With `--since TIME`, `preview` and `send` leave out the faults that ended before that time. TIME is a
+timestamp as in a log, or a date such as `2027-01-06`, which means the start of that day in UTC.
+Anything else refuses the run.
+
+- A fault that was still going on at that time is listed whole, with its real first time and peak.
+- A fault that is left out isn't counted in a subject, and a mechanic with no others gets no mail.
+- With `--sent`, both options apply. The file keeps its lines however old they are, and gains none
+  for a fault that is left out. So a later run with an earlier time, or none, mails the old faults
+  that were never mailed.
+- Every log is still read in full. Refusals, held-back vehicles, exit codes and whether a signal was
+  checked don't depend on a log's age.
+
+### Warnings
+
+A vehicle can look healthy just because something went unseen, so `preview` and `send` warn of that
+on standard error. A warning changes neither the mails nor the exit code. These are all its forms:
+
+    faultmail: warning: signal coolant_temp wasn't checked on TRUCK-12, TRUCK-15
+    faultmail: warning: signal battery_current wasn't checked, since no log has its frame
+    faultmail: warning: signal coolant_temp dropped out on TRUCK-12
+    faultmail: warning: no records since 2027-01-06T00:00:00.000Z from TRUCK-15
+
+There are three kinds, which come in this order. Within a kind, signals come in the order of the
+definition file. Vehicles are listed by name, and those that are held back are left out.
+
+- A signal was **checked** on a vehicle if two successive samples have different timestamps, no more
+  than its `gap` apart. There's a line for each signal with a `fault` line that wasn't checked on
+  some vehicles that have a log. If its frame is in no log at all, the line says that instead of
+  listing them.
+- A signal **dropped out** on a vehicle if two records of its frame are more than its `gap` apart,
+  every record between them is unavailable, and no step from one to the next is longer than the
+  `gap`. So a sensor that dies or flickers drops out, and a truck that is parked overnight doesn't.
+  There's a line for each signal with a `fault` line that did. With `--since`, it only counts if the
+  later of the two records is at that time or after.
+- With `--since`, one line names each vehicle of the fleet file that has **no record**, of any frame,
+  at that time or after, even if it has no log. Without `--since` there's no such line.
+
 ## Time and memory
 
-`preview` and `send` go through each log twice. They first skim it for its vehicle and its period of
-time, and then read each vehicle's logs in order. `decode` reads its log once.
+`preview` and `send` skim each log, and then read it in full. They only keep its records if they
+have to sort them, because two of a vehicle's logs overlap, and then only one vehicle's at a time.
+That may take up to three times as long as one plain reading. A log that begins at the very time
+that another ends, and goes on past it, doesn't overlap it. A log that comes through a pipe is kept
+whole until the run ends.
 
-| A vehicle's logs | Memory | Time, against one plain reading |
+| `preview` of | Seconds | Memory |
 |-|-|-|
-| Files that follow each other | Only the faults that are found | 1.3 to 1.6 times |
-| Pipes | The size of their text, until the run ends | About the same as for files |
-| Any two of them overlap | 40 to 55 bytes for each record that has a signal, in all its logs | About twice, with the sort |
+| 12 million records (0.5 GB) in six logs, with 400 signals | 5.5 | 13 MB |
+| The same, with a short log that overlaps them | 6 | 470 MB |
+| The same records through a pipe | 5.5 | 520 MB |
+| 5,000 vehicles with a short log each, and 400 signals | 1.5 | 35 MB |
+| 200,000 faults, with a sent file of 400,000 lines | 1.7 | 330 MB |
 
-A log that begins at the very time that another ends, and goes on past it, follows it. Only one
-vehicle's records are held at a time. Overlap costs most when there's just one signal, where up to
-2.9 times was measured, and three are allowed.
-
-With 400 signals, six logs of 36 million records in all (1.8 GB) took 7 to 9 seconds and 13 MB. With
-an early download beside them they took 10 to 14 seconds and 1.6 GB, and through a pipe, 10 seconds
-and 1.8 GB. That was without watching for dropouts, which adds up to 15%.
-
-With a sent file of 200,000 lines and as many faults, `preview` took 1 to 3 seconds and 340 MB.
-`send` took 2 seconds for one mail, 3 for 500 and 15 for 5,000, since it syncs the file twice for
-each.
+`send` took 3 seconds to mail and record 200,000 faults in one mail, and 5 in 500 mails.
 
 ## Limits
 
@@ -219,13 +274,13 @@ These rules are proved for every input, apart from the parts that are marked as 
 
 **Finding faults**
 - Each vehicle is judged once, on all the logs that name it and no others. Each of their samples
-  reaches every limit of its signal once, in the order that is given under "The files". That order
+  reaches every limit of its signal once, in the order that is given under "A trip log". That order
   relies on the skim, whose vehicle and period for each log are checked on every run.
 - In those samples, every stretch that stays out of range for longer than a limit's duration, with
   no gap, is found under its own signal and limit, with its first and last time and its peak.
   Nothing else is. Of two values that are equally far out of range, the earlier is the peak.
 
-**Warnings,** in a run that isn't refused
+**Warnings.** These are about a run that isn't refused.
 - If a signal wasn't checked on a vehicle that has a log, there's a warning, unless the vehicle is
   held back. There's none for a vehicle on which it was checked. That this warning leaves out the
   vehicles that are held back is only tested.
@@ -279,8 +334,15 @@ are only tested:
 - The exchange with the relay, and that the library's answer matches the relay's. A simulated relay
   goes silent, hangs up or refuses at each step from the sender on.
 
-test/model.py compares the built program's values, whole mails and warnings with a separate model,
-on random fleets, definitions, sent files, start times and logs, named in two orders, and some of
-them cut off or joined. test/relay.py has it mail a real SMTP listener, with and without TLS, that
-accepts, defers, refuses or hangs up on each mail. test/nightly.py kills it as it records, limits the
-file's size, and runs 200,000 lines and faults.
+The tests in src/end_to_end/ run the whole program on a simulated machine, with a file for each
+subject. The scripts in test/ run the built program:
+- compare.py compares its values, whole mails and warnings with those of a separate model, which is
+  in model.py. It draws random fleets, definitions, sent files, start times and logs, names the logs
+  in two orders, and cuts off or joins some of them.
+- full_size.py gives it a trip of two million records, and a fleet of 5,000.
+- relay.py has it mail a real SMTP listener, with and without TLS, that accepts, defers, refuses or
+  hangs up on each mail.
+- nightly.py kills it as it records, limits the file's size, and runs 200,000 lines and faults.
+- run.sh checks that the first example above prints just what is shown.
+
+To check all of this, run `stet prove --thorough` and then `stet test --thorough --scripts`.
